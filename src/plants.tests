@@ -1,0 +1,43 @@
+const habit = Habit { growth: 50, recovery: 20 }
+
+fn grass_acre() -> Patch { Patch.new(acre, [100, 0, 0]) }
+
+fn rest(edit patch: Patch, days: Int) {
+  for _ in 0..days { patch.grow([habit; plant_count], 100) }
+}
+
+fn bare_after_second_bite(days_between: Int) -> Int {
+  var patch = grass_acre()
+  patch.bite(:grass, 1, habit.recovery)
+  rest(edit patch, days_between)
+  patch.bite(:grass, 1, habit.recovery)
+  patch.bare
+}
+
+test "a rested acre grows at the rate that was entered, until it's fully grown" {
+  var patch = grass_acre()
+  rest(edit patch, 2)
+  expect patch.stand(:grass).bites() == (150 + 2 * 50) * bites_per_pound
+  rest(edit patch, 100)
+  expect patch.stand(:grass).bites() == 1500 * bites_per_pound
+}
+
+test "a plant that was eaten down regrows slowly, and is too short to bite at first" {
+  var patch = grass_acre()
+  patch.bite(:grass, 1500, habit.recovery)
+  rest(edit patch, 1)
+  expect patch.stand(:grass).leaf == 15 * leaf_per_pound and patch.stand(:grass).bites() == 0
+  rest(edit patch, 2)
+  expect patch.stand(:grass).bites() == 505  // 30%, 34% and 37% of 50 lb
+}
+
+test "the sooner the second bite, the more ground it costs" {
+  expect bare_after_second_bite(1) > bare_after_second_bite(10) > bare_after_second_bite(19) > 0
+  expect bare_after_second_bite(20) == 0
+}
+
+test "bare ground goes to the plants that press on it, even from next door" {
+  var patch = Patch.new(10_000, [50, 0, 0])
+  patch.spread([0, 10_000, 5000], 20_000)
+  expect patch.stands.map(stand => stand.ground) == [5000, 200, 100]
+}
