@@ -1,0 +1,192 @@
+// The plants on every square, what the goats choose from them, and how they grow back.
+import arrays
+import ./grid { Side, Square, neighbor, square_count }
+import ./land { Ground, Land }
+import ./plants { Habit, Patch, Percent, Plant, Stand, leaf_per_bite, plant_count }
+
+pub type Patches = [Patch; square_count]
+
+// The percentages of grass, clover and bramble that a square starts with.
+pub table spring_cover(ground: Ground) -> [Percent; plant_count] {
+  :mixed   => [55, 25, 15]
+  :grassy  => [85, 10, 0]
+  :clovery => [30, 65, 0]
+  :brambly => [20, 5, 70]
+  :outside => [0, 0, 0]
+}
+
+pub fn in_spring(land: Land, square_area: Size) -> Patches {
+  arrays.map(
+    land.ground,
+    ground => Patch.new(if ground == :outside { 0 } else { square_area }, spring_cover(ground)),
+  )
+}
+
+// What the goats found in a day: the bites of each plant, and the squares that they came from.
+pub data Meal { bites: [Size; plant_count], grazed: List<Square> }
+
+spec fn liking(plant: Plant) -> Int {
+  match plant {
+    :bramble => 3
+    :clover => 2
+    :grass => 1
+  }
+}
+
+spec fn was_bitten(before: Patch, after: Patch, plant: Plant) -> Bool {
+  after.stand(plant).leaf < before.stand(plant).leaf
+}
+
+spec fn total_leaf(patches: [Patch], plant: Plant) -> Int {
+  patches.sum(patch => patch.stand(plant).leaf)
+}
+
+// Feeds the herd from the squares in `reachable`. Among stands of one plant, earlier squares go
+// first.
+pub fn graze(
+  edit patches: Patches,
+  reachable: [Square],
+  appetite: Size,
+  habits: [Habit; plant_count],
+) -> Meal {
+  // They stop when they're full, or when nothing is left in reach.
+  claim result.bites[0] + result.bites[1] + result.bites[2] <= appetite
+  claim if result.bites[0] + result.bites[1] + result.bites[2] < appetite {
+    every square in reachable {
+      every plant: Plant { patches[square].stand(plant).bites() == 0 }
+    }
+  }
+
+  // They leave nothing that they like better than what they ate.
+  claim every eaten: Plant {
+    every better: Plant {
+      if result.bites[Int(eaten)] > 0 and liking(better) > liking(eaten) {
+        every square in reachable { patches[square].stand(better).bites() == 0 }
+      }
+    }
+  }
+
+  // The meal is just what the pasture lost, and all of it was within reach.
+  claim every plant: Plant {
+    total_leaf(patches, plant)
+      == total_leaf(old patches, plant) - result.bites[Int(plant)] * leaf_per_bite
+  }
+
+  claim every square: Square {
+    result.grazed.has(square)
+      == (was_bitten((old patches)[square], patches[square], :grass)
+        or was_bitten((old patches)[square], patches[square], :clover)
+        or was_bitten((old patches)[square], patches[square], :bramble))
+  }
+
+  claim every square in result.grazed { reachable.has(square) }
+  claim every square: Square {
+    every plant: Plant {
+      follows_bite_rule((old patches)[square].stand(plant), patches[square].stand(plant))
+    }
+  }
+
+  var grazed = List<Square>()
+  bramble = eat(edit patches, edit grazed, :bramble, reachable, appetite, habits)
+  clover = eat(edit patches, edit grazed, :clover, reachable, appetite - bramble, habits)
+  grass = eat(edit patches, edit grazed, :grass, reachable, appetite - bramble - clover, habits)
+  Meal { bites: [grass, clover, bramble], grazed }
+}
+
+// A stand is either left alone or bitten, and it shrinks just if it's bitten while it recovers.
+spec fn follows_bite_rule(before: Stand, after: Stand) -> Bool {
+  after == before
+    or (after.leaf < before.leaf
+      and after.days_to_recover > 0
+      and if before.days_to_recover > 0 and before.ground > 0 {
+        after.ground < before.ground
+      } else {
+        after.ground == before.ground
+      })
+}
+
+fn eat(
+  edit patches: Patches,
+  edit grazed: List<Square>,
+  plant: Plant,
+  reachable: [Square],
+  hunger: Size,
+  habits: [Habit; plant_count],
+) -> Size {
+  claim result <= hunger
+  claim result == hunger or every square in reachable { patches[square].stand(plant).bites() == 0 }
+  claim every kind: Plant {
+    total_leaf(patches, kind)
+      == total_leaf(old patches, kind) - if kind == plant { result * leaf_per_bite } else { 0 }
+  }
+
+  claim every square: Square {
+    grazed.has(square)
+      == ((old grazed).has(square) or was_bitten((old patches)[square], patches[square], plant))
+  }
+
+  claim every square in grazed { (old grazed).has(square) or reachable.has(square) }
+  claim every square: Square {
+    follows_bite_rule((old patches)[square].stand(plant), patches[square].stand(plant))
+  }
+
+  claim every square: Square {
+    every other: Plant {
+      other == plant or patches[square].stand(other) == (old patches)[square].stand(other)
+    }
+  }
+
+  var eaten: Size = 0
+  for square in reachable {
+    invariant every other: Square {
+      grazed.has(other)
+        == ((old grazed).has(other) or was_bitten((old patches)[other], patches[other], plant))
+    }
+
+    invariant every other: Square {
+      follows_bite_rule((old patches)[other].stand(plant), patches[other].stand(plant))
+    }
+
+    // No stand is bitten twice in a day, since the first time either empties it or fills the herd.
+    invariant eaten == hunger or every other: Square {
+      patches[other].stand(plant) == (old patches)[other].stand(plant)
+        or patches[other].stand(plant).bites() == 0
+    }
+
+    bites = min(patches[square].stand(plant).bites(), hunger - eaten)
+    if bites > 0 {
+      patches[square].bite(plant, bites, habits[Int(plant)].recovery)
+      grazed.push_unique(square)
+      eaten += bites
+    }
+  }
+
+  eaten
+}
+
+// Lets every square spread and grow for a day. Fences don't stop plants.
+pub fn regrow(edit patches: Patches, habits: [Habit; plant_count], weather: Percent) {
+  claim every square: Square {
+    every plant: Plant {
+      patches[square].stand(plant).ground >= (old patches)[square].stand(plant).ground
+    }
+  }
+
+  // All the squares see the same evening, so their order doesn't matter.
+  evening = copy patches
+  for square in 0..square_count {
+    if evening[square].area == 0 { continue }
+    nearby = neighborhood(square)
+    pressures = arrays.map(
+      [0, 1, 2],
+      index => Size(nearby.sum(other => evening[other].stands[index].pressure(habits[index]))),
+    )
+    patches[square].spread(pressures, nearby.sum(other => evening[other].area))
+    patches[square].grow(habits, weather)
+  }
+}
+
+// A square counts for as much as its four neighbors together.
+fn neighborhood(square: Square) -> List<Square> {
+  List.filled(4, square) + Side.all.filter_map(side => neighbor(square, side))
+}

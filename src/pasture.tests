@@ -1,0 +1,42 @@
+import ./plants { acre }
+
+const habits = [Habit { growth: 50, recovery: 20 }; plant_count]
+
+// Each square offers 825 bites of grass, 375 of clover and 225 of bramble.
+fn mixed_acres() -> Patches { in_spring(Land.new(), acre) }
+
+fn meal_for(appetite: Size) -> Meal {
+  var patches = mixed_acres()
+  graze(edit patches, [5, 6], appetite, habits)
+}
+
+test "goats walk past clover and grass to reach bramble" {
+  expect meal_for(0) == Meal { bites: [0, 0, 0], grazed: [] }
+  expect meal_for(225) == Meal { bites: [0, 0, 225], grazed: [5] }
+  expect meal_for(226) == Meal { bites: [0, 0, 226], grazed: [5, 6] }
+  expect meal_for(451).bites == [0, 1, 450]
+  expect meal_for(1201).bites == [1, 750, 450]
+  expect meal_for(9999).bites == [1650, 750, 450]
+}
+
+test "bramble that's nibbled every day loses ground to clover and grass" {
+  var patches = mixed_acres()
+  for _ in 0..30 {
+    _ = graze(edit patches, [5], 1, habits)
+    regrow(edit patches, habits, 100)
+  }
+
+  (nibbled, rested) = (patches[5], patches[9])
+  expect nibbled.stand(:bramble).ground < rested.stand(:bramble).ground / 2
+  expect nibbled.stand(:clover).ground > rested.stand(:clover).ground
+  expect nibbled.stand(:grass).ground > rested.stand(:grass).ground
+}
+
+test "bramble creeps in from next door, but not onto land that isn't hers" {
+  var land = Land.new()
+  land.ground[0] = :grassy
+  land.ground[2] = :outside
+  var patches = in_spring(land, acre)
+  regrow(edit patches, habits, 100)
+  expect patches[0].stand(:bramble).ground > 0 and patches[2].stand(:bramble).ground == 0
+}
