@@ -1,0 +1,28 @@
+// The rough numbers that the smallholder enters.
+import ./plants { Habit, plant_count }
+
+pub type Goats = Int where 1 <= it <= 999
+pub type BitesPerGoat = Int where 1 <= it <= 999
+pub type Feet = Int where 10 <= it <= 999
+pub type Bales = Int where 0 <= it <= 999
+pub type Days = Int where 0 <= it <= 999
+
+pub data Numbers {
+  goats: Goats = 12,
+  bites_per_goat: BitesPerGoat = 50,
+  habits: [Habit; plant_count] = [
+    Habit { growth: 30, recovery: 21 },
+    Habit { growth: 24, recovery: 24 },
+    Habit { growth: 20, recovery: 42 },
+  ],
+  square_side: Feet = 45,
+  bale_limit: Bales = 150,
+  // With 0, the goats are only moved by hand.
+  days_between_moves: Days = 0,
+}
+
+// In square inches.
+pub fn Numbers.square_area(self) -> Size { @square_side * @square_side * 144 }
+
+// The whole herd's, in bites a day.
+pub fn Numbers.appetite(self) -> Size { @goats * @bites_per_goat }

@@ -1,0 +1,141 @@
+// One grazing season, run a day at a time. Rest counts and totals are all read from its diary.
+import ./barn { Barn }
+import ./grid { Square }
+import ./land { Land }
+import ./numbers { Numbers }
+import ./pasture { Meal, Patches }
+import ./plants { Percent, Plant }
+import ./reach
+
+pub const week_count = 30
+pub const day_count = week_count * 7
+
+// Each spell lasts five weeks. Its weather is the share of the entered growth rates that it allows.
+pub table Spell | title: Str     | weather: Percent {
+  early_spring  | "early spring" | 80
+  late_spring   | "spring flush" | 100
+  early_summer  | "early summer" | 85
+  high_summer   | "summer slump" | 55
+  early_autumn  | "autumn rains" | 70
+  late_autumn   | "late autumn"  | 40
+}
+
+// Days are counted from 0.
+pub fn spell_on(day: Size) -> Spell {
+  require day < day_count
+
+  Spell.all[day * Spell.all.size / day_count]
+}
+
+// A page of the diary. Amounts are in bites.
+pub type Day {
+  pub readonly appetite: Size,
+  pub readonly meal: Meal,
+  pub readonly hay: Size,
+  pub readonly shortfall: Size,
+}
+  // The appetite is exactly accounted for.
+  claim @appetite == @meal.bites[0] + @meal.bites[1] + @meal.bites[2] + @hay + @shortfall
+
+pub fn Day.grazed(self, paddock: [Square]) -> Bool {
+  @meal.grazed.any(square => paddock.has(square))
+}
+
+pub type Season {
+  pub readonly patches: Patches,
+  pub readonly herd: Square,
+  pub readonly barn: Barn,
+  pub readonly diary: List<Day>,
+}
+  claim @diary.size <= day_count
+  // The hay that has left the barn is the hay that the diary says they ate.
+  claim @barn.bites_fed == @diary.sum(day => day.hay)
+
+pub fn Season.new(land: Land, numbers: Numbers, herd: Square) -> Season {
+  claim result.herd == herd and result.diary.is_empty()
+
+  Season {
+    patches: pasture.in_spring(land, numbers.square_area()),
+    herd,
+    barn: Barn.new(),
+    diary: [],
+  }
+}
+
+pub fn Season.has_begun(self) -> Bool { not @diary.is_empty() }
+
+pub fn Season.is_over(self) -> Bool { @diary.size == day_count }
+
+pub fn Season.run_day(edit self, land: Land, numbers: Numbers) {
+  require not @is_over()
+  claim @diary.size == old @diary.size + 1 and @diary[..@diary.size - 1] == old @diary
+  claim @diary.last() is some(today) and today.appetite == numbers.goats * numbers.bites_per_goat
+
+  // The goats eat and sleep within their reach.
+  claim reach.walk(land, :as_set, old @herd).has(@herd)
+  claim @diary.last() is some(today)
+    and every square in today.meal.grazed { reach.walk(land, :as_set, old @herd).has(square) }
+
+  // They only go short when there's no hay to be had.
+  claim @diary.last() is some(today)
+    and if today.shortfall > 0 {
+      @barn.bites_left() == 0 and @barn.bales_bought >= numbers.bale_limit
+    }
+
+  claim @barn.bales_bought <= max(old @barn.bales_bought, numbers.bale_limit)
+
+  // Neither a square that's resting nor a plant that has recovered loses ground.
+  claim @diary.last() is some(today) and every square: Square {
+    every plant: Plant {
+      if @patches[square].stand(plant).ground < (old @patches)[square].stand(plant).ground {
+        today.meal.grazed.has(square) and (old @patches)[square].stand(plant).days_to_recover > 0
+      }
+    }
+  }
+
+  appetite = numbers.appetite()
+  meal = pasture.graze(edit @patches, reach.walk(land, :as_set, @herd), appetite, numbers.habits)
+  hunger = appetite - meal.bites[0] - meal.bites[1] - meal.bites[2]
+  hay = @barn.feed(hunger, numbers.bale_limit)
+  pasture.regrow(edit @patches, numbers.habits, spell_on(@diary.size).weather)
+  if meal.grazed.last() is some(square) { @herd = square }
+  @diary.push(Day { appetite, meal, hay, shortfall: hunger - hay })
+}
+
+// Leads the herd there, through any gates, and leaves each gate as it was. Returns false if there's
+// no such way.
+pub fn Season.lead_herd(edit self, land: Land, to: Square) -> Bool {
+  claim result == reach.walk(land, :all_open, old @herd).has(to)
+  claim identical(self, Season { ..old self, herd: if result { to } else { old @herd } })
+
+  if not reach.walk(land, :all_open, @herd).has(to) { return false }
+  @herd = to
+  true
+}
+
+// The days since the paddock was last grazed, or since the season began.
+pub fn rest_count(diary: [Day], paddock: [Square]) -> Size {
+  claim result == days_rested(diary, paddock)
+
+  var rest: Size = 0
+  for at, day in diary {
+    invariant rest == days_rested(diary[..at], paddock)
+
+    rest = if day.grazed(paddock) { 0 } else { rest + 1 }
+  }
+
+  rest
+}
+
+// SPEC.md's rule: the count restarts on any day that the paddock is grazed.
+spec fn days_rested(diary: [Day], paddock: [Square]) -> Int {
+  // So a count of 20 is never shown for a paddock that was bitten in the last 20 days.
+  claim 0 <= result <= diary.size
+  claim every at in diary.size - result..diary.size {
+    every square in paddock { not diary[at].meal.grazed.has(square) }
+  }
+
+  today = diary.last() else return 0
+  if any square in paddock { today.meal.grazed.has(square) } { return 0 }
+  days_rested(diary[..diary.size - 1], paddock) + 1
+}

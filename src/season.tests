@@ -1,0 +1,88 @@
+import ./grid { Side }
+import ./land { Barrier, Ground }
+
+// Square 0 is a pen, with a gate to the rest of the land.
+fn with_pen(gate: Barrier) -> Land {
+  var land = Land.new()
+  land.build(0, :east, gate)
+  land.build(0, :south, :fence)
+  land
+}
+
+test "penned goats eat what's there, then hay, and then go short" {
+  (land, numbers) = (with_pen(:closed_gate), Numbers { bale_limit: 1 })
+  var season = Season.new(land, numbers, 0)
+  season.run_day(land, numbers)
+  meal = Meal { bites: [38, 17, 10], grazed: [0] }
+  expect season.diary == [Day { appetite: 600, meal, hay: 500, shortfall: 35 }]
+}
+
+test "a rest count climbs behind a closed gate, and restarts when the goats get in" {
+  numbers = Numbers { goats: 999 }
+  var season = Season.new(with_pen(:closed_gate), numbers, 1), counts = List<Int>()
+  for gate in [Barrier.closed_gate, :closed_gate, :open_gate, :closed_gate] {
+    season.run_day(with_pen(gate), numbers)
+    counts.push(rest_count(season.diary, [0]))
+  }
+
+  expect counts == [1, 2, 0, 1]
+}
+
+test "the herd can be led through a closed gate, but not over a fence" {
+  var season = Season.new(Land.new(), Numbers {}, 0)
+  expect not season.lead_herd(with_pen(:fence), 50) and season.herd == 0
+  expect season.lead_herd(with_pen(:closed_gate), 50) and season.herd == 50
+}
+
+test "the largest and smallest numbers last a whole season" {
+  habit = plants.Habit { growth: each(0, 999), recovery: each(1, 999) }
+  herd = each(1, 999)
+  numbers = Numbers {
+    goats: herd,
+    bites_per_goat: herd,
+    habits: [habit; 3],
+    square_side: each(10, 999),
+  }
+
+  var season = Season.new(Land.new(), numbers, 0)
+  while not season.is_over() { season.run_day(Land.new(), numbers) }
+  expect season.diary.sum(day => day.appetite) == herd * herd * 210
+}
+
+// SPEC.md's rule for a day's feed, worked out from the morning's totals. It returns the bites of
+// bramble, clover, grass and hay, and then the shortfall.
+fn plain_ration(season: Season, reachable: [Square], numbers: Numbers) -> List<Int> {
+  var supplies = List<Int>(), ration = List<Int>()
+  for plant in [Plant.bramble, :clover, :grass] {
+    supplies.push(reachable.sum(square => season.patches[square].stand(plant).bites()))
+  }
+
+  supplies.push(numbers.bale_limit * 500 - season.diary.sum(day => day.hay))
+
+  var hunger = numbers.goats * numbers.bites_per_goat
+  for supply in supplies {
+    ration.push(min(supply, hunger))
+    hunger -= min(supply, hunger)
+  }
+
+  ration + [hunger]
+}
+
+test "each day's feed matches a plain model, as fences move" (
+  numbers: Numbers,
+  painted: List<(Square, Ground)>,
+  changes: List<(Square, Side, Barrier)>,
+  herd: Square,
+) {
+  var land = Land.new()
+  for (square, ground) in painted { land.ground[square] = ground }
+  var season = Season.new(land, numbers, herd)
+  for (square, side, barrier) in changes.first_items(day_count) {
+    if land.across(square, side) is not none { land.build_run(square, side, barrier) }
+    expected = plain_ration(season, reach.walk(land, :as_set, season.herd), numbers)
+    season.run_day(land, numbers)
+    day = season.diary[season.diary.size - 1]
+    [grass, clover, bramble] = day.meal.bites
+    expect expected == [bramble, clover, grass, day.hay, day.shortfall]
+  }
+}
