@@ -11,9 +11,9 @@ pub data Numbers {
   goats: Goats = 12,
   bites_per_goat: BitesPerGoat = 50,
   habits: [Habit; plant_count] = [
-    Habit { growth: 30, recovery: 21 },
-    Habit { growth: 24, recovery: 24 },
-    Habit { growth: 20, recovery: 42 },
+    Habit { growth: 40, recovery: 18 },
+    Habit { growth: 30, recovery: 26 },
+    Habit { growth: 25, recovery: 50 },
   ],
   square_side: Feet = 45,
   bale_limit: Bales = 150,

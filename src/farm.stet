@@ -1,0 +1,128 @@
+// The land, the numbers and the season together, and what the smallholder can do to them.
+import ./grid { Side, Square }
+import ./land { Barrier, Ground, Land }
+import ./numbers { Numbers }
+import ./reach
+import ./season { Season }
+
+pub table Refusal  | message: Str {
+  season_has_begun | "That can only change before a season begins. Press n for a new one."
+  season_is_over   | "The season is over. Press n to try another routine."
+  goats_are_there  | "The goats are standing there. Move them first, with m."
+  boundary         | "The boundary is always fenced."
+  no_way_there     | "No gates lead there from where the goats are."
+  not_your_land    | "That isn't part of your pasture."
+  no_gate          | "There's no such gate."
+}
+
+pub type Farm {
+  pub readonly land: Land,
+  pub readonly numbers: Numbers,
+  pub readonly season: Season,
+  // Where the herd starts each season.
+  turnout: Square,
+  days_since_move: Size = 0,
+}
+
+pub fn Farm.new(take land: Land, numbers: Numbers, herd: Square) -> Farm {
+  require land.has(herd)
+
+  Farm { season: Season.new(land, numbers, herd), land, numbers, turnout: herd }
+}
+
+// Goes back to spring. The fences, gates and numbers stay as they are now.
+pub fn Farm.restart(edit self) { self = Farm.new(@land, @numbers, @turnout) }
+
+pub fn Farm.paint(edit self, squares: [Square], ground: Ground) {
+  if @season.has_begun() { fail Refusal.season_has_begun }
+  if ground == :outside and squares.has(@turnout) { fail Refusal.goats_are_there }
+  for square in squares { @land.ground[square] = ground }
+  @restart()
+}
+
+pub fn Farm.clear_sketch(edit self) {
+  if @season.has_begun() { fail Refusal.season_has_begun }
+  @land = Land.new()
+  @restart()
+}
+
+// A finished season's record is read from the farm, so nothing may change under it.
+fn Farm.refuse_if_over(self) {
+  if @season.is_over() { fail Refusal.season_is_over }
+}
+
+pub fn Farm.set_numbers(edit self, numbers: Numbers) {
+  @refuse_if_over()
+  if @season.has_begun() and numbers.square_side != @numbers.square_side {
+    fail Refusal.season_has_begun
+  }
+
+  @numbers = numbers
+  if not @season.has_begun() { @restart() }
+}
+
+fn Farm.barrier_to_change(self, square: Square, side: Side) -> Barrier {
+  @refuse_if_over()
+  if not @land.has(square) { fail Refusal.not_your_land }
+  if @land.across(square, side) is none { fail Refusal.boundary }
+  @land.barrier(square, side)
+}
+
+// Turns a gap into a fence, a fence into a closed gate, and a gate into a gap.
+pub fn Farm.cycle_barrier(edit self, square: Square, side: Side) {
+  next: Barrier = match @barrier_to_change(square, side) {
+    :clear => :fence
+    :fence => :closed_gate
+    :closed_gate | :open_gate => :clear
+  }
+
+  @land.build(square, side, next)
+}
+
+// Puts up a whole run of fence, or takes down the one that's there.
+pub fn Farm.toggle_run(edit self, square: Square, side: Side) {
+  is_clear = @barrier_to_change(square, side) == :clear
+  @land.build_run(square, side, if is_clear { :fence } else { :clear })
+}
+
+pub fn Farm.swing_gate(edit self, square: Square, side: Side) {
+  swung: Barrier = match @barrier_to_change(square, side) {
+    :closed_gate => :open_gate
+    :open_gate => :closed_gate
+    :clear | :fence => fail Refusal.no_gate
+  }
+
+  @land.build(square, side, swung)
+}
+
+// Before the season the goats can be put anywhere. After that they have to walk.
+pub fn Farm.move_herd(edit self, to: Square) {
+  @refuse_if_over()
+  if not @land.has(to) { fail Refusal.not_your_land }
+  if @season.has_begun() {
+    if not @season.lead_herd(@land, to) { fail Refusal.no_way_there }
+    @days_since_move = 0
+  } else {
+    @turnout = to
+    @restart()
+  }
+}
+
+// Where the routine takes the herd next. Paddocks with an open gate between them are one stop.
+fn Farm.next_stop(self) -> Square {
+  on_foot = reach.walk(@land, :all_open, @season.herd)
+  stops = reach.enclosures(@land, :as_set).filter(stop => on_foot.has(stop[0]))
+  current = stops.find_where(stop => stop.has(@season.herd)) else panic("the herd is on the land")
+  stops[(current + 1) % stops.size][0]
+}
+
+// Stops early at the end of the season.
+pub fn Farm.run_days(edit self, count: Size) {
+  @refuse_if_over()
+  for _ in 0..count {
+    if 0 < @numbers.days_between_moves <= @days_since_move { @move_herd(@next_stop()) }
+    @season.run_day(@land, @numbers)
+    @days_since_move += 1
+    if @season.is_over() { return }
+  }
+}

@@ -1,0 +1,88 @@
+import ./plants { Plant }
+import ./sample
+import ./season { day_count, rest_count }
+
+fn moved_every(days: numbers.Days) -> Farm {
+  var farm = sample.smallholding()
+  farm.set_numbers(Numbers { days_between_moves: days })
+  farm
+}
+
+fn rest_counts(farm: Farm) -> List<Int> {
+  reach.paddocks(farm.land).map(paddock => rest_count(farm.season.diary, paddock.squares))
+}
+
+test "the routine visits each paddock in turn, and comes round again" {
+  var farm = moved_every(2)
+  farm.run_days(12)
+  expect rest_counts(farm) == [10, 8, 6, 4, 2, 0]
+  farm.run_days(1)
+  expect rest_counts(farm) == [0, 9, 7, 5, 3, 1]
+}
+
+test "the routine skips a paddock that has no gate" {
+  var farm = moved_every(1)
+  for square in [15, 19] {
+    for _ in 0..2 { farm.cycle_barrier(square, :east) }
+  }
+
+  farm.run_days(2)
+  expect rest_counts(farm) == [1, 2, 0, 2, 2, 2]
+}
+
+test "goats cross a paddock to reach bramble, and its rest isn't disturbed" {
+  var farm = sample.smallholding()
+  for paddock in reach.paddocks(farm.land)[..2] { farm.paint(paddock.squares, :grassy) }
+  farm.set_numbers(Numbers { goats: 2 })  // Few enough that the bramble fills them.
+  farm.swing_gate(15, :east)
+  farm.swing_gate(19, :east)
+  farm.run_days(1)
+  expect rest_counts(farm) == [1, 1, 0, 1, 1, 1]
+}
+
+test "joined paddocks have the shorter rest, and get their own back when they're divided" {
+  var farm = sample.smallholding()
+  farm.run_days(1)
+  farm.toggle_run(15, :east)
+  expect rest_counts(farm) == [0, 1, 1, 1, 1]
+  farm.toggle_run(15, :east)
+  expect rest_counts(farm) == [0, 1, 1, 1, 1, 1]
+}
+
+test "the goats can't be left off the land" {
+  var farm = sample.smallholding()
+  expect farm.paint([26], :outside) fails :goats_are_there
+  expect farm.move_herd(0) fails :not_your_land
+  expect farm.cycle_barrier(2, :west) fails :boundary
+}
+
+test "the ground is fixed once the season begins, and everything is once it ends" {
+  var farm = sample.smallholding()
+  farm.run_days(1)
+  expect farm.paint([30], :grassy) fails :season_has_begun
+  expect farm.clear_sketch() fails :season_has_begun
+  expect farm.set_numbers(Numbers { square_side: 99 }) fails :season_has_begun
+  farm.run_days(day_count)
+  expect farm.run_days(1) fails :season_is_over
+  expect farm.swing_gate(15, :east) fails :season_is_over
+  farm.restart()
+  expect farm == sample.smallholding()
+}
+
+fn final_cover(take farm: Farm) -> List<Int> {
+  farm.run_days(day_count)
+  area = farm.season.patches.sum(patch => patch.area)
+  Plant.all.map(plant => farm.season.patches.sum(patch => patch.stand(plant).ground) * 100 / area)
+}
+
+// The sample starts as 49% grass, 25% clover and 19% bramble.
+test "with every gate open, grass takes over from the favorites" {
+  var farm = sample.smallholding()
+  for (square, side) in farm.land.gates() { farm.swing_gate(square, side) }
+  expect final_cover(farm) == [92, 2, 2]
+}
+
+test "a steady rotation keeps the mix, and a hurried one bares the ground" {
+  expect final_cover(moved_every(5)) == [55, 26, 16]
+  expect final_cover(moved_every(1)) == [33, 8, 5]
+}
