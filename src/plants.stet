@@ -52,6 +52,9 @@ pub fn Stand.bites(self) -> Size {
   if @leaf < leaf_on(@ground, shortest_to_bite) { 0 } else { @leaf / leaf_per_bite }
 }
 
+// It looks eaten down until it's back to two thirds of its height in spring.
+pub fn Stand.is_cropped(self) -> Bool { @leaf < leaf_on(@ground, spring_leaf * 2 / 3) }
+
 // How much of its recovery is still to do. It can have more days to go than a whole recovery takes,
 // if that was shortened after the bite.
 fn Stand.weakness(self, recovery: RecoveryDays) -> Percent {
