@@ -1,6 +1,7 @@
 // The colors and marks that the screens share. The marks alone are enough without color.
-import extra/tui { Color, Style }
-import ./plants { Plant }
+import extra/tui { Color, Run, Style }
+import ./plants { Plant, plant_count }
+import ./survey { Cover }
 
 pub const plain = Style {}
 pub const heading = Style { bold: true }
@@ -26,3 +27,13 @@ table plant_color(plant: Plant) -> Color {
 }
 
 pub fn plant_style(plant: Plant) -> Style { Style { color: plant_color(plant) } }
+
+pub fn cover_bar(cover: Cover, width: Size) -> List<Run> {
+  widths = cover.shares(width)
+  runs = Plant.all.map(plant => Run {
+    text: plant_mark(plant).repeat(widths[Int(plant)]),
+    style: plant_style(plant),
+  })
+
+  runs + [Run { text: bare_mark.repeat(widths[plant_count]), style: bare }]
+}

@@ -1,6 +1,7 @@
 // What the screen shows, and what each key does.
 import extra/term_ui as ui
 import ./app { App }
+import ./gauges
 import ./grid { Side }
 import ./map
 import ./palette
@@ -33,8 +34,9 @@ fn date(season: Season) -> Text {
 }
 
 fn grazing_page(edit app: App) {
-  ui.canvas((edit frame) => map.draw(edit frame, app.farm, app.cursor))
-  ui.label(app.notice, style: palette.alarm)
+  map_and_paddocks(app)
+  gauges.show_ration(app.farm)
+  status_line(app, gauges.advice(app.farm))
 
   map_keys(edit app)
   if ui.is_pressed(:char(' ')) { app.is_running = not app.is_running }
@@ -42,6 +44,17 @@ fn grazing_page(edit app: App) {
   if ui.is_pressed(:enter) { app.run_days(7) }
   if ui.is_pressed(:char('e')) { app.run_days(day_count) }
   if app.is_running and ui.every("day", time_per_day) { app.run_days(1) }
+}
+
+fn map_and_paddocks(app: App) {
+  ui.row(height: :fixed(map.height), gap: 1, () => {
+    ui.canvas(width: :fixed(map.width), (edit frame) => map.draw(edit frame, app.farm, app.cursor))
+    ui.column(width: :fill, () => gauges.show_paddocks(app.farm, app.cursor))
+  })
+}
+
+fn status_line(app: App, usual: Str) {
+  if app.notice.is_empty() { ui.label(usual) } else { ui.label(app.notice, style: palette.alarm) }
 }
 
 fn map_keys(edit app: App) {

@@ -78,3 +78,18 @@ test "no keys leave the goats off the land" (choices: List<u8>) {
     expect app.farm.land.has(app.farm.season.herd)
   }
 }
+
+test "the day's appetite is shown as a sum" {
+  expect screen_after(".")
+    .contains("60.0 lb = 12.0 bramble + 20.4 clover + 27.6 grass + 0.0 hay + 0.0 short")
+  penned = screen_after("wasd.")
+  expect penned.contains("60.0 lb = 1.0 bramble + 1.7 clover + 3.8 grass + 53.5 hay + 0.0 short")
+  expect penned.contains("Eaten out! Open a gate or move the goats. 2 bales bought.")
+}
+
+test "the list shows each paddock's rest, and the roots of the one at the cursor" {
+  screen = screen_after(".{right}{right}m..{left}")
+  expect screen.contains(" A   0.56   2d") and screen.contains("*B   0.74   0d")
+  expect screen.contains(" C   0.74   3d")
+  expect screen.lines().any(line => line.contains("Bramble") and line.contains("47d"))
+}

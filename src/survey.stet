@@ -1,0 +1,53 @@
+// Adds up the plants on a paddock, or on the whole farm.
+import ./grid { Square }
+import ./pasture { Patches }
+import ./plants { Patch, Plant, plant_count }
+
+// The ground under each plant, and then the bare ground.
+pub data Cover { grounds: [Size; plant_count + 1] }
+
+pub fn Cover.of(patches: [Patch]) -> Cover {
+  var grounds: [Size; plant_count + 1] = [0; plant_count + 1]
+  for patch in patches {
+    for index, stand in patch.stands { grounds[index] += stand.ground }
+    grounds[plant_count] += patch.bare
+  }
+
+  Cover { grounds }
+}
+
+pub fn Cover.area(self) -> Size { @grounds.sum() }
+
+// Divides `whole` in the same proportions. Rounding the running total makes the shares add up.
+pub fn Cover.shares(self, whole: Size) -> List<Size> {
+  require @area() > 0
+
+  var shares = List<Size>(), covered = 0
+  for ground in @grounds {
+    covered += ground
+    shares.push((covered * whole + @area() / 2) / @area() - shares.sum())
+  }
+
+  shares
+}
+
+pub fn patches_in(patches: Patches, squares: [Square]) -> List<Patch> {
+  squares.map(square => patches[square])
+}
+
+pub fn bites_of(patches: [Patch], plant: Plant) -> Size {
+  patches.sum(patch => patch.stand(plant).bites())
+}
+
+// The days until the last of this plant's roots have recovered.
+pub fn days_to_recover(patches: [Patch], plant: Plant) -> Size {
+  patches.map(patch => patch.stand(plant).days_to_recover).max() else 0
+}
+
+test "percentages add up to 100, and each is within one of the truth" (a: u32, b: u32, c: u32) {
+  cover = Cover { grounds: [Size(a), Size(b), Size(c), 1] }
+  expect cover.shares(100).sum() == 100
+  for index, share in cover.shares(100) {
+    expect (share * cover.area() - cover.grounds[index] * 100).abs() < cover.area()
+  }
+}
