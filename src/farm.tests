@@ -84,5 +84,5 @@ test "with every gate open, grass takes over from the favorites" {
 
 test "a steady rotation keeps the mix, and a hurried one bares the ground" {
   expect final_cover(moved_every(5)) == [55, 26, 16]
-  expect final_cover(moved_every(1)) == [33, 8, 5]
+  expect final_cover(moved_every(1)) == [47, 7, 4]
 }

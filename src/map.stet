@@ -45,7 +45,8 @@ fn corner(square: Square) -> (Int, Int) { (square % columns * pitch_x, square / 
 fn draw_plants(edit frame: Frame, square: Square, patch: Patch) {
   (left, top) = corner(square)
   for y in top..top + pitch_y {
-    for x in left..left + pitch_x {
+    // Every other character is left blank, so that fences and goats stand out.
+    for x in left + (y + 1) % 2..left + pitch_x by 2 {
       if plant_at(patch, patch.area * scatter(x, y) / 1000) is some(plant) {
         mark = if patch.stand(plant).is_cropped() {
           palette.bitten_mark
@@ -63,7 +64,7 @@ fn draw_plants(edit frame: Frame, square: Square, patch: Patch) {
 
 // Gives each character a fixed number below 1000, spread evenly over any small area, so that the
 // picture changes only where the cover does.
-fn scatter(x: Int, y: Int) -> Int { (x * 755 + y * 570 + y * y * 37) % 1000 }
+fn scatter(x: Int, y: Int) -> Int { (x / 2 * 618 + y * 755 + y * y * 37) % 1000 }
 
 // Lays the patch's plants end to end, with its bare ground last, and returns what's at that point.
 fn plant_at(patch: Patch, point: Int) -> Plant? {

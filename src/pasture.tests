@@ -3,10 +3,10 @@ import ./plants { acre }
 const habits = [Habit { growth: 50, recovery: 20 }; plant_count]
 
 // Each square offers 825 bites of grass, 375 of clover and 225 of bramble.
-fn mixed_acres() -> Patches { in_spring(Land.new(), acre) }
+fn mixed_pasture() -> Patches { in_spring(Land.new(), acre / 3) }
 
 fn meal_for(appetite: Size) -> Meal {
-  var patches = mixed_acres()
+  var patches = mixed_pasture()
   graze(edit patches, [5, 6], appetite, habits)
 }
 
@@ -20,7 +20,7 @@ test "goats walk past clover and grass to reach bramble" {
 }
 
 test "bramble that's nibbled every day loses ground to clover and grass" {
-  var patches = mixed_acres()
+  var patches = mixed_pasture()
   for _ in 0..30 {
     _ = graze(edit patches, [5], 1, habits)
     regrow(edit patches, habits, 100)

@@ -18,7 +18,8 @@ pub const leaf_per_bite = leaf_per_pound / bites_per_pound
 pub const acre = 43_560 * 144
 
 // These are in pounds for each acre that the plant covers.
-const spring_leaf = 150
+const spring_leaf = 450
+const cropped_leaf = 150
 const shortest_to_bite = 40
 const tallest = 1500
 
@@ -52,8 +53,8 @@ pub fn Stand.bites(self) -> Size {
   if @leaf < leaf_on(@ground, shortest_to_bite) { 0 } else { @leaf / leaf_per_bite }
 }
 
-// It looks eaten down until it's back to two thirds of its height in spring.
-pub fn Stand.is_cropped(self) -> Bool { @leaf < leaf_on(@ground, spring_leaf * 2 / 3) }
+// Says whether it looks eaten down.
+pub fn Stand.is_cropped(self) -> Bool { @leaf < leaf_on(@ground, cropped_leaf) }
 
 // How much of its recovery is still to do. It can have more days to go than a whole recovery takes,
 // if that was shortened after the bite.

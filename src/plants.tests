@@ -17,14 +17,14 @@ fn bare_after_second_bite(days_between: Int) -> Int {
 test "a rested acre grows at the rate that was entered, until it's fully grown" {
   var patch = grass_acre()
   rest(edit patch, 2)
-  expect patch.stand(:grass).bites() == (150 + 2 * 50) * bites_per_pound
+  expect patch.stand(:grass).bites() == (450 + 2 * 50) * bites_per_pound
   rest(edit patch, 100)
   expect patch.stand(:grass).bites() == 1500 * bites_per_pound
 }
 
 test "a plant that was eaten down regrows slowly, and is too short to bite at first" {
   var patch = grass_acre()
-  patch.bite(:grass, 1500, habit.recovery)
+  patch.bite(:grass, 4500, habit.recovery)
   rest(edit patch, 1)
   expect patch.stand(:grass).leaf == 15 * leaf_per_pound and patch.stand(:grass).bites() == 0
   rest(edit patch, 2)

@@ -10,11 +10,11 @@ fn with_pen(gate: Barrier) -> Land {
 }
 
 test "penned goats eat what's there, then hay, and then go short" {
-  (land, numbers) = (with_pen(:closed_gate), Numbers { bale_limit: 1 })
+  (land, numbers) = (with_pen(:closed_gate), Numbers { goats: 15, bale_limit: 1 })
   var season = Season.new(land, numbers, 0)
   season.run_day(land, numbers)
-  meal = Meal { bites: [38, 17, 10], grazed: [0] }
-  expect season.diary == [Day { appetite: 600, meal, hay: 500, shortfall: 35 }]
+  meal = Meal { bites: [115, 52, 31], grazed: [0] }
+  expect season.diary == [Day { appetite: 750, meal, hay: 500, shortfall: 52 }]
 }
 
 test "a rest count climbs behind a closed gate, and restarts when the goats get in" {

@@ -81,10 +81,10 @@ test "no keys leave the goats off the land" (choices: List<u8>) {
 
 test "the day's appetite is shown as a sum" {
   expect screen_after(".")
-    .contains("60.0 lb = 12.0 bramble + 20.4 clover + 27.6 grass + 0.0 hay + 0.0 short")
+    .contains("60.0 lb = 37.2 bramble + 22.8 clover + 0.0 grass + 0.0 hay + 0.0 short")
   penned = screen_after("wasd.")
-  expect penned.contains("60.0 lb = 1.0 bramble + 1.7 clover + 3.8 grass + 53.5 hay + 0.0 short")
-  expect penned.contains("Eaten out! Open a gate or move the goats. 2 bales bought.")
+  expect penned.contains("60.0 lb = 3.1 bramble + 5.2 clover + 11.5 grass + 40.2 hay + 0.0 short")
+  expect penned.contains("Eaten out! Open a gate or move the goats. 1 bale bought.")
 }
 
 test "the list shows each paddock's rest, and the roots of the one at the cursor" {
