@@ -1,11 +1,23 @@
 // The state of the interface. It knows nothing of the terminal.
 import ./farm { Farm, Refusal }
 import ./grid { Side, Square, neighbor }
+import ./land { Ground }
+import ./reach
 import ./sample
+
+pub table Page | title: Str {
+  sketch       | "Sketch"
+  graze        | "Graze"
+}
+
+// Help, or a question that's asked before work is thrown away.
+pub type Dialog = help | restart | clear_sketch | quit
 
 pub data App {
   farm: Farm,
   cursor: Square,
+  page: Page = :graze,
+  dialog: Dialog? = none,
   is_running: Bool = false,
   // Why the last key did nothing, if it was refused.
   notice: Text = "",
@@ -19,6 +31,30 @@ pub fn App.new() -> App {
 // Does something to the farm at the cursor, and shows the reason if that's refused.
 pub fn App.attempt(edit self, action: fn(edit Farm, Square) fails Refusal) {
   action(edit @farm, @cursor) catch refusal { @notice = refusal.message }
+}
+
+pub fn App.turn_page(edit self, step: Int) {
+  @page = Page.all[(Int(@page) + step).floor_mod(Page.all.size)]
+  @is_running = false
+}
+
+pub fn App.open(edit self, dialog: Dialog) {
+  @dialog = dialog
+  @is_running = false
+}
+
+pub fn App.paint_paddock(edit self, ground: Ground) {
+  @attempt((edit farm, square) => farm.paint(reach.walk(farm.land, :all_closed, square), ground))
+}
+
+// A season that's under way is only dropped after a question.
+pub fn App.ask_to_restart(edit self) {
+  if @farm.season.has_begun() and not @farm.season.is_over() { @open(:restart) } else { @restart() }
+}
+
+pub fn App.restart(edit self) {
+  @farm.restart()
+  @is_running = false
 }
 
 pub fn App.move_cursor(edit self, side: Side) {

@@ -90,9 +90,17 @@ pub fn show_ration(farm: Farm) {
   ui.styled_text(runs)
 }
 
+pub fn land_summary(farm: Farm) -> Text {
+  side = farm.numbers.square_side
+  area = acres(Cover.of(farm.season.patches).area())
+  fence = (farm.land.cross_fences().size * side).with_commas()
+  "{area} acres in squares of {side} ft, with {fence} ft of cross fence."
+}
+
 // The one thing about the last day that most needs attention.
 pub fn advice(farm: Farm) -> Text {
-  day = farm.season.diary.last() else return "Press Space to turn the goats out."
+  day = farm.season.diary.last()
+    else return "Press Space to turn the goats out, Tab for other pages, or ? for help."
   bought = "{farm.season.barn.bales_bought.with_noun("bale", "bales")} bought"
   if farm.season.is_over() { return "The season is over, with {bought}." }
   if day.shortfall > 0 {

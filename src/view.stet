@@ -1,13 +1,18 @@
 // What the screen shows, and what each key does.
 import extra/term_ui as ui
-import ./app { App }
+import extra/tui { Run }
+import ./app { App, Dialog, Page }
 import ./gauges
 import ./grid { Side }
+import ./help
+import ./land { Ground }
 import ./map
 import ./palette
 import ./season { Season, day_count, spell_on, week_count }
 
 const time_per_day = 400ms
+const full_width = 80
+const full_height = 24
 
 pub fn show(edit app: App) {
   ui.intercept_keys(_ => {
@@ -15,14 +20,64 @@ pub fn show(edit app: App) {
     false
   })
 
-  header(app)
-  grazing_page(edit app)
-  if ui.is_pressed(:char('q')) { ui.quit() }
+  ui.with_size((columns, rows) => {
+    if columns < full_width or rows < full_height {
+      ui.label("Needs {full_width} by {full_height} to show it all.", style: palette.alarm)
+    }
+
+    header(app)
+    match app.page {
+      :sketch => sketch_page(edit app)
+      :graze => grazing_page(edit app)
+    }
+
+    help.show_keys([("Tab", "next page"), ("n", "new season"), ("?", "help"), ("q", "quit")])
+  })
+
+  if ui.is_pressed(:tab) { app.turn_page(1) }
+  if ui.is_pressed(:tab, mods: :shift) { app.turn_page(-1) }
+  if ui.is_pressed(:char('n')) { app.ask_to_restart() }
+  if ui.is_pressed(:char('?')) { app.open(:help) }
+  if ui.is_pressed(:char('q')) { app.open(:quit) }
+  if app.dialog is some(dialog) { show_dialog(edit app, dialog) }
+}
+
+fn show_dialog(edit app: App, dialog: Dialog) {
+  match dialog {
+    :help => ui.dialog("help", "Help (Esc closes this)", width: :fixed(76), () => {
+      ui.text(help.guide)
+      if ui.is_pressed(:escape) or ui.is_pressed(:char('?')) or ui.is_pressed(:char('q')) {
+        app.dialog = none
+      }
+    })
+    :restart => if confirms(edit app, "Drop this season, and go back to spring?") { app.restart() }
+    :clear_sketch => if confirms(edit app, "Clear the sketch, with all of its fences?") {
+      app.attempt((edit farm, _) => farm.clear_sketch())
+    }
+    :quit => if confirms(edit app, "Quit? Your sketch isn't saved.") { ui.quit() }
+  }
+}
+
+fn confirms(edit app: App, question: Str) -> Bool {
+  var is_confirmed = false
+  ui.dialog("question", question, () => {
+    help.show_keys([("y", "yes"), ("n", "no")])
+    is_confirmed = ui.is_pressed(:char('y'))
+    if is_confirmed or ui.is_pressed(:char('n')) or ui.is_pressed(:escape) { app.dialog = none }
+  })
+
+  is_confirmed
 }
 
 fn header(app: App) {
-  ui.row(gap: 1, () => {
+  tabs = Page.all.map(page => Run {
+    text: " {page.title} ",
+    style: if page == app.page { palette.selected } else { palette.muted },
+  })
+
+  ui.row(() => {
     ui.label("Goats on Rotation", style: palette.heading)
+    ui.styled_text(tabs, wraps: false)
     ui.label(date(app.farm.season), align: :right, width: :fill)
   })
 }
@@ -33,12 +88,48 @@ fn date(season: Season) -> Text {
   "Week {day / 7 + 1}/{week_count}, day {day % 7 + 1}, {spell_on(day).title}"
 }
 
+fn sketch_page(edit app: App) {
+  map_and_paddocks(app)
+  ui.label(gauges.land_summary(app.farm))
+  status_line(app, "Paint what grows on each square. A capital letter paints its whole paddock.")
+  ui.spacer()
+  help.show_keys([
+    ("g", "grassy"),
+    ("c", "clovery"),
+    ("b", "brambly"),
+    ("v", "varied"),
+    ("x", "not pasture"),
+    ("z", "clear all"),
+  ])
+  map_keys(edit app)
+
+  for (ground, one, all) in [
+    (Ground.grassy, 'g', 'G'),
+    (:clovery, 'c', 'C'),
+    (:brambly, 'b', 'B'),
+    (:mixed, 'v', 'V'),
+  ] {
+    if ui.is_pressed(:char(one)) { app.attempt((edit farm, at) => farm.paint([at], ground)) }
+    if ui.is_pressed(:char(all)) { app.paint_paddock(ground) }
+  }
+
+  if ui.is_pressed(:char('x')) { app.attempt((edit farm, at) => farm.paint([at], :outside)) }
+  if ui.is_pressed(:char('z')) { app.open(:clear_sketch) }
+}
+
 fn grazing_page(edit app: App) {
   map_and_paddocks(app)
   gauges.show_ration(app.farm)
   status_line(app, gauges.advice(app.farm))
-
+  ui.spacer()
+  help.show_keys([
+    ("Space", if app.is_running { "pause" } else { "run" }),
+    (".", "one day"),
+    ("Enter", "one week"),
+    ("e", "to the end"),
+  ])
   map_keys(edit app)
+
   if ui.is_pressed(:char(' ')) { app.is_running = not app.is_running }
   if ui.is_pressed(:char('.')) { app.run_days(1) }
   if ui.is_pressed(:enter) { app.run_days(7) }
@@ -51,6 +142,8 @@ fn map_and_paddocks(app: App) {
     ui.canvas(width: :fixed(map.width), (edit frame) => map.draw(edit frame, app.farm, app.cursor))
     ui.column(width: :fill, () => gauges.show_paddocks(app.farm, app.cursor))
   })
+
+  help.show_legend()
 }
 
 fn status_line(app: App, usual: Str) {
@@ -58,6 +151,14 @@ fn status_line(app: App, usual: Str) {
 }
 
 fn map_keys(edit app: App) {
+  help.show_keys([
+    ("←↑↓→", "cursor"),
+    ("wasd", "fence/gate"),
+    ("WASD", "fence run"),
+    ("1-9,o", "swing gate"),
+    ("m", "move goats"),
+  ])
+
   if ui.is_pressed(:up) { app.move_cursor(:north) }
   if ui.is_pressed(:left) { app.move_cursor(:west) }
   if ui.is_pressed(:down) { app.move_cursor(:south) }

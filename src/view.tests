@@ -93,3 +93,38 @@ test "the list shows each paddock's rest, and the roots of the one at the cursor
   expect screen.contains(" C   0.74   3d")
   expect screen.lines().any(line => line.contains("Bramble") and line.contains("47d"))
 }
+
+const back_tab = "\x1b[Z"
+
+fn sketch(keys: Str) -> (App, Text) { play(back_tab.repeat(Int(Page.graze)) + keys) }
+
+test "a square or a whole paddock can be painted" {
+  expect sketch("b").0.farm.land.ground[25..28] == [:mixed, :brambly, :mixed]
+  expect sketch("B").1.contains("Bramble  70%")
+  expect sketch("").1.contains("4.23 acres") and sketch("{left}x").1.contains("4.18 acres")
+  expect sketch("x").1.contains("The goats are standing there")
+}
+
+test "the sketch is only cleared after a yes" {
+  expect sketch("zn").1.contains("with 1,260 ft of cross fence")
+  expect sketch("zy").1.contains("4.46 acres in squares of 45 ft, with 0 ft")
+}
+
+test "a season that's under way is only dropped after a yes" {
+  expect ["\rn", "\rnn", "\rny"].map(keys => app_after(keys).farm.season.diary.size) == [7, 7, 0]
+}
+
+test "help pauses the season, and fits the screen" {
+  (app, screen) = play(" ?")
+  expect not app.is_running
+  for line in help.guide.lines() { expect screen.contains(line) }
+  expect app_after("??").dialog is none
+}
+
+test "every page can be drawn at any size" {
+  var app = app_after(each("", "\r")), session = ui.Session.new((each(1, 50, 200), each(1, 12, 60)))
+  app.page = each(Page.all)
+  screen = render(edit session, edit app)
+  is_small = screen.columns < 80 or screen.rows < 24
+  expect screen.text().contains("Needs 80 by 24") == (is_small and screen.columns > 1)
+}

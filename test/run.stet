@@ -31,7 +31,7 @@ fn main() {
   wait_for(terminal, edit screen, "Before the season")
   terminal.add("\r".bytes)
   wait_for(terminal, edit screen, "day 7")
-  terminal.add("q".bytes)
+  terminal.add("qy".bytes)
 
   // Read to the end, since it can't end while the terminal's buffer is full.
   while tasks.limit_waits(10s, () => terminal.next()) is not none {}
