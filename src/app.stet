@@ -1,5 +1,6 @@
 // The state of the interface. It knows nothing of the terminal.
 import ./farm { Farm, Refusal }
+import ./form { fields }
 import ./grid { Side, Square, neighbor }
 import ./land { Ground }
 import ./reach
@@ -7,6 +8,7 @@ import ./sample
 
 pub table Page | title: Str {
   sketch       | "Sketch"
+  numbers      | "Numbers"
   graze        | "Graze"
 }
 
@@ -19,6 +21,9 @@ pub data App {
   page: Page = :graze,
   dialog: Dialog? = none,
   is_running: Bool = false,
+  // The selected row of the numbers page, and what has been typed there but not yet entered.
+  field: Size = 0,
+  typed: Text = "",
   // Why the last key did nothing, if it was refused.
   notice: Text = "",
 }
@@ -34,6 +39,7 @@ pub fn App.attempt(edit self, action: fn(edit Farm, Square) fails Refusal) {
 }
 
 pub fn App.turn_page(edit self, step: Int) {
+  if not @enter_typed() { return }
   @page = Page.all[(Int(@page) + step).floor_mod(Page.all.size)]
   @is_running = false
 }
@@ -41,6 +47,31 @@ pub fn App.turn_page(edit self, step: Int) {
 pub fn App.open(edit self, dialog: Dialog) {
   @dialog = dialog
   @is_running = false
+}
+
+pub fn App.select_field(edit self, step: Int) {
+  if @enter_typed() { @field = (@field + step).floor_mod(fields.size) }
+}
+
+pub fn App.nudge_field(edit self, step: Int) {
+  if @enter_typed() { _ = @set_field(fields[@field].value(@farm.numbers) + step) }
+}
+
+// Leaving a field enters what was typed in it. Returns false if that was refused.
+pub fn App.enter_typed(edit self) -> Bool {
+  typed = replace(edit @typed, "")
+  typed.is_empty() or @set_field(fields[@field].parse(typed))
+}
+
+fn App.set_field(edit self, value: Int?) -> Bool {
+  field = fields[@field]
+  if value is some(number) and field.with_value(@farm.numbers, number) is some(numbers) {
+    @attempt((edit farm, _) => farm.set_numbers(numbers))
+    return @farm.numbers == numbers
+  }
+
+  @notice = "That needs a number from {field.wording().range}, in steps of {field.format(1)}."
+  false
 }
 
 pub fn App.paint_paddock(edit self, ground: Ground) {

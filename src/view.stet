@@ -2,6 +2,7 @@
 import extra/term_ui as ui
 import extra/tui { Run }
 import ./app { App, Dialog, Page }
+import ./form { fields }
 import ./gauges
 import ./grid { Side }
 import ./help
@@ -28,6 +29,7 @@ pub fn show(edit app: App) {
     header(app)
     match app.page {
       :sketch => sketch_page(edit app)
+      :numbers => numbers_page(edit app)
       :graze => grazing_page(edit app)
     }
 
@@ -115,6 +117,55 @@ fn sketch_page(edit app: App) {
 
   if ui.is_pressed(:char('x')) { app.attempt((edit farm, at) => farm.paint([at], :outside)) }
   if ui.is_pressed(:char('z')) { app.open(:clear_sketch) }
+}
+
+fn numbers_page(edit app: App) {
+  ui.column(padding: (2, 1), () => {
+    for index, field in fields {
+      if field is :recovery(:grass) | :goats | :square_side { ui.label("") }
+      is_selected = index == app.field
+      value = if is_selected and not app.typed.is_empty() {
+        "{app.typed}_"
+      } else {
+        field.format(field.value(app.farm.numbers))
+      }
+
+      ui.styled_text(
+        [
+          Run { text: field.wording().title.pad_end(26) },
+          Run {
+            text: "{value.pad_start(5)} ",
+            style: if is_selected { palette.selected } else { palette.heading },
+          },
+          Run { text: " {field.wording().unit}", style: palette.muted },
+        ],
+        wraps: false,
+      )
+    }
+  })
+
+  ui.label(gauges.land_summary(app.farm))
+  status_line(app, fields[app.field].wording().hint)
+  ui.spacer()
+  help.show_keys([
+    ("↑↓", "choose"),
+    ("←→", "less or more"),
+    ("0-9", "type a number"),
+    ("Enter", "set it"),
+    ("Esc", "cancel"),
+  ])
+
+  if ui.is_pressed(:up) { app.select_field(-1) }
+  if ui.is_pressed(:down) { app.select_field(1) }
+  if ui.is_pressed(:left) { app.nudge_field(-1) }
+  if ui.is_pressed(:right) { app.nudge_field(1) }
+  for char in "0123456789.".chars {
+    if ui.is_pressed(:char(char)) { app.typed.push_char(char) }
+  }
+
+  if ui.is_pressed(:backspace) { _ = app.typed.pop() }
+  if ui.is_pressed(:escape) { app.typed.clear() }
+  if ui.is_pressed(:enter) { _ = app.enter_typed() }
 }
 
 fn grazing_page(edit app: App) {

@@ -1,5 +1,6 @@
 // A Session runs the view with no terminal.
 import extra/tui { Frame }
+import ./numbers { Numbers }
 import ./reach
 
 const up = "\x1b[A"
@@ -127,4 +128,24 @@ test "every page can be drawn at any size" {
   screen = render(edit session, edit app)
   is_small = screen.columns < 80 or screen.rows < 24
   expect screen.text().contains("Needs 80 by 24") == (is_small and screen.columns > 1)
+}
+
+fn numbers_after(keys: Str) -> Numbers { app_after(back_tab + keys).farm.numbers }
+
+test "a number is entered by Enter, by an arrow or by leaving the page" {
+  expect numbers_after(each("25\r", "25{down}", "25\t", "26{left}", "29\x7f5\r")).habits[0].growth
+    == 25
+  expect numbers_after("{up}5\r") == Numbers { days_between_moves: 5 }
+  expect screen_after("{back_tab}{down.repeat(7)}3.5\t.").contains("42.0 lb = ")
+}
+
+test "a bad number is refused where it was typed" {
+  (app, screen) = play(back_tab + each("1000", "2.5", "9".repeat(30)) + each("\r", "\t", down))
+  expect app.farm.numbers == Numbers {} and app.page == :numbers and app.field == 0
+  expect screen.contains("That needs a number from 0 to 999, in steps of 1.")
+}
+
+test "the size of a square sets the acreage, until the season begins" {
+  expect screen_after("{back_tab}{up}{up}90\r").contains("16.92 acres")
+  expect screen_after(".{back_tab}{up}{up}90\r").contains("only change before a season")
 }

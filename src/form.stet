@@ -1,0 +1,133 @@
+// The list in which the numbers are entered. This is where their ranges are checked.
+import ./numbers { Bales, BitesPerGoat, Days, Feet, Goats, Numbers }
+import ./plants { GrowthRate, Plant, RecoveryDays }
+import ./words
+
+pub type Field =
+  | growth(Plant)
+  | recovery(Plant)
+  | goats
+  | appetite
+  | bale_limit
+  | square_side
+  | routine
+
+pub const fields: List<Field> = [
+  :growth(:grass),
+  :growth(:clover),
+  :growth(:bramble),
+  :recovery(:grass),
+  :recovery(:clover),
+  :recovery(:bramble),
+  :goats,
+  :appetite,
+  :bale_limit,
+  :square_side,
+  :routine,
+]
+
+pub data Wording { title: Text, unit: Text, range: Text, hint: Text }
+
+pub fn Field.wording(self) -> Wording {
+  match self {
+    :growth(plant) => Wording {
+      title: "{plant.title} grows",
+      unit: "lb an acre a day",
+      range: "0 to 999",
+      hint: "Dry weight, for a rested, pure stand in the spring flush. Try 15 to 60.",
+    }
+    :recovery(plant) => Wording {
+      title: "{plant.title} roots recover in",
+      unit: "days",
+      range: "1 to 999",
+      hint: "If it's bitten again sooner than this, it loses ground.",
+    }
+    :goats => Wording {
+      title: "The herd has",
+      unit: "goats",
+      range: "1 to 999",
+      hint: "They stay together, as one herd.",
+    }
+    :appetite => Wording {
+      title: "Each goat eats",
+      unit: "lb a day",
+      range: "0.1 to 99.9",
+      hint: "Dry weight, which is roughly 3% to 4% of what the goat weighs.",
+    }
+    :bale_limit => Wording {
+      title: "Buy hay up to",
+      unit: "bales of 50 lb",
+      range: "0 to 999",
+      hint: "Bales are bought as they're needed. Past this many, the goats go short.",
+    }
+    :square_side => Wording {
+      title: "A square of the map is",
+      unit: "feet across",
+      range: "10 to 999",
+      hint: "Change this until the sketch has as many acres as your land.",
+    }
+    :routine => Wording {
+      title: "Move the goats every",
+      unit: "days (0 is by hand)",
+      range: "0 to 999",
+      hint: "They're led to each paddock in turn, by letter, if gates lead there.",
+    }
+  }
+}
+
+pub fn Field.value(self, numbers: Numbers) -> Size {
+  match self {
+    :growth(plant) => numbers.habits[Int(plant)].growth
+    :recovery(plant) => numbers.habits[Int(plant)].recovery
+    :goats => numbers.goats
+    :appetite => numbers.bites_per_goat
+    :bale_limit => numbers.bale_limit
+    :square_side => numbers.square_side
+    :routine => numbers.days_between_moves
+  }
+}
+
+// Returns none if the value is out of range.
+pub fn Field.with_value(self, take numbers: Numbers, value: Int) -> Numbers? {
+  match self {
+    :growth(plant) => numbers.habits[Int(plant)].growth = try GrowthRate.of(value)
+    :recovery(plant) => numbers.habits[Int(plant)].recovery = try RecoveryDays.of(value)
+    :goats => numbers.goats = try Goats.of(value)
+    :appetite => numbers.bites_per_goat = try BitesPerGoat.of(value)
+    :bale_limit => numbers.bale_limit = try Bales.of(value)
+    :square_side => numbers.square_side = try Feet.of(value)
+    :routine => numbers.days_between_moves = try Days.of(value)
+  }
+
+  numbers
+}
+
+pub fn Field.format(self, value: Size) -> Text {
+  if self is :appetite { words.pounds(value) } else { "{value}" }
+}
+
+// An appetite is typed in pounds, with at most one decimal place, and kept in tenths.
+pub fn Field.parse(self, typed: Str) -> Int? {
+  if self is not :appetite { return typed.to_int() }
+  (pounds, fraction) = typed.cut('.')
+  tenths = fraction else "0"
+  if tenths.size == 1 { "{pounds}{tenths}".to_int() } else { none }
+}
+
+test "each field takes just the range that it states, and changes no other" {
+  field = fields[each(0..fields.size)]
+  [low, high] = field.wording().range.split_text(" to ").filter_map(end => field.parse(end))[..]
+    else panic("a range has two ends")
+  expect field.with_value(Numbers {}, each(low - 1, high + 1)) is none
+
+  value = each(low, high)
+  changed = field.with_value(Numbers {}, value) else panic("it was refused")
+  for other in fields {
+    expect other.value(changed) == if other == field { value } else { other.value(Numbers {}) }
+  }
+
+  expect field.parse(field.format(value)) == value
+}
+
+expect ["4", "4.5", ".5", "4.55", "4.", ".."].map(typed => Field.appetite.parse(typed))
+  == [40, 45, 5, none, none, none]
