@@ -10,6 +10,7 @@ pub table Page | title: Str {
   sketch       | "Sketch"
   numbers      | "Numbers"
   graze        | "Graze"
+  record       | "Record"
 }
 
 // Help, or a question that's asked before work is thrown away.
@@ -85,6 +86,7 @@ pub fn App.ask_to_restart(edit self) {
 
 pub fn App.restart(edit self) {
   @farm.restart()
+  if @page == :record { @page = :graze }
   @is_running = false
 }
 
@@ -110,5 +112,5 @@ pub fn App.swing_gates_at_cursor(edit self) {
 
 pub fn App.run_days(edit self, count: Size) {
   @attempt((edit farm, _) => farm.run_days(count))
-  if @farm.season.is_over() { @is_running = false }
+  if @farm.season.is_over() { (@page, @is_running) = (:record, false) }
 }

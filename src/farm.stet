@@ -4,6 +4,7 @@ import ./land { Barrier, Ground, Land }
 import ./numbers { Numbers }
 import ./reach
 import ./season { Season }
+import ./survey { Cover }
 
 pub table Refusal  | message: Str {
   season_has_begun | "That can only change before a season begins. Press n for a new one."
@@ -19,6 +20,10 @@ pub type Farm {
   pub readonly land: Land,
   pub readonly numbers: Numbers,
   pub readonly season: Season,
+  // The whole farm's cover in spring, and then after each day.
+  pub readonly covers: List<Cover>,
+  // The most cross fence that stood on any day, in feet, which is how much she'd have to buy.
+  pub readonly most_fence: Size = 0,
   // Where the herd starts each season.
   turnout: Square,
   days_since_move: Size = 0,
@@ -27,8 +32,12 @@ pub type Farm {
 pub fn Farm.new(take land: Land, numbers: Numbers, herd: Square) -> Farm {
   require land.has(herd)
 
-  Farm { season: Season.new(land, numbers, herd), land, numbers, turnout: herd }
+  season = Season.new(land, numbers, herd)
+  Farm { covers: [Cover.of(season.patches)], season, land, numbers, turnout: herd }
 }
+
+// In feet. A side of a square that has a gate counts in full.
+pub fn Farm.cross_fence(self) -> Size { @land.cross_fences().size * @numbers.square_side }
 
 // Goes back to spring. The fences, gates and numbers stay as they are now.
 pub fn Farm.restart(edit self) { self = Farm.new(@land, @numbers, @turnout) }
@@ -123,6 +132,8 @@ pub fn Farm.run_days(edit self, count: Size) {
     if 0 < @numbers.days_between_moves <= @days_since_move { @move_herd(@next_stop()) }
     @season.run_day(@land, @numbers)
     @days_since_move += 1
+    @covers.push(Cover.of(@season.patches))
+    @most_fence = max(@most_fence, @cross_fence())
     if @season.is_over() { return }
   }
 }

@@ -93,7 +93,7 @@ pub fn show_ration(farm: Farm) {
 pub fn land_summary(farm: Farm) -> Text {
   side = farm.numbers.square_side
   area = acres(Cover.of(farm.season.patches).area())
-  fence = (farm.land.cross_fences().size * side).with_commas()
+  fence = farm.cross_fence().with_commas()
   "{area} acres in squares of {side} ft, with {fence} ft of cross fence."
 }
 

@@ -7,6 +7,7 @@ import screen_io { ScreenIo }
 import terminal
 import extra/term_ui as ui
 import ./app { App }
+import ./record
 import ./view
 
 // Tries out a grazing routine for goats on a sketch of your land.
@@ -35,6 +36,10 @@ fn main() -> u8 {
   var app = App.new()
   ending = run_on_screen(edit app) catch e {
     return io.report(1, "goats: can't use the terminal: {e}")
+  }
+
+  if ending is :quit and app.farm.season.has_begun() {
+    Console.print(record.to_text(record.lines(app.farm)))
   }
 
   match ending {

@@ -10,13 +10,14 @@ with Env = FakeEnv.new(),
   Stdout, Console = FakeStdout.new(),
   Terminal = FakeTerminal.new()
 
-test "q quits, and the terminal is put back" {
+test "quitting puts the terminal back, and prints the record" {
   // If the q were lost, the program would rightly keep running.
   run_as_written()
   Stdin.after(1s, ".")
   Stdin.after(2s, "qy")
   expect main() == 0 and Terminal.mode is :normal
   expect Stdout.out.contains("Goats on Rotation")
+  expect Stdout.out.contains("Record of 1 of the season's 210 days")
 }
 
 test "Ctrl-C isn't a success" {

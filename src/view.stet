@@ -9,6 +9,7 @@ import ./help
 import ./land { Ground }
 import ./map
 import ./palette
+import ./record
 import ./season { Season, day_count, spell_on, week_count }
 
 const time_per_day = 400ms
@@ -31,6 +32,7 @@ pub fn show(edit app: App) {
       :sketch => sketch_page(edit app)
       :numbers => numbers_page(edit app)
       :graze => grazing_page(edit app)
+      :record => record_page(app)
     }
 
     help.show_keys([("Tab", "next page"), ("n", "new season"), ("?", "help"), ("q", "quit")])
@@ -186,6 +188,15 @@ fn grazing_page(edit app: App) {
   if ui.is_pressed(:enter) { app.run_days(7) }
   if ui.is_pressed(:char('e')) { app.run_days(day_count) }
   if app.is_running and ui.every("day", time_per_day) { app.run_days(1) }
+}
+
+fn record_page(app: App) {
+  ui.label("")
+  ui.scroll("record", () => {
+    for line in record.lines(app.farm) { ui.styled_text(line) }
+  })
+
+  status_line(app, "↑ and ↓ scroll. The record is printed when you quit.")
 }
 
 fn map_and_paddocks(app: App) {

@@ -149,3 +149,9 @@ test "the size of a square sets the acreage, until the season begins" {
   expect screen_after("{back_tab}{up}{up}90\r").contains("16.92 acres")
   expect screen_after(".{back_tab}{up}{up}90\r").contains("only change before a season")
 }
+
+test "the season ends with its record, which scrolls" {
+  expect screen_after("e").contains("Hay bought  150 bales")
+  expect screen_after("e{down.repeat(20)}").contains("day 210")
+  expect app_after("en").page == :graze
+}

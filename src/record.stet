@@ -1,0 +1,150 @@
+// The season's record, as lines that can be shown or printed.
+import extra/tui { Run }
+import ./barn { pounds_per_bale }
+import ./farm { Farm }
+import ./grid { Square }
+import ./palette
+import ./pasture
+import ./plants { Plant }
+import ./reach { Paddock }
+import ./season { Day, day_count, week_count }
+import ./survey { Cover, patches_in }
+import ./words { acres, pounds }
+
+pub type Line = List<Run>
+
+pub fn lines(farm: Farm) -> List<Line> {
+  if not farm.season.has_begun() {
+    return [plain("This season has no record until a day has run.")]
+  }
+
+  paddocks = reach.paddocks(farm.land)
+  gap: List<Line> = [plain("")]
+  totals(farm)
+    + gap
+    + paddock_table(farm, paddocks)
+    + gap
+    + calendar(farm.season.diary, paddocks)
+    + gap
+    + cover_chart(farm)
+}
+
+pub fn to_text(record: [Line]) -> Text {
+  record.map(line => line.map(run => run.text).join("")).join("\n")
+}
+
+fn plain(text: Str) -> Line { [Run { text }] }
+
+fn heading(text: Str) -> Line { [Run { text, style: palette.heading }] }
+
+// Aligns each cell to the right of its column.
+fn columns(widths: [Int], cells: [Text]) -> Text {
+  List.filled_by(cells.size, index => " {cells[index]}".pad_start(widths[index])).join("")
+}
+
+fn totals(farm: Farm) -> List<Line> {
+  diary = farm.season.diary
+  bales = farm.season.barn.bales_bought
+  eaten = Plant.all.map(plant => diary.sum(day => day.meal.bites[Int(plant)]))
+  by_plant = Plant.all.map(plant => "{pounds(eaten[Int(plant)])} {plant.name}").join(" + ")
+  appetite = pounds(diary.sum(day => day.appetite))
+  hay = pounds(diary.sum(day => day.hay))
+  shortfall = pounds(diary.sum(day => day.shortfall))
+  left = pounds(farm.season.barn.bites_left())
+  boundary = (farm.land.boundary_length() * farm.numbers.square_side).with_commas()
+  [
+    heading("Record of {diary.size} of the season's {day_count} days"),
+    plain(
+      "Appetite    {appetite} lb = {pounds(eaten.sum())} forage + {hay} hay + {shortfall} short"
+    ),
+    plain("Forage      {by_plant}"),
+    plain(
+      "Hay bought  {bales.with_noun("bale", "bales")} of {pounds_per_bale} lb, with {left} lb left in the barn"
+    ),
+    plain(
+      "Fence       {farm.most_fence.with_commas()} ft of cross fence at most, inside {boundary} ft of boundary"
+    ),
+  ]
+}
+
+fn paddock_table(farm: Farm, paddocks: [Paddock]) -> List<Line> {
+  widths = [3, 7, 8, 8, 9, 11, 11, 11, 11]
+  diary = farm.season.diary
+  spring = pasture.in_spring(farm.land, farm.numbers.square_area())
+  var rows: List<Line> = [
+    heading(
+      columns(widths, ["", "", "days", "days", "longest"]) + "    % of the ground, in spring → now"
+    ),
+    heading(columns(widths, [
+      "", "acres", "grazed", "rested", "rest", "grass", "clover", "bramble", "bare",
+    ])),
+  ]
+  for paddock in paddocks {
+    grazed = diary.count(day => day.grazed(paddock.squares))
+    longest = longest_rest(diary, paddock.squares)
+    before = Cover.of(patches_in(spring, paddock.squares))
+    after = Cover.of(patches_in(farm.season.patches, paddock.squares)).shares(100)
+    var cells: List<Text> = [paddock.name, acres(before.area())]
+    cells += ["{grazed}", "{diary.size - grazed}", "{longest}"]
+    for index, share in before.shares(100) {
+      cells.push("{share} →" + "{after[index]}".pad_start(3))
+    }
+
+    rows.push(plain(columns(widths, cells)))
+  }
+
+  rows
+}
+
+fn longest_rest(diary: [Day], paddock: [Square]) -> Int {
+  diary.split_where(day => day.grazed(paddock)).map(rest => rest.size).max() else 0
+}
+
+const label_width = 8
+const weeks_per_mark = 5
+
+fn calendar(diary: [Day], paddocks: [Paddock]) -> List<Line> {
+  var ruler = "week".pad_end(label_width)
+  for week in weeks_per_mark..=week_count by weeks_per_mark {
+    ruler += "{week}".pad_start(2 * weeks_per_mark)
+  }
+
+  var rows: List<Line> = [
+    heading("Days in each week that they grazed a paddock, ate hay or went short"),
+    plain(ruler),
+  ]
+  for paddock in paddocks {
+    rows.push(calendar_row(paddock.name, diary, day => day.grazed(paddock.squares)))
+  }
+
+  rows.push(calendar_row("hay", diary, day => day.hay > 0))
+  rows.push(calendar_row("short", diary, day => day.shortfall > 0))
+  rows
+}
+
+fn calendar_row(label: Str, diary: [Day], counts: fn(Day) -> Bool) -> Line {
+  var row = plain(label.pad_end(label_width))
+  for week in diary.chunks(7) {
+    days = week.count(day => counts(day))
+    row.push(
+      if days == 0 { Run { text: " ·", style: palette.muted } } else { Run { text: " {days}" } }
+    )
+  }
+
+  row
+}
+
+fn cover_chart(farm: Farm) -> List<Line> {
+  var rows: List<Line> = [
+    heading("Cover on the whole farm".pad_end(53) + "grass clover bramble  bare"),
+  ]
+  for day, cover in farm.covers {
+    if day % (7 * weeks_per_mark) != 0 and day != farm.season.diary.size { continue }
+    percents = columns([6, 7, 8, 6], cover.shares(100).map(share => "{share}%"))
+    rows.push(
+      plain("day {day}".pad_end(label_width)) + palette.cover_bar(cover, 44) + plain(percents)
+    )
+  }
+
+  rows
+}
