@@ -4,6 +4,7 @@ import ./form { fields }
 import ./grid { Side, Square, neighbor }
 import ./land { Ground }
 import ./reach
+import ./record { Line, Outcome }
 import ./sample
 
 pub table Page | title: Str {
@@ -18,6 +19,8 @@ pub type Dialog = help | restart | clear_sketch | quit
 
 pub data App {
   farm: Farm,
+  // One for each season that has been run to its end.
+  outcomes: List<Outcome> = [],
   cursor: Square,
   page: Page = :graze,
   dialog: Dialog? = none,
@@ -111,6 +114,22 @@ pub fn App.swing_gates_at_cursor(edit self) {
 }
 
 pub fn App.run_days(edit self, count: Size) {
-  @attempt((edit farm, _) => farm.run_days(count))
-  if @farm.season.is_over() { (@page, @is_running) = (:record, false) }
+  @farm.run_days(count) catch refusal {
+    (@notice, @is_running) = (refusal.message, false)
+    return
+  }
+
+  if @farm.season.is_over() {
+    @outcomes.push(Outcome.of(@farm))
+    (@page, @is_running) = (:record, false)
+  }
+}
+
+pub fn App.has_record(self) -> Bool { @farm.season.has_begun() or not @outcomes.is_empty() }
+
+// This season's record, below a comparison if there were earlier ones.
+pub fn App.record_lines(self) -> List<Line> {
+  has_earlier = @outcomes.size > if @farm.season.is_over() { 1 } else { 0 }
+  lines = record.lines(@farm)
+  if has_earlier { record.comparison(@outcomes) + lines } else { lines }
 }

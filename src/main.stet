@@ -38,9 +38,7 @@ fn main() -> u8 {
     return io.report(1, "goats: can't use the terminal: {e}")
   }
 
-  if ending is :quit and app.farm.season.has_begun() {
-    Console.print(record.to_text(record.lines(app.farm)))
-  }
+  if ending is :quit and app.has_record() { Console.print(record.to_text(app.record_lines())) }
 
   match ending {
     :quit => 0

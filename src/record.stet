@@ -148,3 +148,36 @@ fn cover_chart(farm: Farm) -> List<Line> {
 
   rows
 }
+
+// What's kept of a finished season, to compare routines by.
+pub type Outcome { routine: Text, fence: Size, bales: Size, shortfall: Size, cover: Cover }
+
+pub fn Outcome.of(farm: Farm) -> Outcome {
+  days = farm.numbers.days_between_moves
+  open = farm.land.gates().count(((square, side)) => farm.land.barrier(square, side) == :open_gate)
+  moves: Text = if days == 0 { "by hand" } else { "every {days}d" }
+  Outcome {
+    routine: if open == 0 { moves } else { "{moves}, {open} open" },
+    fence: farm.most_fence,
+    bales: farm.season.barn.bales_bought,
+    shortfall: farm.season.diary.sum(day => day.shortfall),
+    cover: Cover.of(farm.season.patches),
+  }
+}
+
+pub fn comparison(outcomes: [Outcome]) -> List<Line> {
+  widths = [4, 19, 10, 7, 11, 7, 7, 8, 6]
+  var rows: List<Line> = [
+    heading(columns(widths, [
+      "Try", "moves, gates", "fence ft", "bales", "short lb", "grass", "clover", "bramble", "bare",
+    ])),
+  ]
+  for index, outcome in outcomes {
+    var cells: List<Text> = ["{index + 1}", outcome.routine, outcome.fence.with_commas()]
+    cells += ["{outcome.bales}", pounds(outcome.shortfall)]
+    cells += outcome.cover.shares(100).map(share => "{share}%")
+    rows.push(plain(columns(widths, cells)))
+  }
+
+  rows + [plain("")]
+}

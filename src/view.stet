@@ -9,7 +9,6 @@ import ./help
 import ./land { Ground }
 import ./map
 import ./palette
-import ./record
 import ./season { Season, day_count, spell_on, week_count }
 
 const time_per_day = 400ms
@@ -193,7 +192,7 @@ fn grazing_page(edit app: App) {
 fn record_page(app: App) {
   ui.label("")
   ui.scroll("record", () => {
-    for line in record.lines(app.farm) { ui.styled_text(line) }
+    for line in app.record_lines() { ui.styled_text(line) }
   })
 
   status_line(app, "↑ and ↓ scroll. The record is printed when you quit.")

@@ -155,3 +155,12 @@ test "the season ends with its record, which scrolls" {
   expect screen_after("e{down.repeat(20)}").contains("day 210")
   expect app_after("en").page == :graze
 }
+
+test "finished seasons are compared, once each" {
+  expect not screen_after("e").contains("Try")
+  (app, screen) = play("123456e{back_tab}en123456{back_tab}{up}5\te")
+  lines = screen.lines().map(line => line.words().list().join(" "))
+  expect app.outcomes.size == 2
+  expect lines[3].starts_with("1 by hand, 6 open 1,260 0 0.0 92% ")
+  expect lines[4].starts_with("2 every 5d 1,260 1 0.0 56% ")
+}
