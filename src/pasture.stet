@@ -1,5 +1,4 @@
 // The plants on every square, what the goats choose from them, and how they grow back.
-import arrays
 import ./grid { Side, Square, neighbor, square_count }
 import ./land { Ground, Land }
 import ./plants { Habit, Patch, Percent, Plant, Stand, leaf_per_bite, plant_count }
@@ -16,10 +15,14 @@ pub table spring_cover(ground: Ground) -> [Percent; plant_count] {
 }
 
 pub fn in_spring(land: Land, square_area: Size) -> Patches {
-  arrays.map(
-    land.ground,
-    ground => Patch.new(if ground == :outside { 0 } else { square_area }, spring_cover(ground)),
-  )
+  var patches = [Patch.new(0, spring_cover(:outside)); square_count]
+  for square, ground in land.ground {
+    if ground != :outside {
+      patches[square] = Patch.new(square_area, spring_cover(ground))
+    }
+  }
+
+  patches
 }
 
 // What the goats found in a day: the bites of each plant, and the squares that they came from.
@@ -177,10 +180,13 @@ pub fn regrow(edit patches: Patches, habits: [Habit; plant_count], weather: Perc
   for square in 0..square_count {
     if evening[square].area == 0 { continue }
     nearby = neighborhood(square)
-    pressures = arrays.map(
-      [0, 1, 2],
-      index => Size(nearby.sum(other => evening[other].stands[index].pressure(habits[index]))),
-    )
+    var pressures: [Size; plant_count] = [0; plant_count]
+    for other in nearby {
+      for index, stand in evening[other].stands {
+        pressures[index] += stand.pressure(habits[index])
+      }
+    }
+
     patches[square].spread(pressures, nearby.sum(other => evening[other].area))
     patches[square].grow(habits, weather)
   }
