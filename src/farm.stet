@@ -28,6 +28,8 @@ pub type Farm {
   turnout: Square,
   days_since_move: Size = 0,
 }
+  // Whatever is sketched or built, the goats never end up in the pond or next door.
+  claim @land.has(@season.herd) and @land.has(@turnout)
 
 pub fn Farm.new(take land: Land, numbers: Numbers, herd: Square) -> Farm {
   require land.has(herd)
@@ -45,14 +47,14 @@ pub fn Farm.restart(edit self) { self = Farm.new(@land, @numbers, @turnout) }
 pub fn Farm.paint(edit self, squares: [Square], ground: Ground) {
   if @season.has_begun() { fail Refusal.season_has_begun }
   if ground == :outside and squares.has(@turnout) { fail Refusal.goats_are_there }
-  for square in squares { @land.ground[square] = ground }
-  @restart()
+  var land = @land
+  for square in squares { land.ground[square] = ground }
+  self = Farm.new(land, @numbers, @turnout)
 }
 
 pub fn Farm.clear_sketch(edit self) {
   if @season.has_begun() { fail Refusal.season_has_begun }
-  @land = Land.new()
-  @restart()
+  self = Farm.new(Land.new(), @numbers, @turnout)
 }
 
 // A finished season's record is read from the farm, so nothing may change under it.

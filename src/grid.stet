@@ -15,6 +15,11 @@ pub fn square_at(column: Int, row: Int) -> Square? {
 
 // Returns none at the edge of the paper.
 pub fn neighbor(square: Square, side: Side) -> Square? {
+  // A step never wraps around the paper or cuts a corner.
+  claim if result is some(other) {
+    (other % columns - square % columns).abs() + (other / columns - square / columns).abs() == 1
+  }
+
   (column, row) = (square % columns, square / columns)
   match side {
     :north => square_at(column, row - 1)

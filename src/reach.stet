@@ -62,6 +62,9 @@ pub fn walk(land: Land, gates: Gates, start: Square) -> List<Square> {
   claim result.first() == some(start)
   claim are_connected(land, gates, result)
   claim are_enclosed(land, gates, result)
+  claim if land.has(start) {
+    every square in result { land.has(square) }
+  }
 
   var found: List<Square> = [start], explored = 0
   while explored < found.size {

@@ -76,6 +76,16 @@ pub fn Season.run_day(edit self, land: Land, numbers: Numbers) {
   claim @diary.last() is some(today)
     and every square in today.meal.grazed { reach.walk(land, :as_set, old @herd).has(square) }
 
+  // They get no hay while a square within reach has forage that they passed over.
+  claim @diary.last() is some(today)
+    and if today.hay + today.shortfall > 0 {
+      every square in reach.walk(land, :as_set, old @herd) {
+        every plant: Plant {
+          today.meal.grazed.has(square) or (old @patches)[square].stand(plant).bites() == 0
+        }
+      }
+    }
+
   // They only go short when there's no hay to be had.
   claim @diary.last() is some(today)
     and if today.shortfall > 0 {
