@@ -12,6 +12,9 @@ import ./words { acres, pounds }
 
 const listed_paddocks = 9
 
+// Above this, a figure for each plant would push the shortfall off the screen.
+const max_itemized_bites = 9999
+
 pub fn show_paddocks(farm: Farm, cursor: Square) {
   paddocks = reach.paddocks(farm.land)
   chosen = paddocks.find_where(paddock => paddock.squares.has(cursor))
@@ -71,9 +74,13 @@ pub fn show_ration(farm: Farm) {
   )
 
   var runs: List<Run> = [Run { text: "{pounds(day.appetite)} lb = " }]
-  for plant in reverse Plant.all {
-    text = "{pounds(day.meal.bites[Int(plant)])} {plant.name}"
-    runs += [Run { text, style: palette.plant_style(plant) }, Run { text: " + " }]
+  if day.appetite <= max_itemized_bites {
+    for plant in reverse Plant.all {
+      text = "{pounds(day.meal.bites[Int(plant)])} {plant.name}"
+      runs += [Run { text, style: palette.plant_style(plant) }, Run { text: " + " }]
+    }
+  } else {
+    runs.push(Run { text: "{pounds(day.meal.bites.sum())} forage + " })
   }
 
   runs += [

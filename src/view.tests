@@ -164,3 +164,8 @@ test "finished seasons are compared, once each" {
   expect lines[3].starts_with("1 by hand, 6 open 1,260 0 0.0 92% ")
   expect lines[4].starts_with("2 every 5d 1,260 1 0.0 56% ")
 }
+
+test "a huge herd's shortfall stays on the screen" {
+  screen = screen_after("wasd{back_tab}{down.repeat(6)}999{down}99.9\t.")
+  expect screen.contains("99,800.1 lb = 19.8 forage + 7,500.0 hay + 92,280.3 short")
+}
