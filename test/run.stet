@@ -1,11 +1,15 @@
 // Types into the built program, PROGRAM, on a terminal of its own, and checks what it draws.
-//
-// Keep this to starting, a key or two and quitting. Test whole screens with a ui.Session.
+// It grazes the sample for a week, and then the largest farm for a season.
 import exec
 import net
 import settings
 import tasks
 import extra/tui
+
+const up = "\x1b[A"
+const down = "\x1b[B"
+const right = "\x1b[C"
+const left = "\x1b[D"
 
 // Plays the program's output on `screen`, which is a terminal emulator, until that shows `text`.
 fn wait_for(terminal: net.Conn, edit screen: tui.Pane, text: Str) {
@@ -31,6 +35,20 @@ fn main() {
   wait_for(terminal, edit screen, "Before the season")
   terminal.add("\r".bytes)
   wait_for(terminal, edit screen, "day 7")
+
+  // Make every square a paddock, with a gate on each side.
+  terminal.add("ny\t\tzy{up}{up}{left}{left}".bytes)
+  for row in 0..8 {
+    terminal.add(("ddss{right}".repeat(12) + left.repeat(11) + down).bytes)
+    sides = if row == 7 { 172 } else { 23 * (row + 1) }
+    wait_for(terminal, edit screen, "{(sides * 45).with_commas()} ft of cross fence")
+  }
+
+  // Enter the largest of each number, and move the goats every day. They use up all of the hay.
+  terminal.add(("\t" + "999{down}".repeat(7) + "99.9{down}999{down}999{down}1\te").bytes)
+  wait_for(terminal, edit screen, "Appetite    20,958,021.0 lb = ")
+  wait_for(terminal, edit screen, " forage + 49,950.0 hay + ")
+
   terminal.add("qy".bytes)
 
   // Read to the end, since it can't end while the terminal's buffer is full.
