@@ -12,3 +12,22 @@
 4. A paddock's rest count restarts on any day it's grazed, and otherwise goes up by one.
 5. A plant loses ground when it's bitten again before its roots recover, and at no other time. Ground is never made or lost.
 6. All the hay that I buy is eaten or still in the barn, and no bale is bought early or past my limit.
+
+## Other rules
+- The land's boundary is always fenced, and so is any square that isn't pasture. Goats don't cross corners.
+- Every gate, open or closed, bounds a paddock. Paddocks are lettered, and the first nine gates numbered, in reading order, so both can change when a fence does.
+- Fences, gates and numbers can change on any day. The painted ground and the size of a square can only change before a season, and nothing can once it's over.
+- A new season goes back to spring's plants and the herd's starting square, and keeps the present fences, gates and numbers.
+- Before a season the goats can be put on any pasture. During one they need a way through gates, and eat nothing on the way.
+- The routine moves the herd in the morning, and a move by hand restarts its count. Paddocks joined by an open gate are one stop, and those that no gates lead to are skipped.
+- Among squares with the same plant, goats eat down the nearest first. They sleep where they last ate.
+- Feed is dry weight, in tenths of a pound. Going short doesn't change the herd or the next day's appetite.
+- A plant starts with 450 lb for each acre that it covers, can't be bitten under 40, is drawn as eaten under 150, and stops growing at 1,500.
+- The weather is the same each season. Its six spells of five weeks allow 80%, 100%, 85%, 55%, 70% and 40% of the entered growth.
+- Any bite restarts that plant's recovery on that square. It then grows at 30% of its rate, rising as it recovers.
+- A bite during recovery costs up to 8% of the plant's ground, in proportion to the recovery still to do. That ground goes bare.
+- Up to 8% of a square's bare ground is grown over each day, by the plants on it and on the four next to it, in proportion to their ground and recovery. Fences don't stop that.
+- An opened bale is still fed after the limit is lowered.
+- Goats and recovery days go from 1 to 999, growth, bales and days between moves from 0 to 999, an appetite from 0.1 to 99.9 lb, and a square from 10 to 999 ft.
+- The record uses the paddocks as they're fenced now. Its fence is the most that stood on one day, and a side with a gate counts in full.
+- The comparison names a season by the routine and the open gates of its last day.
