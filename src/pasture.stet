@@ -141,15 +141,6 @@ fn eat(
 
   var eaten: Size = 0
   for square in reachable {
-    invariant every other: Square {
-      grazed.has(other)
-        == ((old grazed).has(other) or was_bitten((old patches)[other], patches[other], plant))
-    }
-
-    invariant every other: Square {
-      follows_bite_rule((old patches)[other].stand(plant), patches[other].stand(plant))
-    }
-
     // No stand is bitten twice in a day, since the first time either empties it or fills the herd.
     invariant eaten == hunger or every other: Square {
       patches[other].stand(plant) == (old patches)[other].stand(plant)

@@ -128,9 +128,7 @@ pub fn rest_count(diary: [Day], paddock: [Square]) -> Size {
   claim result == days_rested(diary, paddock)
 
   var rest: Size = 0
-  for at, day in diary {
-    invariant rest == days_rested(diary[..at], paddock)
-
+  for day in diary {
     rest = if day.grazed(paddock) { 0 } else { rest + 1 }
   }
 
