@@ -169,3 +169,57 @@ test "a huge herd's shortfall stays on the screen" {
   screen = screen_after("wasd{back_tab}{down.repeat(6)}999{down}99.9\t.")
   expect screen.contains("99,800.1 lb = 19.8 forage + 7,500.0 hay + 92,280.3 short")
 }
+
+// The lines of the screen that have the map, without the lists beside it.
+fn map_on(screen: Str) -> List<List<Char>> {
+  screen.lines()[1..=map.height].map(line => copy line.char_list().first_items(map.width))
+}
+
+// The column and row in which the map shows the herd, counted from 1 at the top left.
+fn herd_on(screen: Str) -> (Int, Int)? {
+  for y, line in map_on(screen) {
+    if line.find('G') is some(x) { return (x / 4 + 1, y / 2 + 1) }
+  }
+
+  none
+}
+
+fn with_goats(count: Int) -> Text { "{back_tab}{down.repeat(6)}{count}\t" }
+
+test "the herd sleeps where it ate its last clover, though it had eaten bramble there earlier" {
+  screen = screen_after(".")
+  expect screen.contains("37.2 bramble + 22.8 clover + 0.0 grass + 0.0 hay")
+  expect herd_on(screen) == (2, 3)
+}
+
+test "the herd comes back through a gate for clover, and sleeps on this side" {
+  screen = screen_after("{with_goats(20)}1.")
+  expect screen.contains("65.1 bramble + 34.9 clover + 0.0 grass + 0.0 hay")
+  expect herd_on(screen) == (4, 2) and screen.contains("*A ")
+}
+
+test "a gate that's closed in the evening keeps the herd in the paddock where it last ate" {
+  screen = screen_after("{with_goats(20)}1.1.")
+  expect screen.contains("0.0 bramble + 29.1 clover + 70.9 grass + 0.0 hay")
+  expect screen.contains("*A   0.56   0d") and screen.contains(" B   0.74   1d")
+}
+
+test "a herd that gets down to grass sleeps where it ate the last of that" {
+  screen = screen_after("{with_goats(30)}.")
+  expect screen.contains("37.2 bramble + 62.4 clover + 50.4 grass + 0.0 hay")
+  expect herd_on(screen) == (2, 3)
+}
+
+test "a herd that fills up on bramble beyond a gate sleeps there" {
+  screen = screen_after("1.")
+  expect screen.contains("60.0 bramble + 0.0 clover + 0.0 grass + 0.0 hay")
+  expect herd_on(screen) == (6, 4) and screen.contains("*B ")
+}
+
+test "a herd that finds no forage stays where it is" {
+  keys = "{back_tab}{"0{down}".repeat(3)}{down.repeat(3)}60\t"
+  (first, second) = (screen_after("{keys}."), screen_after("{keys}.."))
+  expect first.contains(" + 62.4 hay + 0.0 short") and herd_on(first) == (1, 4)
+  expect second.contains("0.0 bramble + 0.0 clover + 0.0 grass + 300.0 hay + 0.0 short")
+  expect herd_on(second) == (1, 4) and second.contains("*A   0.56   1d")
+}
