@@ -44,6 +44,39 @@ spec fn total_leaf(patches: [Patch], plant: Plant) -> Int {
   patches.sum(patch => patch.stand(plant).leaf)
 }
 
+spec fn bites_on(patches: Patches, squares: [Square], plant: Plant) -> Int {
+  squares.sum(square => patches[square].stand(plant).bites())
+}
+
+// Counting bites of the plant through the squares in order, the last of `count` falls on `square`.
+spec fn runs_out_on(
+  morning: Patches,
+  reachable: [Square],
+  plant: Plant,
+  count: Int,
+  square: Square,
+) -> Bool {
+  any at in 0..reachable.size {
+    reachable[at] == square
+      and bites_on(morning, reachable[..at], plant) < count
+      and count <= bites_on(morning, reachable[..at + 1], plant)
+  }
+}
+
+// A meal ends with the least-liked plant in it.
+pub spec fn ends_on(meal: Meal, morning: Patches, reachable: [Square], square: Square) -> Bool {
+  [grass, clover, bramble] = meal.bites
+  if grass > 0 {
+    return runs_out_on(morning, reachable, :grass, grass, square)
+  }
+
+  if clover > 0 {
+    return runs_out_on(morning, reachable, :clover, clover, square)
+  }
+
+  runs_out_on(morning, reachable, :bramble, bramble, square)
+}
+
 // Feeds the herd from the squares in `reachable`. Among stands of one plant, earlier squares go
 // first.
 pub fn graze(

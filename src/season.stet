@@ -76,6 +76,14 @@ pub fn Season.run_day(edit self, land: Land, numbers: Numbers) {
   claim @diary.last() is some(today)
     and every square in today.meal.grazed { reach.walk(land, :as_set, old @herd).has(square) }
 
+  // They sleep on the square of their last bite, or stay put if they took none.
+  claim @diary.last() is some(today)
+    and if today.meal.bites[0] + today.meal.bites[1] + today.meal.bites[2] > 0 {
+      pasture.ends_on(today.meal, old @patches, reach.walk(land, :as_set, old @herd), @herd)
+    } else {
+      @herd == old @herd
+    }
+
   // They get no hay while a square within reach has forage that they passed over.
   claim @diary.last() is some(today)
     and if today.hay + today.shortfall > 0 {

@@ -86,3 +86,56 @@ test "each day's feed matches a plain model, as fences move" (
     expect expected == [bramble, clover, grass, day.hay, day.shortfall]
   }
 }
+
+// NOTES.md's order of squares: by the length of the way there, and then by the way's steps.
+fn nearest_first(land: Land, start: Square) -> List<Square> {
+  var ways = Map<Square, List<Int>>(), is_settled = false
+  ways[start] = []
+  while not is_settled {
+    is_settled = true
+    for from in ways.keys().sorted() {
+      for rank, side in [Side.north, :east, :south, :west] {
+        if land.barrier(from, side) is :fence | :closed_gate { continue }
+        to = grid.neighbor(from, side) else panic("the boundary is fenced")
+        way = (ways.get(from) else panic("it's a key")) + [rank]
+        if ways.get(to) is some(best) and (best.size, best) <= (way.size, way) { continue }
+        ways[to] = way
+        is_settled = false
+      }
+    }
+  }
+
+  ways.entry_list().sorted_by(entry => (entry.value.size, entry.value)).map(entry => entry.key)
+}
+
+// Follows the herd from stand to stand through the coming day.
+fn plain_bed(season: Season, land: Land, numbers: Numbers) -> Square {
+  squares = nearest_first(land, season.herd)
+  var bed = season.herd, hunger = numbers.goats * numbers.bites_per_goat
+  for plant in [Plant.bramble, :clover, :grass] {
+    for square in squares {
+      on_offer = season.patches[square].stand(plant).bites()
+      if hunger > 0 and on_offer > 0 { bed = square }
+      hunger -= on_offer
+    }
+  }
+
+  bed
+}
+
+test "the herd sleeps where a plain model takes its last bite, as fences move" (
+  numbers: Numbers,
+  painted: List<(Square, Ground)>,
+  changes: List<(Square, Side, Barrier)>,
+  herd: Square,
+) {
+  var land = Land.new()
+  for (square, ground) in painted { land.ground[square] = ground }
+  var season = Season.new(land, numbers, herd)
+  for (square, side, barrier) in changes.first_items(day_count) {
+    if land.across(square, side) is not none { land.build_run(square, side, barrier) }
+    expected = plain_bed(season, land, numbers)
+    season.run_day(land, numbers)
+    expect season.herd == expected
+  }
+}

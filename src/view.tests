@@ -223,3 +223,9 @@ test "a herd that finds no forage stays where it is" {
   expect second.contains("0.0 bramble + 0.0 clover + 0.0 grass + 300.0 hay + 0.0 short")
   expect herd_on(second) == (1, 4) and second.contains("*A   0.56   1d")
 }
+
+test "the map never shows more goats than the herd has" {
+  goats = each(3..=12)
+  screen = screen_after(with_goats(goats) + each(".", "1.", "..", ".{right}m") + down.repeat(7))
+  expect map_on(screen).sum(line => line.count(mark => mark is 'g' | 'G')) <= goats
+}
