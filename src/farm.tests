@@ -79,7 +79,7 @@ fn final_cover(take farm: Farm) -> List<Int> {
 test "with every gate open, grass takes over from the favorites" {
   var farm = sample.smallholding()
   for (square, side) in farm.land.gates() { farm.swing_gate(square, side) }
-  expect final_cover(farm) == [92, 2, 2]
+  expect final_cover(farm) == [92, 3, 2]
 }
 
 test "a steady rotation keeps the mix, and a hurried one bares the ground" {

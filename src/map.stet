@@ -131,17 +131,20 @@ fn draw_gates(edit frame: Frame, land: Land) {
   }
 }
 
+const herd_mark = "gGg"
+
 // The herd is where it will start tomorrow, and stragglers mark the other squares that it ate from.
 fn draw_goats(edit frame: Frame, farm: Farm) {
+  herd = farm.season.herd
   if farm.season.diary.last() is some(today) {
-    within_reach = reach.walk(farm.land, :as_set, farm.season.herd)
-    visited = today.meal.grazed.filter(square => within_reach.has(square))
-    for square in visited.last_items(max(farm.numbers.goats - 2, 0)) {
+    within_reach = reach.walk(farm.land, :as_set, herd)
+    others = today.meal.grazed.filter(square => square != herd and within_reach.has(square))
+    for square in others.last_items(max(farm.numbers.goats - herd_mark.size, 0)) {
       (x, y) = corner(square)
       frame.put(x + 2, y + 1, "g", palette.heading)
     }
   }
 
-  (x, y) = corner(farm.season.herd)
-  frame.put(x + 1, y + 1, "gGg", Style { ..palette.selected, bold: true })
+  (x, y) = corner(herd)
+  frame.put(x + 1, y + 1, herd_mark, Style { ..palette.selected, bold: true })
 }

@@ -26,7 +26,8 @@ pub fn in_spring(land: Land, square_area: Size) -> Patches {
 }
 
 // What the goats found in a day: the bites of each plant, and the squares that they came from.
-pub data Meal { bites: [Size; plant_count], grazed: List<Square> }
+// `grazed` is in the order of each square's first bite, so it needn't end with `last_bite`.
+pub data Meal { bites: [Size; plant_count], grazed: List<Square>, last_bite: Square? }
 
 spec fn liking(plant: Plant) -> Int {
   match plant {
@@ -85,6 +86,8 @@ pub fn graze(
   appetite: Size,
   habits: [Habit; plant_count],
 ) -> Meal {
+  proved require reachable.all_distinct(square => square)
+
   // They stop when they're full, or when nothing is left in reach.
   claim result.bites[0] + result.bites[1] + result.bites[2] <= appetite
   claim if result.bites[0] + result.bites[1] + result.bites[2] < appetite {
@@ -122,11 +125,32 @@ pub fn graze(
     }
   }
 
+  claim if result.last_bite is some(square) {
+    ends_on(result, old patches, reachable, square)
+  } else {
+    result.bites[0] + result.bites[1] + result.bites[2] == 0
+  }
+
   var grazed = List<Square>()
   bramble = eat(edit patches, edit grazed, :bramble, reachable, appetite, habits)
-  clover = eat(edit patches, edit grazed, :clover, reachable, appetite - bramble, habits)
-  grass = eat(edit patches, edit grazed, :grass, reachable, appetite - bramble - clover, habits)
-  Meal { bites: [grass, clover, bramble], grazed }
+  proof same_stands_offer_the_same(old patches, patches, reachable, :clover)
+  clover = eat(edit patches, edit grazed, :clover, reachable, appetite - bramble.bites, habits)
+  proof same_stands_offer_the_same(old patches, patches, reachable, :grass)
+  hunger = appetite - bramble.bites - clover.bites
+  grass = eat(edit patches, edit grazed, :grass, reachable, hunger, habits)
+  Meal {
+    bites: [grass.bites, clover.bites, bramble.bites],
+    grazed,
+    last_bite: grass.last_bite else clover.last_bite else bramble.last_bite,
+  }
+}
+
+// Eating one plant doesn't change how much of another is on offer.
+proof fn same_stands_offer_the_same(a: Patches, b: Patches, reachable: [Square], plant: Plant) {
+  require every square: Square { a[square].stand(plant) == b[square].stand(plant) }
+  claim every end in 0..=reachable.size {
+    bites_on(a, reachable[..end], plant) == bites_on(b, reachable[..end], plant)
+  }
 }
 
 // A stand is either left alone or bitten, and it shrinks just if it's bitten while it recovers.
@@ -141,6 +165,9 @@ spec fn follows_bite_rule(before: Stand, after: Stand) -> Bool {
       })
 }
 
+// The part of a meal that came from one plant.
+data Course { bites: Size, last_bite: Square? }
+
 fn eat(
   edit patches: Patches,
   edit grazed: List<Square>,
@@ -148,12 +175,15 @@ fn eat(
   reachable: [Square],
   hunger: Size,
   habits: [Habit; plant_count],
-) -> Size {
-  claim result <= hunger
-  claim result == hunger or every square in reachable { patches[square].stand(plant).bites() == 0 }
+) -> Course {
+  proved require reachable.all_distinct(square => square)
+  claim result.bites <= hunger
+  claim result.bites == hunger
+    or every square in reachable { patches[square].stand(plant).bites() == 0 }
   claim every kind: Plant {
     total_leaf(patches, kind)
-      == total_leaf(old patches, kind) - if kind == plant { result * leaf_per_bite } else { 0 }
+      == total_leaf(old patches, kind)
+        - if kind == plant { result.bites * leaf_per_bite } else { 0 }
   }
 
   claim every square: Square {
@@ -172,8 +202,25 @@ fn eat(
     }
   }
 
-  var eaten: Size = 0
-  for square in reachable {
+  claim if result.last_bite is some(square) {
+    runs_out_on(old patches, reachable, plant, result.bites, square)
+  } else {
+    result.bites == 0
+  }
+
+  var eaten: Size = 0, last_bite: Square? = none
+  for at, square in reachable {
+    invariant eaten == min(hunger, bites_on(old patches, reachable[..at], plant))
+    invariant every later in at..reachable.size {
+      patches[reachable[later]] == (old patches)[reachable[later]]
+    }
+
+    invariant if last_bite is some(last) {
+      runs_out_on(old patches, reachable, plant, eaten, last)
+    } else {
+      eaten == 0
+    }
+
     // No stand is bitten twice in a day, since the first time either empties it or fills the herd.
     invariant eaten == hunger or every other: Square {
       patches[other].stand(plant) == (old patches)[other].stand(plant)
@@ -184,11 +231,12 @@ fn eat(
     if bites > 0 {
       patches[square].bite(plant, bites, habits[Int(plant)].recovery)
       grazed.push_unique(square)
+      last_bite = square
       eaten += bites
     }
   }
 
-  eaten
+  Course { bites: eaten, last_bite }
 }
 
 // Lets every square spread and grow for a day. Fences don't stop plants.

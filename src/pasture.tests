@@ -11,12 +11,16 @@ fn meal_for(appetite: Size) -> Meal {
 }
 
 test "goats walk past clover and grass to reach bramble" {
-  expect meal_for(0) == Meal { bites: [0, 0, 0], grazed: [] }
-  expect meal_for(225) == Meal { bites: [0, 0, 225], grazed: [5] }
-  expect meal_for(226) == Meal { bites: [0, 0, 226], grazed: [5, 6] }
+  expect meal_for(0) == Meal { bites: [0, 0, 0], grazed: [], last_bite: none }
+  expect meal_for(225) == Meal { bites: [0, 0, 225], grazed: [5], last_bite: 5 }
+  expect meal_for(226) == Meal { bites: [0, 0, 226], grazed: [5, 6], last_bite: 6 }
   expect meal_for(451).bites == [0, 1, 450]
   expect meal_for(1201).bites == [1, 750, 450]
   expect meal_for(9999).bites == [1650, 750, 450]
+}
+
+test "the last bite can be on a square that they've come back to" {
+  expect meal_for(451) == Meal { bites: [0, 1, 450], grazed: [5, 6], last_bite: 5 }
 }
 
 test "bramble that's nibbled every day loses ground to clover and grass" {

@@ -60,6 +60,7 @@ fn next_squares(land: Land, gates: Gates, square: Square) -> List<Square> {
 // Returns every square that can be walked to from `start`, the nearest first.
 pub fn walk(land: Land, gates: Gates, start: Square) -> List<Square> {
   claim result.first() == some(start)
+  claim result.all_distinct(square => square)
   claim are_connected(land, gates, result)
   claim are_enclosed(land, gates, result)
   claim if land.has(start) {

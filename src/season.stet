@@ -116,7 +116,7 @@ pub fn Season.run_day(edit self, land: Land, numbers: Numbers) {
   hunger = appetite - meal.bites[0] - meal.bites[1] - meal.bites[2]
   hay = @barn.feed(hunger, numbers.bale_limit)
   pasture.regrow(edit @patches, numbers.habits, spell_on(@diary.size).weather)
-  if meal.grazed.last() is some(square) { @herd = square }
+  if meal.last_bite is some(square) { @herd = square }
   @diary.push(Day { appetite, meal, hay, shortfall: hunger - hay })
 }
 

@@ -13,7 +13,7 @@ test "penned goats eat what's there, then hay, and then go short" {
   (land, numbers) = (with_pen(:closed_gate), Numbers { goats: 15, bale_limit: 1 })
   var season = Season.new(land, numbers, 0)
   season.run_day(land, numbers)
-  meal = Meal { bites: [115, 52, 31], grazed: [0] }
+  meal = Meal { bites: [115, 52, 31], grazed: [0], last_bite: 0 }
   expect season.diary == [Day { appetite: 750, meal, hay: 500, shortfall: 52 }]
 }
 

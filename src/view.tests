@@ -162,7 +162,7 @@ test "finished seasons are compared, once each" {
   lines = screen.lines().map(line => line.words().list().join(" "))
   expect app.outcomes.size == 2
   expect lines[3].starts_with("1 by hand, 6 open 1,260 0 0.0 92% ")
-  expect lines[4].starts_with("2 every 5d 1,260 1 0.0 56% ")
+  expect lines[4].starts_with("2 every 5d 1,260 1 0.0 55% 27% 17% ")
 }
 
 test "a huge herd's shortfall stays on the screen" {
