@@ -1,17 +1,16 @@
 # Notes
 
 ## Open questions
-- **Should a sketch be saved?** SPEC.md names no file, so none is kept. Quitting asks first, and prints the record.
-- **Which plants do goats like best?** SPEC.md doesn't rank them. Here it's bramble, then clover, then grass, and hay last.
-- **What is a paddock's rest count once its fences move?** Here it's the days since any square now inside it was bitten. A day when the goats stand in it and find nothing to eat counts as rest.
+None.
 
 ## Rules that must always hold
-1. My goats never eat or wander beyond a fence or a closed gate, and they find all the land that's open to them.
-2. They never eat a plant while one that they like better is within reach.
+1. My goats never eat, sleep or wander beyond a fence or a closed gate, and they find all the land that's open to them.
+2. They never eat a plant while one that they like better is within reach. They like bramble best, then clover, then grass, and hay last.
 3. Each day's appetite is exactly forage plus hay plus shortfall. They get no hay while there's forage, and don't go short while there's hay.
 4. A paddock's rest count restarts on any day it's grazed, and otherwise goes up by one.
 5. A plant loses ground when it's bitten again before its roots recover, and at no other time. Ground is never made or lost.
 6. All the hay that I buy is eaten or still in the barn, and no bale is bought early or past my limit.
+7. My goats sleep on the square where they took the day's last bite of forage, or stay put if they took none.
 
 ## Other rules
 - The land's boundary is always fenced, and so is any square that isn't pasture. Goats don't cross corners.
@@ -20,7 +19,9 @@
 - A new season goes back to spring's plants and the herd's starting square, and keeps the present fences, gates and numbers.
 - Before a season the goats can be put on any pasture. During one they need a way through gates, and eat nothing on the way.
 - The routine moves the herd in the morning, and a move by hand restarts its count. Paddocks joined by an open gate are one stop, and those that no gates lead to are skipped.
-- Among squares with the same plant, goats eat down the nearest first. They sleep where they last ate.
+- A day starts from where the herd slept, unless it's been moved. For each plant, goats eat down the nearest squares first, counting steps from that start, around fences and through open gates.
+- Among equally near squares, the shortest ways to them are compared a step at a time: north comes first, then east, south and west. So on open ground, the squares two steps away go N-N, N-E, N-W, E-E, E-S, S-S, S-W, W-W.
+- After fences move, a paddock's rest is the days since any square now in it was bitten. A day when the goats find nothing to eat in it counts as rest.
 - Feed is dry weight, in tenths of a pound. Going short doesn't change the herd or the next day's appetite.
 - A plant starts with 450 lb for each acre that it covers, can't be bitten under 40, is drawn as eaten under 150, and stops growing at 1,500.
 - The weather is the same each season. Its six spells of five weeks allow 80%, 100%, 85%, 55%, 70% and 40% of the entered growth.

@@ -28,13 +28,14 @@ The plants follow a rough model, which NOTES.md describes. It's for comparing ro
 ## What's proved, and what's tested
 These are proved, for every call that returns:
 - In a day, goats eat and sleep only where there's a path with no fence or closed gate on it, and every such square is within their reach. They're never off your land.
+- They sleep on the square of the day's last bite of forage, or stay put if they took none.
 - They eat a plant only when nothing that they like better is left in reach, and stop only when they're full or it's all gone. What they eat is exactly what the pasture loses.
 - Each day's appetite is exactly forage plus hay plus shortfall, and they go short only when there's no hay to be had.
 - All hay bought is eaten or in the barn, and no bale is bought early or past your limit.
 - A paddock's rest count restarts on a day when any of its squares is bitten, and otherwise goes up by one.
 - A plant loses ground if it's bitten while it's recovering, and at no other time. A square's plants and bare ground always add up to its area.
 
-These are only tested: dividing the land into paddocks, how fast plants grow and recover, what's tall enough to bite, which neighbors get bare ground, that the diary gets the meal that was eaten, the rotation routine, the record's totals, and the keys and screens. Arithmetic that might overflow is checked at run time, and tested with the largest numbers.
+These are only tested: dividing the land into paddocks, which squares are nearest and how ties go, how fast plants grow and recover, what's tall enough to bite, which neighbors get bare ground, that the diary gets the meal that was eaten, the rotation routine, the record's totals, and the keys and screens. Arithmetic that might overflow is checked at run time, and tested with the largest numbers.
 
 ## The code
 In src/, `grid`, `land` and `reach` have the fences, and `plants` and `pasture` what grows. `season` runs a day, with `barn` and `numbers`, and `farm` has what the smallholder can do. `app` holds the interface's state, and `view` has its pages and keys.

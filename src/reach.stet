@@ -57,7 +57,8 @@ fn next_squares(land: Land, gates: Gates, square: Square) -> List<Square> {
   Side.all.filter_map(side => step(land, gates, square, side))
 }
 
-// Returns every square that can be walked to from `start`, the nearest first.
+// Returns every square that can be walked to from `start`, the nearest first. Ties go by the order
+// of `Side`, from the first step of the way.
 pub fn walk(land: Land, gates: Gates, start: Square) -> List<Square> {
   claim result.first() == some(start)
   claim result.all_distinct(square => square)

@@ -19,6 +19,10 @@ test "an open gate still divides two paddocks, but a gap joins them" {
   expect paddocks(halved(:clear)).size == 1
 }
 
+test "equally near squares go by their steps: north, east, south and then west" {
+  expect walk(Land.new(), :as_set, 26)[..13] == [26, 14, 27, 38, 25, 2, 15, 13, 28, 39, 50, 37, 24]
+}
+
 test "goats don't slip between squares that touch at a corner" {
   var land = Land.new()
   land.ground[1] = :outside

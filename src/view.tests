@@ -226,6 +226,8 @@ test "a herd that finds no forage stays where it is" {
 
 test "the map never shows more goats than the herd has" {
   goats = each(3..=12)
+
+  // The cursor is taken out of the way, since its brackets would hide two of them.
   screen = screen_after(with_goats(goats) + each(".", "1.", "..", ".{right}m") + down.repeat(7))
   expect map_on(screen).sum(line => line.count(mark => mark is 'g' | 'G')) <= goats
 }
