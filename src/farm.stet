@@ -1,6 +1,6 @@
 // The land, the numbers and the season together, and what the smallholder can do to them.
 import ./grid { Side, Square }
-import ./land { Barrier, Ground, Land }
+import ./land { Barrier, Ground, Land, has_one_change, has_one_new_run }
 import ./numbers { Numbers }
 import ./reach
 import ./season { Season }
@@ -30,6 +30,8 @@ pub type Farm {
 }
   // Whatever is sketched or built, the goats never end up in the pond or next door.
   claim @land.has(@season.herd) and @land.has(@turnout)
+  // Whatever is refused changes nothing.
+  claim every method { succeeds or identical(self, old self) }
 
 pub fn Farm.new(take land: Land, numbers: Numbers, herd: Square) -> Farm {
   require land.has(herd)
@@ -72,6 +74,10 @@ pub fn Farm.set_numbers(edit self, numbers: Numbers) {
   if not @season.has_begun() { @restart() }
 }
 
+spec fn can_change(farm: Farm, square: Square, side: Side) -> Bool {
+  not farm.season.is_over() and farm.land.across(square, side) is not none
+}
+
 fn Farm.barrier_to_change(self, square: Square, side: Side) -> Barrier {
   @refuse_if_over()
   if not @land.has(square) { fail Refusal.not_your_land }
@@ -81,6 +87,21 @@ fn Farm.barrier_to_change(self, square: Square, side: Side) -> Barrier {
 
 // Turns a gap into a fence, a fence into a closed gate, and a gate into a gap.
 pub fn Farm.cycle_barrier(edit self, square: Square, side: Side) {
+  spec was = (old @land).barrier(square, side)
+  claim succeeds == can_change(old self, square, side)
+  claim identical(self, Farm { ..old self, land: @land })
+  claim if succeeds {
+    now: Barrier = if was == :clear {
+      :fence
+    } else if was == :fence {
+      :closed_gate
+    } else {
+      :clear
+    }
+
+    has_one_change(old @land, @land, square, side, now)
+  }
+
   next: Barrier = match @barrier_to_change(square, side) {
     :clear => :fence
     :fence => :closed_gate
@@ -92,11 +113,26 @@ pub fn Farm.cycle_barrier(edit self, square: Square, side: Side) {
 
 // Puts up a whole run of fence, or takes down the one that's there.
 pub fn Farm.toggle_run(edit self, square: Square, side: Side) {
+  spec was = (old @land).barrier(square, side)
+  claim succeeds == can_change(old self, square, side)
+  claim identical(self, Farm { ..old self, land: @land })
+  claim if succeeds {
+    has_one_new_run(old @land, @land, square, side, if was == :clear { :fence } else { :clear })
+  }
+
   is_clear = @barrier_to_change(square, side) == :clear
   @land.build_run(square, side, if is_clear { :fence } else { :clear })
 }
 
 pub fn Farm.swing_gate(edit self, square: Square, side: Side) {
+  spec was = (old @land).barrier(square, side)
+  claim succeeds == (can_change(old self, square, side) and was is :open_gate | :closed_gate)
+  claim identical(self, Farm { ..old self, land: @land })
+  claim if succeeds {
+    now: Barrier = if was == :open_gate { :closed_gate } else { :open_gate }
+    has_one_change(old @land, @land, square, side, now)
+  }
+
   swung: Barrier = match @barrier_to_change(square, side) {
     :closed_gate => :open_gate
     :open_gate => :closed_gate

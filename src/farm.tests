@@ -56,6 +56,13 @@ test "the goats can't be left off the land" {
   expect farm.cycle_barrier(2, :west) fails :boundary
 }
 
+test "only a gate can be swung, and only on the land" {
+  var farm = sample.smallholding()
+  expect farm.swing_gate(each(26, 27), :east) fails :no_gate
+  expect farm.swing_gate(0, :east) fails :not_your_land
+  expect farm == sample.smallholding()
+}
+
 test "the ground is fixed once the season begins, and everything is once it ends" {
   var farm = sample.smallholding()
   farm.run_days(1)

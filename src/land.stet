@@ -1,5 +1,5 @@
 // The sketch: what grows on each square in spring, and the fences and gates between squares.
-import ./grid { Side, Square, along, neighbor, opposite, square_count }
+import ./grid { Side, Square, along, columns, neighbor, opposite, square_count }
 
 // `outside` is anything that goats are always kept from, such as a yard, a pond or next door.
 pub type Ground = mixed | grassy | clovery | brambly | outside
@@ -42,9 +42,27 @@ pub proof fn a_barrier_is_the_same_from_both_sides(land: Land, square: Square, s
   }
 }
 
+// The side has that barrier, seen from either square, and every other side is as it was.
+pub spec fn has_one_change(
+  before: Land,
+  after: Land,
+  square: Square,
+  side: Side,
+  barrier: Barrier,
+) -> Bool {
+  after.ground == before.ground and every at: Square {
+    every facing: Side {
+      is_chosen = (at == square and facing == side)
+        or (neighbor(at, facing) == some(square) and facing == opposite(side))
+      after.barrier(at, facing) == if is_chosen { barrier } else { before.barrier(at, facing) }
+    }
+  }
+}
+
 pub fn Land.build(edit self, square: Square, side: Side, barrier: Barrier) {
   require @across(square, side) is not none
   claim @barrier(square, side) == barrier
+  claim has_one_change(old self, self, square, side, barrier)
   claim @ground == old @ground
 
   other = @across(square, side) else panic("the boundary can't be changed")
@@ -56,19 +74,99 @@ pub fn Land.build(edit self, square: Square, side: Side, barrier: Barrier) {
   }
 }
 
+// Both squares are beside the line that a fence on that side of either would follow.
+spec fn are_in_line(a: Square, b: Square, side: Side) -> Bool {
+  if side is :north | :south { a / columns == b / columns } else { a % columns == b % columns }
+}
+
+// Nothing meets the line from either side, at the east or south end of this side of the square.
+spec fn is_unbroken(land: Land, square: Square, side: Side) -> Bool {
+  onward: Side = if side is :north | :south { :east } else { :south }
+  neighbor(square, side) is some(facing)
+    and land.barrier(square, onward) == :clear
+    and land.barrier(facing, onward) == :clear
+}
+
+spec fn are_in_one_run(land: Land, a: Square, b: Square, side: Side) -> Bool {
+  are_in_line(a, b, side) and every between: Square {
+    if are_in_line(a, between, side) and min(a, b) <= between < max(a, b) {
+      is_unbroken(land, between, side)
+    }
+  }
+}
+
+// The whole run through that side has the barrier, and every other side is as it was. That covers
+// the opposite sides too, since a barrier is the same from both.
+pub spec fn has_one_new_run(
+  before: Land,
+  after: Land,
+  square: Square,
+  side: Side,
+  barrier: Barrier,
+) -> Bool {
+  after.ground == before.ground
+    and every at: Square {
+      is_in_run = are_in_one_run(before, square, at, side)
+      after.barrier(at, side) == if is_in_run { barrier } else { before.barrier(at, side) }
+    }
+    and has_same_crossings(before, after, side)
+}
+
+// The sides that are at right angles to this one haven't changed.
+spec fn has_same_crossings(before: Land, after: Land, side: Side) -> Bool {
+  every at: Square {
+    every facing: Side {
+      facing == side
+        or facing == opposite(side)
+        or after.barrier(at, facing) == before.barrier(at, facing)
+    }
+  }
+}
+
 // Builds along that side in both directions, as far as the boundary or a fence that meets the line.
 pub fn Land.build_run(edit self, square: Square, side: Side, barrier: Barrier) {
   require @across(square, side) is not none
   claim @ground == old @ground
+  claim has_one_new_run(old self, self, square, side, barrier)
 
-  @build(square, side, barrier)
-  for direction in along(side) {
-    var at = square
-    while @next_in_run(at, side, direction) is some(next) {
-      @build(next, side, barrier)
-      at = next
+  [back, onward] = along(side)
+  first = @end_of_run(square, side, back)
+  last = @end_of_run(square, side, onward)
+  for at in first..last + 1 {
+    invariant @ground == old @ground
+    invariant has_same_crossings(old self, self, side)
+    invariant every other: Square {
+      @barrier(other, side)
+        == if first <= other < at and are_in_line(square, other, side) {
+          barrier
+        } else {
+          (old self).barrier(other, side)
+        }
     }
+
+    if side is :north | :south or at % columns == square % columns { @build(at, side, barrier) }
   }
+}
+
+fn Land.end_of_run(self, square: Square, side: Side, direction: Side) -> Square {
+  proved require @across(square, side) is not none
+    and direction != side
+    and direction != opposite(side)
+  claim if direction is :north | :west { result <= square } else { result >= square }
+  claim are_in_one_run(self, square, result, side)
+  claim @next_in_run(result, side, direction) is none
+  claim @across(result, side) is not none
+
+  var at = square
+  while @next_in_run(at, side, direction) is some(next) {
+    invariant if direction is :north | :west { at <= square } else { at >= square }
+    invariant are_in_one_run(self, square, at, side)
+    invariant @across(at, side) is not none
+
+    at = next
+  }
+
+  at
 }
 
 fn Land.next_in_run(self, square: Square, side: Side, direction: Side) -> Square? {

@@ -30,3 +30,14 @@ test "a fence that has become boundary isn't counted twice" {
   land.ground[0] = :outside
   expect land.cross_fences().is_empty() and land.barrier(1, :west) == :fence
 }
+
+test "a run stops at a pond on either side of it, and replaces a gate that's on it" {
+  var land = Land.new()
+  land.ground[each(25, 37)] = :outside
+  land.build(29, :south, :open_gate)
+  land.build(31, :east, :open_gate)
+  land.build_run(28, :south, :fence)
+  fenced = land.cross_fences().filter(((square, side)) => land.barrier(square, side) == :fence)
+  expect fenced == [26, 27, 28, 29, 30, 31].map(square => (Square(square), Side.south))
+  expect land.gates() == [(31, :east)]
+}
