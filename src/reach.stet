@@ -1,5 +1,5 @@
 // Where goats can walk, and so which squares make up a paddock.
-import ./grid { Side, Square, neighbor, square_count }
+import ./grid { Side, Square, neighbor, opposite, square_count }
 import ./land { Barrier, Land }
 
 // How a walk treats gates. Goats take them as they are, every gate bounds a paddock, and a person
@@ -60,6 +60,8 @@ fn next_squares(land: Land, gates: Gates, square: Square) -> List<Square> {
 // Returns every square that can be walked to from `start`, the nearest first. Ties go by the order
 // of `Side`, from the first step of the way.
 pub fn walk(land: Land, gates: Gates, start: Square) -> List<Square> {
+  claim never panics
+  claim terminates
   claim result.first() == some(start)
   claim result.all_distinct(square => square)
   claim are_connected(land, gates, result)
@@ -70,20 +72,120 @@ pub fn walk(land: Land, gates: Gates, start: Square) -> List<Square> {
 
   var found: List<Square> = [start], explored = 0
   while explored < found.size {
+    invariant found.all_distinct(square => square)
+    invariant found.size <= square_count
+    decreases square_count - explored
+
     for next in next_squares(land, gates, found[explored]) { found.push_unique(next) }
+    proof pigeonhole_in_range(found, square => square, 0, square_count)
     explored += 1
   }
 
   found
 }
 
+// These are just the squares that can be walked to from the first of them, once each.
+pub spec fn is_enclosure(land: Land, gates: Gates, squares: [Square]) -> Bool {
+  squares.size > 0
+    and squares.all_distinct(square => square)
+    and are_connected(land, gates, squares)
+    and are_enclosed(land, gates, squares)
+}
+
+// Each part is an enclosure, and each square of the land is in just one.
+pub spec fn divides(land: Land, gates: Gates, parts: [List<Square>]) -> Bool {
+  every part in parts { is_enclosure(land, gates, part) }
+    and every square: Square {
+      land.has(square) == any part in parts { part.has(square) }
+    }
+    and every later in 0..parts.size {
+      every earlier in 0..later {
+        every square in parts[later] { not parts[earlier].has(square) }
+      }
+    }
+}
+
+// Each part begins with its first square in reading order, and they're sorted by those.
+pub spec fn are_in_reading_order(parts: [List<Square>]) -> Bool {
+  every part in parts {
+    every square in part { part[0] <= square }
+  }
+    and every later in 0..parts.size {
+      every earlier in 0..later {
+        parts[earlier].size > 0 and parts[later].size > 0 and parts[earlier][0] < parts[later][0]
+      }
+    }
+}
+
+proof fn a_step_can_be_retraced(land: Land, gates: Gates, from: Square, to: Square) {
+  require is_step(land, gates, from, to)
+  claim is_step(land, gates, to, from)
+
+  prove every side: Side {
+    if neighbor(from, side) == some(to) {
+      neighbor(to, opposite(side)) == some(from)
+        and land.barrier(from, side) == land.barrier(to, opposite(side))
+    }
+  }
+}
+
+// A walk never crosses an enclosure's edge, in either direction.
+pub proof fn stays_on_one_side(
+  land: Land,
+  gates: Gates,
+  walked: [Square],
+  enclosure: [Square],
+  at: Int,
+) {
+  require are_connected(land, gates, walked),
+    are_enclosed(land, gates, enclosure),
+    0 <= at < walked.size
+  claim enclosure.has(walked[at]) == enclosure.has(walked[0])
+  decreases at
+
+  if range_list(0, at).first_where(from => is_step(land, gates, walked[from], walked[at]))
+      is some(from) {
+    a_step_can_be_retraced(land, gates, walked[from], walked[at])
+    stays_on_one_side(land, gates, walked, enclosure, from)
+  }
+}
+
 // Divides the land into the parts that can't be walked between. They're in reading order, and each
 // begins with its first square in that order.
 pub fn enclosures(land: Land, gates: Gates) -> List<List<Square>> {
+  claim divides(land, gates, result)
+  claim are_in_reading_order(result)
+
   var found = List<List<Square>>()
   for square in 0..square_count {
+    invariant every part in found { is_enclosure(land, gates, part) and part[0] < square }
+    invariant every part in found {
+      every other in part { land.has(other) }
+    }
+
+    invariant every other in 0..square {
+      if land.has(other) {
+        any part in found { part.has(other) }
+      }
+    }
+
+    invariant every later in 0..found.size {
+      every earlier in 0..later {
+        every other in found[later] { not found[earlier].has(other) }
+      }
+    }
+
+    invariant are_in_reading_order(found)
+
     if land.has(square) and not found.any(enclosure => enclosure.has(square)) {
-      found.push(walk(land, gates, square))
+      next = walk(land, gates, square)
+      prove every part in found {
+        every at in 0..next.size { not part.has(next[at]) }
+      } by {
+        stays_on_one_side(land, gates, next, part, at)
+      }
+
+      found.push(next)
     }
   }
 
@@ -93,6 +195,9 @@ pub fn enclosures(land: Land, gates: Gates) -> List<List<Square>> {
 pub data Paddock { name: Text, squares: List<Square> }
 
 pub fn paddocks(land: Land) -> List<Paddock> {
+  claim divides(land, :all_closed, result.map(paddock => paddock.squares))
+  claim are_in_reading_order(result.map(paddock => paddock.squares))
+
   parts = enclosures(land, :all_closed)
   List.filled_by(parts.size, index => Paddock { name: paddock_name(index), squares: parts[index] })
 }
