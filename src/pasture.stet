@@ -45,8 +45,21 @@ spec fn total_leaf(patches: [Patch], plant: Plant) -> Int {
   patches.sum(patch => patch.stand(plant).leaf)
 }
 
-spec fn bites_on(patches: Patches, squares: [Square], plant: Plant) -> Int {
+pub spec fn bites_on(patches: Patches, squares: [Square], plant: Plant) -> Int {
   squares.sum(square => patches[square].stand(plant).bites())
+}
+
+// Each plant is eaten for as long as it lasts and they're hungry, starting with the best liked.
+pub spec fn takes_favorites_first(
+  meal: Meal,
+  morning: Patches,
+  reachable: [Square],
+  appetite: Int,
+) -> Bool {
+  [grass, clover, bramble] = meal.bites
+  bramble == min(appetite, bites_on(morning, reachable, :bramble))
+    and clover == min(appetite - bramble, bites_on(morning, reachable, :clover))
+    and grass == min(appetite - bramble - clover, bites_on(morning, reachable, :grass))
 }
 
 // Counting bites of the plant through the squares in order, the last of `count` falls on `square`.
@@ -87,6 +100,8 @@ pub fn graze(
   habits: [Habit; plant_count],
 ) -> Meal {
   proved require reachable.all_distinct(square => square)
+
+  claim takes_favorites_first(result, old patches, reachable, appetite)
 
   // They stop when they're full, or when nothing is left in reach.
   claim result.bites[0] + result.bites[1] + result.bites[2] <= appetite
@@ -177,7 +192,7 @@ fn eat(
   habits: [Habit; plant_count],
 ) -> Course {
   proved require reachable.all_distinct(square => square)
-  claim result.bites <= hunger
+  claim result.bites == min(hunger, bites_on(old patches, reachable, plant))
   claim result.bites == hunger
     or every square in reachable { patches[square].stand(plant).bites() == 0 }
   claim every kind: Plant {

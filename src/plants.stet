@@ -50,6 +50,13 @@ fn leaf_on(ground: Size, pounds_per_acre: Size) -> Size {
 pub fn Stand.bites(self) -> Size {
   claim result * leaf_per_bite <= @leaf
 
+  // With 40 lb to the acre or more, all of it is on offer, down to the last tenth of a pound.
+  claim if @leaf * acre >= 40 * leaf_per_pound * @ground {
+    10 * @leaf < (result + 1) * leaf_per_pound
+  }
+
+  claim if (@leaf + 1) * acre <= 40 * leaf_per_pound * @ground { result == 0 }
+
   if @leaf < leaf_on(@ground, shortest_to_bite) { 0 } else { @leaf / leaf_per_bite }
 }
 

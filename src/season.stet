@@ -68,26 +68,38 @@ pub fn Season.is_over(self) -> Bool { @diary.size == day_count }
 
 pub fn Season.run_day(edit self, land: Land, numbers: Numbers) {
   require not @is_over()
+  spec reachable = reach.walk(land, :as_set, old @herd)
   claim @diary.size == old @diary.size + 1 and @diary[..@diary.size - 1] == old @diary
   claim @diary.last() is some(today) and today.appetite == numbers.goats * numbers.bites_per_goat
 
   // The goats eat and sleep within their reach.
-  claim reach.walk(land, :as_set, old @herd).has(@herd)
-  claim @diary.last() is some(today)
-    and every square in today.meal.grazed { reach.walk(land, :as_set, old @herd).has(square) }
+  claim reachable.has(@herd)
+  claim @diary.last() is some(today) and every square in today.meal.grazed { reachable.has(square) }
 
   // They sleep on the square of their last bite, or stay put if they took none.
   claim @diary.last() is some(today)
     and if today.meal.bites[0] + today.meal.bites[1] + today.meal.bites[2] > 0 {
-      pasture.ends_on(today.meal, old @patches, reach.walk(land, :as_set, old @herd), @herd)
+      pasture.ends_on(today.meal, old @patches, reachable, @herd)
     } else {
       @herd == old @herd
     }
 
-  // They get no hay while a square within reach has forage that they passed over.
+  // The diary's meal is their favorites among what was in reach that morning.
+  claim @diary.last() is some(today)
+    and pasture.takes_favorites_first(today.meal, old @patches, reachable, today.appetite)
+
+  // They get no hay, and don't go short, until they've eaten every bite that was in reach.
   claim @diary.last() is some(today)
     and if today.hay + today.shortfall > 0 {
-      every square in reach.walk(land, :as_set, old @herd) {
+      every plant: Plant {
+        today.meal.bites[Int(plant)] == pasture.bites_on(old @patches, reachable, plant)
+      }
+    }
+
+  // Nor is any square that had forage missing from such a day's page.
+  claim @diary.last() is some(today)
+    and if today.hay + today.shortfall > 0 {
+      every square in reachable {
         every plant: Plant {
           today.meal.grazed.has(square) or (old @patches)[square].stand(plant).bites() == 0
         }
@@ -100,7 +112,9 @@ pub fn Season.run_day(edit self, land: Land, numbers: Numbers) {
       @barn.bites_left() == 0 and @barn.bales_bought >= numbers.bale_limit
     }
 
-  claim @barn.bales_bought <= max(old @barn.bales_bought, numbers.bale_limit)
+  claim old @barn.bales_bought
+    <= @barn.bales_bought
+    <= max(old @barn.bales_bought, numbers.bale_limit)
 
   // Neither a square that's resting nor a plant that has recovered loses ground.
   claim @diary.last() is some(today) and every square: Square {
