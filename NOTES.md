@@ -1,7 +1,7 @@
 # Notes
 
 ## Open questions
-None.
+- Should a plant be kept from spreading onto a square on the day that it's bitten there? A bite during recovery always costs ground, but the same plant next door can grow in that night, and now and then by more than was lost. On the sample with daily moves, that's 2 such bites in about 6,400. For now it's allowed.
 
 ## Rules that must always hold
 1. My goats never eat, sleep or wander beyond a fence or a closed gate, and they find all the land that's open to them.

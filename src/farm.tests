@@ -93,3 +93,14 @@ test "a steady rotation keeps the mix, and a hurried one bares the ground" {
   expect final_cover(moved_every(5)) == [55, 26, 16]
   expect final_cover(moved_every(1)) == [47, 7, 4]
 }
+
+// See the open question in NOTES.md.
+test "bramble from next door can grow in overnight by more than a late bite cost" {
+  var farm = moved_every(1)
+  farm.run_days(147)
+  before = farm.season.patches[50].stand(:bramble)
+  farm.run_days(1)
+  after = farm.season.patches[50].stand(:bramble)
+  expect (before.days_to_recover, after.days_to_recover) == (2, 49)
+  expect after.ground > before.ground
+}

@@ -1,7 +1,7 @@
 // The plants on every square, what the goats choose from them, and how they grow back.
-import ./grid { Side, Square, neighbor, square_count }
+import ./grid { Side, Square, columns, neighbor, square_count }
 import ./land { Ground, Land }
-import ./plants { Habit, Patch, Percent, Plant, Stand, leaf_per_bite, plant_count }
+import ./plants { Habit, Patch, Percent, Plant, Stand, grows_within, leaf_per_bite, plant_count }
 
 pub type Patches = [Patch; square_count]
 
@@ -91,6 +91,40 @@ pub spec fn ends_on(meal: Meal, morning: Patches, reachable: [Square], square: S
   runs_out_on(morning, reachable, :bramble, bramble, square)
 }
 
+// The meal is just the leaf that's gone by dusk, and it names just the squares that lost any.
+pub spec fn lost_just(meal: Meal, morning: Patches, dusk: Patches) -> Bool {
+  every plant: Plant {
+    total_leaf(dusk, plant) == total_leaf(morning, plant) - meal.bites[Int(plant)] * leaf_per_bite
+  }
+    and every square: Square {
+      meal.grazed.has(square)
+        == (was_bitten(morning[square], dusk[square], :grass)
+          or was_bitten(morning[square], dusk[square], :clover)
+          or was_bitten(morning[square], dusk[square], :bramble))
+    }
+}
+
+// A stand is either left alone or bitten. A bite restarts its recovery, and it shrinks just if it
+// was still recovering.
+spec fn follows_bite_rule(before: Stand, after: Stand, habit: Habit) -> Bool {
+  after == before
+    or (after.leaf < before.leaf
+      and after.days_to_recover == habit.recovery
+      and if before.days_to_recover > 0 and before.ground > 0 {
+        after.ground < before.ground
+      } else {
+        after.ground == before.ground
+      })
+}
+
+pub spec fn keeps_bite_rule(morning: Patches, dusk: Patches, habits: [Habit; plant_count]) -> Bool {
+  every square: Square {
+    dusk[square].area == morning[square].area and every plant: Plant {
+      follows_bite_rule(morning[square].stand(plant), dusk[square].stand(plant), habits[Int(plant)])
+    }
+  }
+}
+
 // Feeds the herd from the squares in `reachable`. Among stands of one plant, earlier squares go
 // first.
 pub fn graze(
@@ -120,26 +154,9 @@ pub fn graze(
     }
   }
 
-  // The meal is just what the pasture lost, and all of it was within reach.
-  claim every plant: Plant {
-    total_leaf(patches, plant)
-      == total_leaf(old patches, plant) - result.bites[Int(plant)] * leaf_per_bite
-  }
-
-  claim every square: Square {
-    result.grazed.has(square)
-      == (was_bitten((old patches)[square], patches[square], :grass)
-        or was_bitten((old patches)[square], patches[square], :clover)
-        or was_bitten((old patches)[square], patches[square], :bramble))
-  }
-
+  claim lost_just(result, old patches, patches)
   claim every square in result.grazed { reachable.has(square) }
-  claim every square: Square {
-    every plant: Plant {
-      follows_bite_rule((old patches)[square].stand(plant), patches[square].stand(plant))
-    }
-  }
-
+  claim keeps_bite_rule(old patches, patches, habits)
   claim if result.last_bite is some(square) {
     ends_on(result, old patches, reachable, square)
   } else {
@@ -166,18 +183,6 @@ proof fn same_stands_offer_the_same(a: Patches, b: Patches, reachable: [Square],
   claim every end in 0..=reachable.size {
     bites_on(a, reachable[..end], plant) == bites_on(b, reachable[..end], plant)
   }
-}
-
-// A stand is either left alone or bitten, and it shrinks just if it's bitten while it recovers.
-spec fn follows_bite_rule(before: Stand, after: Stand) -> Bool {
-  after == before
-    or (after.leaf < before.leaf
-      and after.days_to_recover > 0
-      and if before.days_to_recover > 0 and before.ground > 0 {
-        after.ground < before.ground
-      } else {
-        after.ground == before.ground
-      })
 }
 
 // The part of a meal that came from one plant.
@@ -208,7 +213,12 @@ fn eat(
 
   claim every square in grazed { (old grazed).has(square) or reachable.has(square) }
   claim every square: Square {
-    follows_bite_rule((old patches)[square].stand(plant), patches[square].stand(plant))
+    patches[square].area == (old patches)[square].area
+      and follows_bite_rule(
+        (old patches)[square].stand(plant),
+        patches[square].stand(plant),
+        habits[Int(plant)],
+      )
   }
 
   claim every square: Square {
@@ -254,22 +264,62 @@ fn eat(
   Course { bites: eaten, last_bite }
 }
 
+// The plant is on this square or the next, and has had at least a day to recover there.
+spec fn is_rested_nearby(dusk: Patches, square: Square, plant: Plant, habit: Habit) -> Bool {
+  any other: Square {
+    stand = dusk[other].stand(plant)
+    is_near(square, other) and stand.ground > 0 and stand.days_to_recover < habit.recovery
+  }
+}
+
+spec fn is_near(a: Square, b: Square) -> Bool {
+  (a % columns - b % columns).abs() + (a / columns - b / columns).abs() <= 1
+}
+
+// Overnight, no plant loses leaf or ground, and roots recover by a day. Leaf grows no faster than
+// was entered, and ground only goes to a plant that has rested nearby.
+spec fn has_regrown_on(
+  square: Square,
+  dusk: Patches,
+  dawn: Patch,
+  habits: [Habit; plant_count],
+) -> Bool {
+  dawn.area == dusk[square].area and every plant: Plant {
+    (before, after, habit) = (dusk[square].stand(plant), dawn.stand(plant), habits[Int(plant)])
+    grows_within(before, after, habit)
+      and after.ground >= before.ground
+      and (after.ground == before.ground or is_rested_nearby(dusk, square, plant, habit))
+      and (dawn.area == 0 or after.days_to_recover == max(before.days_to_recover - 1, 0))
+  }
+}
+
+pub spec fn has_regrown(dusk: Patches, dawn: Patches, habits: [Habit; plant_count]) -> Bool {
+  every square: Square { has_regrown_on(square, dusk, dawn[square], habits) }
+}
+
 // Lets every square spread and grow for a day. Fences don't stop plants.
 pub fn regrow(edit patches: Patches, habits: [Habit; plant_count], weather: Percent) {
-  claim every square: Square {
-    every plant: Plant {
-      patches[square].stand(plant).ground >= (old patches)[square].stand(plant).ground
-    }
-  }
+  claim has_regrown(old patches, patches, habits)
 
   // All the squares see the same evening, so their order doesn't matter.
   evening = copy patches
   for square in 0..square_count {
+    invariant every done in 0..square { has_regrown_on(done, evening, patches[done], habits) }
+    invariant every later in square..square_count { patches[later] == evening[later] }
+
     if evening[square].area == 0 { continue }
     nearby = neighborhood(square)
     var pressures: [Size; plant_count] = [0; plant_count]
     for other in nearby {
+      invariant every plant: Plant {
+        pressures[Int(plant)] == 0 or is_rested_nearby(evening, square, plant, habits[Int(plant)])
+      }
+
       for index, stand in evening[other].stands {
+        invariant every plant: Plant {
+          pressures[Int(plant)] == 0 or is_rested_nearby(evening, square, plant, habits[Int(plant)])
+        }
+
         pressures[index] += stand.pressure(habits[index])
       }
     }
@@ -281,5 +331,7 @@ pub fn regrow(edit patches: Patches, habits: [Habit; plant_count], weather: Perc
 
 // A square counts for as much as its four neighbors together.
 fn neighborhood(square: Square) -> List<Square> {
+  claim every other in result { is_near(square, other) }
+
   List.filled(4, square) + Side.all.filter_map(side => neighbor(square, side))
 }

@@ -134,10 +134,22 @@ pub fn Patch.bite(edit self, plant: Plant, bites: Size, recovery: RecoveryDays) 
   @bare += lost
 }
 
+// No leaf is lost, and no more is added than the entered rate gives on that much ground.
+pub spec fn grows_within(before: Stand, after: Stand, habit: Habit) -> Bool {
+  0 <= (after.leaf - before.leaf) * acre <= habit.growth * leaf_per_pound * after.ground
+}
+
 // Grows one day's leaf and root. `weather` is the share of the full growth rate that the day
 // allows.
 pub fn Patch.grow(edit self, habits: [Habit; plant_count], weather: Percent) {
   claim every plant: Plant { @stand(plant).ground == (old self).stand(plant).ground }
+  claim every plant: Plant {
+    (before, after) = ((old self).stand(plant), @stand(plant))
+    grows_within(before, after, habits[Int(plant)])
+      and after.days_to_recover == max(before.days_to_recover - 1, 0)
+  }
+
+  claim @area == old @area
 
   @stands = [
     @stands[0].grown(habits[0], weather),
@@ -147,6 +159,8 @@ pub fn Patch.grow(edit self, habits: [Habit; plant_count], weather: Percent) {
 }
 
 fn Stand.grown(self, habit: Habit, weather: Percent) -> Stand {
+  claim grows_within(self, result, habit)
+
   growth = leaf_on(@ground, habit.growth) * weather * @vigor(habit.recovery) / (100 * 100)
   room = max(leaf_on(@ground, tallest) - @leaf, 0)
   Stand {
@@ -159,7 +173,7 @@ fn Stand.grown(self, habit: Habit, weather: Percent) -> Stand {
 // How hard it presses on bare ground nearby: its own ground, less for weak roots. A plant that was
 // bitten today, or doesn't grow, doesn't press at all.
 pub fn Stand.pressure(self, habit: Habit) -> Size {
-  claim if @days_to_recover == habit.recovery or habit.growth == 0 { result == 0 }
+  claim if @days_to_recover >= habit.recovery or habit.growth == 0 or @ground == 0 { result == 0 }
 
   if habit.growth == 0 { 0 } else { @ground * (100 - @weakness(habit.recovery)) / 100 }
 }
@@ -169,6 +183,14 @@ pub fn Stand.pressure(self, habit: Habit) -> Size {
 pub fn Patch.spread(edit self, pressures: [Size; plant_count], nearby_area: Size) {
   require nearby_area > 0, pressures[0] + pressures[1] + pressures[2] <= nearby_area
   claim every plant: Plant { @stand(plant).ground >= (old self).stand(plant).ground }
+  claim every plant: Plant {
+    (before, after) = ((old self).stand(plant), @stand(plant))
+    after.leaf == before.leaf
+      and after.days_to_recover == before.days_to_recover
+      and (pressures[Int(plant)] > 0 or after.ground == before.ground)
+  }
+
+  claim @area == old @area
 
   open = @bare * fastest_spread / 100
   for index, pressure in pressures {

@@ -116,6 +116,14 @@ pub fn Season.run_day(edit self, land: Land, numbers: Numbers) {
     <= @barn.bales_bought
     <= max(old @barn.bales_bought, numbers.bale_limit)
 
+  // By dusk the pasture has lost just the diary's meal, and each bite of a recovering plant has
+  // cost it ground. All that happens after that is a night's growth.
+  claim @diary.last() is some(today) and any dusk: Patches {
+    pasture.lost_just(today.meal, old @patches, dusk)
+      and pasture.keeps_bite_rule(old @patches, dusk, numbers.habits)
+      and pasture.has_regrown(dusk, @patches, numbers.habits)
+  }
+
   // Neither a square that's resting nor a plant that has recovered loses ground.
   claim @diary.last() is some(today) and every square: Square {
     every plant: Plant {
@@ -128,6 +136,13 @@ pub fn Season.run_day(edit self, land: Land, numbers: Numbers) {
   appetite = numbers.appetite()
   meal = pasture.graze(edit @patches, reach.walk(land, :as_set, @herd), appetite, numbers.habits)
   hunger = appetite - meal.bites[0] - meal.bites[1] - meal.bites[2]
+  prove every square: Square {
+    every plant: Plant {
+      meal.grazed.has(square)
+        or @patches[square].stand(plant) == (old @patches)[square].stand(plant)
+    }
+  }
+
   hay = @barn.feed(hunger, numbers.bale_limit)
   pasture.regrow(edit @patches, numbers.habits, spell_on(@diary.size).weather)
   if meal.last_bite is some(square) { @herd = square }

@@ -139,3 +139,18 @@ test "the herd sleeps where a plain model takes its last bite, as fences move" (
     expect season.herd == expected
   }
 }
+
+test "a bite on any day of recovery costs ground, and one on the day after doesn't" {
+  (land, numbers) = (with_pen(:closed_gate), Numbers { goats: 1, bites_per_goat: 1 })
+  var season = Season.new(land, numbers, 0)
+  season.run_day(land, numbers)
+
+  season.herd = 95
+  days_between = each(1, 25, 49, 50)
+  for _ in 1..days_between { season.run_day(land, numbers) }
+
+  season.herd = 0
+  before = season.patches[0].stand(:bramble).ground
+  season.run_day(land, numbers)
+  expect (season.patches[0].stand(:bramble).ground < before) == (days_between < 50)
+}
