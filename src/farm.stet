@@ -3,7 +3,7 @@ import ./grid { Side, Square }
 import ./land { Barrier, Ground, Land, has_one_change, has_one_new_run }
 import ./numbers { Numbers }
 import ./reach
-import ./season { Season }
+import ./season { Season, day_count }
 import ./survey { Cover }
 
 pub table Refusal  | message: Str {
@@ -30,6 +30,8 @@ pub type Farm {
 }
   // Whatever is sketched or built, the goats never end up in the pond or next door.
   claim @land.has(@season.herd) and @land.has(@turnout)
+  // No move falls due before the season, when the goats needn't walk.
+  claim @days_since_move <= @season.diary.size
   // Whatever is refused changes nothing.
   claim every method { succeeds or identical(self, old self) }
 
@@ -144,6 +146,19 @@ pub fn Farm.swing_gate(edit self, square: Square, side: Side) {
 
 // Before the season the goats can be put anywhere. After that they have to walk.
 pub fn Farm.move_herd(edit self, to: Square) {
+  spec has_begun = (old @season).has_begun()
+  spec has_a_way = reach.walk(old @land, :all_open, old @season.herd).has(to)
+  claim succeeds
+    == (not (old @season).is_over() and (old @land).has(to) and (has_a_way or not has_begun))
+  claim @land == old @land and @numbers == old @numbers
+  claim if succeeds { @season.herd == to and @days_since_move == 0 }
+  claim if has_begun {
+    identical(self, Farm { ..old self, season: @season, days_since_move: @days_since_move })
+      and @season.patches == old @season.patches
+      and @season.diary == old @season.diary
+      and @season.barn == old @season.barn
+  }
+
   @refuse_if_over()
   if not @land.has(to) { fail Refusal.not_your_land }
   if @season.has_begun() {
@@ -157,21 +172,87 @@ pub fn Farm.move_herd(edit self, to: Square) {
 
 // Where the routine takes the herd next. Paddocks with an open gate between them are one stop.
 fn Farm.next_stop(self) -> Square {
+  claim reach.walk(@land, :all_open, @season.herd).has(result)
+
   on_foot = reach.walk(@land, :all_open, @season.herd)
   stops = reach.enclosures(@land, :as_set).filter(stop => on_foot.has(stop[0]))
   current = stops.find_where(stop => stop.has(@season.herd)) else panic("the herd is on the land")
   stops[(current + 1) % stops.size][0]
 }
 
+spec fn has_same_plan(before: Farm, after: Farm) -> Bool {
+  after.land == before.land and after.numbers == before.numbers and after.turnout == before.turnout
+}
+
+spec fn has_new_pages(before: Farm, after: Farm, count: Int) -> Bool {
+  after.season.diary.size == before.season.diary.size + count
+    and before.season.diary.is_prefix_of(after.season.diary)
+}
+
+spec fn is_move_due(farm: Farm) -> Bool {
+  farm.numbers.days_between_moves != 0 and farm.days_since_move >= farm.numbers.days_between_moves
+}
+
+// The herd starts where it slept, unless a move is due. Then it's led through gates to the next
+// stop.
+spec fn starts_on(farm: Farm, start: Square) -> Bool {
+  if not is_move_due(farm) { return start == farm.season.herd }
+  farm.next_stop() returns _
+    and start == farm.next_stop()
+    and reach.walk(farm.land, :all_open, farm.season.herd).has(start)
+}
+
+// The season has had one day of `Season.run_day`, with her fences and her numbers.
+spec fn is_next_day(before: Farm, after: Farm) -> Bool {
+  opaque
+  (season, land, numbers) = (before.season, before.land, before.numbers)
+  not season.is_over()
+    and has_same_plan(before, after)
+    and after.days_since_move == if is_move_due(before) { 1 } else { before.days_since_move + 1 }
+    and any start: Square {
+      starts_on(before, start)
+        and season.after_day(start, land, numbers) returns _
+        and identical(after.season, season.after_day(start, land, numbers))
+    }
+}
+
+spec fn is_days_later(first: Farm, last: Farm, days: Int) -> Bool {
+  decreases days
+
+  if days <= 0 { return identical(last, first) }
+  any eve: Farm {
+    is_days_later(first, eve, days - 1) and is_next_day(eve, last)
+  }
+}
+
+fn Farm.run_day(edit self) {
+  require not @season.is_over()
+  claim succeeds
+  claim is_next_day(old self, self)
+  claim has_same_plan(old self, self)
+  claim has_new_pages(old self, self, 1)
+
+  if 0 < @numbers.days_between_moves <= @days_since_move { @move_herd(@next_stop()) }
+  @season.run_day(@land, @numbers)
+  @days_since_move += 1
+  @covers.push(Cover.of(@season.patches))
+  @most_fence = max(@most_fence, @cross_fence())
+}
+
 // Stops early at the end of the season.
 pub fn Farm.run_days(edit self, count: Size) {
+  spec days = min(count, day_count - (old @season).diary.size)
+  claim fails == (old @season).is_over()
+  claim is_days_later(old self, self, days)
+  claim has_new_pages(old self, self, days)
+  claim has_same_plan(old self, self)
+
   @refuse_if_over()
-  for _ in 0..count {
-    if 0 < @numbers.days_between_moves <= @days_since_move { @move_herd(@next_stop()) }
-    @season.run_day(@land, @numbers)
-    @days_since_move += 1
-    @covers.push(Cover.of(@season.patches))
-    @most_fence = max(@most_fence, @cross_fence())
-    if @season.is_over() { return }
+  for day in 0..min(count, day_count - @season.diary.size) {
+    invariant is_days_later(old self, self, day)
+    invariant has_new_pages(old self, self, day)
+    invariant has_same_plan(old self, self)
+
+    @run_day()
   }
 }

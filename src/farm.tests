@@ -1,6 +1,6 @@
 import ./plants { Plant }
 import ./sample
-import ./season { day_count, rest_count }
+import ./season { rest_count }
 
 fn moved_every(days: numbers.Days) -> Farm {
   var farm = sample.smallholding()

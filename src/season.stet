@@ -149,6 +149,16 @@ pub fn Season.run_day(edit self, land: Land, numbers: Numbers) {
   @diary.push(Day { appetite, meal, hay, shortfall: hunger - hay })
 }
 
+// Lets a claim say that a day was run from that square, and so that it keeps all of `run_day`'s
+// claims.
+pub fn Season.after_day(take self, start: Square, land: Land, numbers: Numbers) -> Season {
+  require not @is_over()
+
+  @herd = start
+  @run_day(land, numbers)
+  self
+}
+
 // Leads the herd there, through any gates, and leaves each gate as it was. Returns false if there's
 // no such way.
 pub fn Season.lead_herd(edit self, land: Land, to: Square) -> Bool {
