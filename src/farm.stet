@@ -2,7 +2,7 @@
 import ./grid { Side, Square }
 import ./land { Barrier, Ground, Land, has_one_change, has_one_new_run }
 import ./numbers { Numbers }
-import ./reach
+import ./reach { Gates }
 import ./season { Season, day_count }
 import ./survey { Cover }
 
@@ -225,14 +225,33 @@ spec fn is_days_later(first: Farm, last: Farm, days: Int) -> Bool {
   }
 }
 
+// The routine can take them through closed gates. Without one, nothing can.
+spec fn gates_for(farm: Farm) -> Gates {
+  if farm.numbers.days_between_moves == 0 { :as_set } else { :all_open }
+}
+
+// The herd is on one of these squares, and has eaten from no other since that page of the diary.
+spec fn has_kept_to(season: Season, first_page: Size, squares: [Square]) -> Bool {
+  squares.has(season.herd) and every page in first_page..season.diary.size {
+    every square in season.diary[page].meal.grazed { squares.has(square) }
+  }
+}
+
 fn Farm.run_day(edit self) {
   require not @season.is_over()
   claim succeeds
   claim is_next_day(old self, self)
   claim has_same_plan(old self, self)
   claim has_new_pages(old self, self, 1)
+  claim has_kept_to(
+    @season,
+    old @season.diary.size,
+    reach.walk(@land, gates_for(self), old @season.herd),
+  )
+  claim @season.barn.bales_bought <= max(old @season.barn.bales_bought, @numbers.bale_limit)
 
   if 0 < @numbers.days_between_moves <= @days_since_move { @move_herd(@next_stop()) }
+  proof reach.a_walk_stays_inside(@land, :as_set, @season.herd, gates_for(self), old @season.herd)
   @season.run_day(@land, @numbers)
   @days_since_move += 1
   @covers.push(Cover.of(@season.patches))
@@ -242,17 +261,31 @@ fn Farm.run_day(edit self) {
 // Stops early at the end of the season.
 pub fn Farm.run_days(edit self, count: Size) {
   spec days = min(count, day_count - (old @season).diary.size)
+  spec range = reach.walk(old @land, gates_for(old self), old @season.herd)
   claim fails == (old @season).is_over()
   claim is_days_later(old self, self, days)
   claim has_new_pages(old self, self, days)
   claim has_same_plan(old self, self)
+
+  // However long she looks away, the goats don't get out, and no hay is bought past her limit.
+  claim has_kept_to(@season, old @season.diary.size, range)
+  claim @season.barn.bales_bought <= max(old @season.barn.bales_bought, @numbers.bale_limit)
 
   @refuse_if_over()
   for day in 0..min(count, day_count - @season.diary.size) {
     invariant is_days_later(old self, self, day)
     invariant has_new_pages(old self, self, day)
     invariant has_same_plan(old self, self)
+    invariant has_kept_to(@season, old @season.diary.size, range)
+    invariant @season.barn.bales_bought <= max(old @season.barn.bales_bought, @numbers.bale_limit)
 
+    proof reach.a_walk_stays_inside(
+      @land,
+      gates_for(self),
+      @season.herd,
+      gates_for(self),
+      old @season.herd,
+    )
     @run_day()
   }
 }

@@ -130,7 +130,7 @@ proof fn a_step_can_be_retraced(land: Land, gates: Gates, from: Square, to: Squa
 }
 
 // A walk never crosses an enclosure's edge, in either direction.
-pub proof fn stays_on_one_side(
+proof fn stays_on_one_side(
   land: Land,
   gates: Gates,
   walked: [Square],
@@ -147,6 +147,33 @@ pub proof fn stays_on_one_side(
       is some(from) {
     a_step_can_be_retraced(land, gates, walked[from], walked[at])
     stays_on_one_side(land, gates, walked, enclosure, from)
+  }
+}
+
+// Setting out again from where a walk led finds nothing new, unless more gates can be passed.
+pub proof fn a_walk_stays_inside(
+  land: Land,
+  gates: Gates,
+  start: Square,
+  first_gates: Gates,
+  first_start: Square,
+) {
+  spec inner = walk(land, gates, start)
+  spec outer = walk(land, first_gates, first_start)
+
+  require outer.has(start), gates == first_gates or first_gates == :all_open
+
+  claim every square in inner { outer.has(square) }
+
+  prove every from: Square {
+    every to: Square {
+      if is_step(land, gates, from, to) { is_step(land, first_gates, from, to) }
+    }
+  }
+
+  prove are_enclosed(land, gates, outer)
+  prove every at in 0..inner.size { outer.has(inner[at]) } by {
+    stays_on_one_side(land, gates, inner, outer, at)
   }
 }
 
