@@ -32,6 +32,26 @@ pub type Farm {
   claim @land.has(@season.herd) and @land.has(@turnout)
   // No move falls due before the season, when the goats needn't walk.
   claim @days_since_move <= @season.diary.size
+  // Once a season has begun, only running days and moving the herd change it.
+  claim every pub method except [restart, run_days, move_herd] {
+    if (old @season).has_begun() {
+      identical(@season, old @season) and @days_since_move == old @days_since_move
+    }
+  }
+  // The record works out spring's cover again, so what that depends on is fixed during a season.
+  claim every method {
+    if (old @season).has_begun() {
+      @land.ground == old @land.ground and @numbers.square_side == old @numbers.square_side
+    }
+  }
+  // A finished season stays as it ended.
+  claim every method except [restart] {
+    if (old @season).is_over() { identical(self, old self) }
+  }
+  // Only the sketching commands and the fence commands touch her land.
+  claim every method except [paint, clear_sketch, cycle_barrier, toggle_run, swing_gate] {
+    @land == old @land
+  }
   // Whatever is refused changes nothing.
   claim every method { succeeds or identical(self, old self) }
 
@@ -45,10 +65,35 @@ pub fn Farm.new(take land: Land, numbers: Numbers, herd: Square) -> Farm {
 // In feet. A side of a square that has a gate counts in full.
 pub fn Farm.cross_fence(self) -> Size { @land.cross_fences().size * @numbers.square_side }
 
+spec fn has_same_plan(before: Farm, after: Farm) -> Bool {
+  after.land == before.land and after.numbers == before.numbers and after.turnout == before.turnout
+}
+
 // Goes back to spring. The fences, gates and numbers stay as they are now.
-pub fn Farm.restart(edit self) { self = Farm.new(@land, @numbers, @turnout) }
+pub fn Farm.restart(edit self) {
+  claim has_same_plan(old self, self)
+  claim not @season.has_begun() and @season.herd == @turnout and @season.barn.bales_bought == 0
+
+  self = Farm.new(@land, @numbers, @turnout)
+}
 
 pub fn Farm.paint(edit self, squares: [Square], ground: Ground) {
+  claim fails == ((old @season).has_begun() or (ground == :outside and squares.has(old @turnout)))
+  claim if succeeds {
+    every square: Square {
+      @land.ground[square] == if squares.has(square) { ground } else { (old @land).ground[square] }
+    }
+  }
+
+  // No fence or gate changes, except where the boundary has moved.
+  claim every square: Square {
+    every side: Side {
+      if @land.across(square, side) == (old @land).across(square, side) {
+        @land.barrier(square, side) == (old @land).barrier(square, side)
+      }
+    }
+  }
+
   if @season.has_begun() { fail Refusal.season_has_begun }
   if ground == :outside and squares.has(@turnout) { fail Refusal.goats_are_there }
   var land = @land
@@ -67,6 +112,10 @@ fn Farm.refuse_if_over(self) {
 }
 
 pub fn Farm.set_numbers(edit self, numbers: Numbers) {
+  spec is_resized = numbers.square_side != old @numbers.square_side
+  claim fails == ((old @season).is_over() or ((old @season).has_begun() and is_resized))
+  claim if succeeds { @numbers == numbers }
+
   @refuse_if_over()
   if @season.has_begun() and numbers.square_side != @numbers.square_side {
     fail Refusal.season_has_begun
@@ -150,7 +199,7 @@ pub fn Farm.move_herd(edit self, to: Square) {
   spec has_a_way = reach.walk(old @land, :all_open, old @season.herd).has(to)
   claim succeeds
     == (not (old @season).is_over() and (old @land).has(to) and (has_a_way or not has_begun))
-  claim @land == old @land and @numbers == old @numbers
+  claim @numbers == old @numbers
   claim if succeeds { @season.herd == to and @days_since_move == 0 }
   claim if has_begun {
     identical(self, Farm { ..old self, season: @season, days_since_move: @days_since_move })
@@ -178,10 +227,6 @@ fn Farm.next_stop(self) -> Square {
   stops = reach.enclosures(@land, :as_set).filter(stop => on_foot.has(stop[0]))
   current = stops.find_where(stop => stop.has(@season.herd)) else panic("the herd is on the land")
   stops[(current + 1) % stops.size][0]
-}
-
-spec fn has_same_plan(before: Farm, after: Farm) -> Bool {
-  after.land == before.land and after.numbers == before.numbers and after.turnout == before.turnout
 }
 
 spec fn has_new_pages(before: Farm, after: Farm, count: Int) -> Bool {
