@@ -4,7 +4,7 @@ import ./land { Barrier, Ground, Land, has_one_change, has_one_new_run }
 import ./numbers { Numbers }
 import ./reach { Gates }
 import ./season { Season, day_count }
-import ./survey { Cover }
+import ./survey { Cover, is_cover_of }
 
 pub table Refusal  | message: Str {
   season_has_begun | "That can only change before a season begins. Press n for a new one."
@@ -30,6 +30,9 @@ pub type Farm {
 }
   // Whatever is sketched or built, the goats never end up in the pond or next door.
   claim @land.has(@season.herd) and @land.has(@turnout)
+  // The record's chart has a cover for spring and for each day, and ends with today's.
+  claim @covers.size == @season.diary.size + 1
+    and is_cover_of(@covers[@season.diary.size], @season.patches)
   // No move falls due before the season, when the goats needn't walk.
   claim @days_since_move <= @season.diary.size
   // Once a season has begun, only running days and moving the herd change it.

@@ -8,7 +8,8 @@ import ./pasture
 import ./plants { Plant }
 import ./reach { Paddock }
 import ./season { Day, day_count, week_count }
-import ./survey { Cover, patches_in }
+import ./survey { Cover, is_cover_of, patches_in }
+import ./tally { Feed, Rest }
 import ./words { acres, pounds }
 
 pub type Line = List<Run>
@@ -43,23 +44,17 @@ fn columns(widths: [Int], cells: [Text]) -> Text {
 }
 
 fn totals(farm: Farm) -> List<Line> {
-  diary = farm.season.diary
-  bales = farm.season.barn.bales_bought
-  eaten = Plant.all.map(plant => diary.sum(day => day.meal.bites[Int(plant)]))
-  by_plant = Plant.all.map(plant => "{pounds(eaten[Int(plant)])} {plant.name}").join(" + ")
-  appetite = pounds(diary.sum(day => day.appetite))
-  hay = pounds(diary.sum(day => day.hay))
-  shortfall = pounds(diary.sum(day => day.shortfall))
-  left = pounds(farm.season.barn.bites_left())
+  feed = Feed.of(farm.season)
+  by_plant = Plant.all.map(plant => "{pounds(feed.forage[Int(plant)])} {plant.name}").join(" + ")
+  (appetite, forage) = (pounds(feed.appetite), pounds(feed.forage.sum()))
+  (hay, shortfall, left) = (pounds(feed.hay), pounds(feed.shortfall), pounds(feed.left_in_barn))
   boundary = (farm.land.boundary_length() * farm.numbers.square_side).with_commas()
   [
-    heading("Record of {diary.size} of the season's {day_count} days"),
-    plain(
-      "Appetite    {appetite} lb = {pounds(eaten.sum())} forage + {hay} hay + {shortfall} short"
-    ),
+    heading("Record of {farm.season.diary.size} of the season's {day_count} days"),
+    plain("Appetite    {appetite} lb = {forage} forage + {hay} hay + {shortfall} short"),
     plain("Forage      {by_plant}"),
     plain(
-      "Hay bought  {bales.with_noun("bale", "bales")} of {pounds_per_bale} lb, with {left} lb left in the barn"
+      "Hay bought  {feed.bales.with_noun("bale", "bales")} of {pounds_per_bale} lb, with {left} lb left in the barn"
     ),
     plain(
       "Fence       {farm.most_fence.with_commas()} ft of cross fence at most, inside {boundary} ft of boundary"
@@ -69,7 +64,6 @@ fn totals(farm: Farm) -> List<Line> {
 
 fn paddock_table(farm: Farm, paddocks: [Paddock]) -> List<Line> {
   widths = [3, 7, 8, 8, 9, 11, 11, 11, 11]
-  diary = farm.season.diary
   spring = pasture.in_spring(farm.land, farm.numbers.square_area())
   var rows: List<Line> = [
     heading(
@@ -80,12 +74,11 @@ fn paddock_table(farm: Farm, paddocks: [Paddock]) -> List<Line> {
     ])),
   ]
   for paddock in paddocks {
-    grazed = diary.count(day => day.grazed(paddock.squares))
-    longest = longest_rest(diary, paddock.squares)
+    rest = Rest.of(farm.season.diary, paddock.squares)
     before = Cover.of(patches_in(spring, paddock.squares))
     after = Cover.of(patches_in(farm.season.patches, paddock.squares)).shares(100)
     var cells: List<Text> = [paddock.name, acres(before.area())]
-    cells += ["{grazed}", "{diary.size - grazed}", "{longest}"]
+    cells += ["{rest.grazed}", "{rest.rested}", "{rest.longest}"]
     for index, share in before.shares(100) {
       cells.push("{share} →" + "{after[index]}".pad_start(3))
     }
@@ -94,10 +87,6 @@ fn paddock_table(farm: Farm, paddocks: [Paddock]) -> List<Line> {
   }
 
   rows
-}
-
-fn longest_rest(diary: [Day], paddock: [Square]) -> Int {
-  diary.split_where(day => day.grazed(paddock)).map(rest => rest.size).max() else 0
 }
 
 const label_width = 8
@@ -153,6 +142,10 @@ fn cover_chart(farm: Farm) -> List<Line> {
 pub type Outcome { routine: Text, fence: Size, bales: Size, shortfall: Size, cover: Cover }
 
 pub fn Outcome.of(farm: Farm) -> Outcome {
+  claim result.bales == farm.season.barn.bales_bought and result.fence == farm.most_fence
+  claim result.shortfall == farm.season.diary.sum(day => day.shortfall)
+  claim is_cover_of(result.cover, farm.season.patches)
+
   days = farm.numbers.days_between_moves
   open = farm.land.gates().count(((square, side)) => farm.land.barrier(square, side) == :open_gate)
   moves: Text = if days == 0 { "by hand" } else { "every {days}d" }

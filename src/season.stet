@@ -183,7 +183,7 @@ pub fn rest_count(diary: [Day], paddock: [Square]) -> Size {
 }
 
 // SPEC.md's rule: the count restarts on any day that the paddock is grazed.
-spec fn days_rested(diary: [Day], paddock: [Square]) -> Int {
+pub spec fn days_rested(diary: [Day], paddock: [Square]) -> Int {
   // So a count of 20 is never shown for a paddock that was bitten in the last 20 days.
   claim 0 <= result <= diary.size
   claim every at in diary.size - result..diary.size {

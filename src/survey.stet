@@ -6,9 +6,19 @@ import ./plants { Patch, Plant, plant_count }
 // The ground under each plant, and then the bare ground.
 pub data Cover { grounds: [Size; plant_count + 1] }
 
+pub spec fn is_cover_of(cover: Cover, patches: [Patch]) -> Bool {
+  cover.grounds[plant_count] == patches.sum(patch => patch.bare) and every index in 0..plant_count {
+    cover.grounds[index] == patches.sum(patch => patch.stands[index].ground)
+  }
+}
+
 pub fn Cover.of(patches: [Patch]) -> Cover {
+  claim is_cover_of(result, patches)
+
   var grounds: [Size; plant_count + 1] = [0; plant_count + 1]
-  for patch in patches {
+  for at, patch in patches {
+    invariant is_cover_of(Cover { grounds }, patches[..at])
+
     for index, stand in patch.stands { grounds[index] += stand.ground }
     grounds[plant_count] += patch.bare
   }
