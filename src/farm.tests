@@ -1,3 +1,4 @@
+import ./plain { Actions, Few }
 import ./plants { Plant }
 import ./sample
 import ./season { rest_count }
@@ -28,6 +29,69 @@ test "the routine skips a paddock that has no gate" {
 
   farm.run_days(2)
   expect rest_counts(farm) == [1, 2, 0, 2, 2, 2]
+}
+
+test "paddocks that an open gate joins are one stop" {
+  var farm = sample.smallholding()
+  farm.set_numbers(Numbers { goats: 1, days_between_moves: 1 })
+  farm.swing_gate(19, :east)
+  farm.run_days(3)
+  expect rest_counts(farm) == [2, 1, 3, 0, 3, 3]
+}
+
+test "a move by hand restarts the routine's count, and one that's refused doesn't" {
+  var farm = moved_every(3)
+  farm.run_days(2)
+  farm.move_herd(26)
+  farm.run_days(2)
+  expect farm.move_herd(0) fails :not_your_land
+  farm.run_days(2)
+  expect rest_counts(farm) == [1, 0, 6, 6, 6, 6]
+}
+
+test "a routine that has nowhere else to go takes the herd to its paddock's first square" {
+  var farm =
+    Farm.new(Land.new(), Numbers { goats: 1, bites_per_goat: 1, days_between_moves: 1 }, 50)
+  farm.run_days(2)
+  expect farm.season.diary.map(day => day.meal.last_bite) == [50, 0]
+}
+
+// NOTES.md's routine: the next stop in reading order that gates lead to, and then the first again.
+fn plain_next_stop(land: Land, herd: Square) -> Square {
+  stop_of = plain.first_squares(land, [:clear, :open_gate])
+  part_of = plain.first_squares(land, [:clear, :open_gate, :closed_gate])
+  stops = stop_of.filter(stop => part_of[stop] == part_of[herd])
+  stops.filter(stop => stop > stop_of[herd]).min() else part_of[herd]
+}
+
+test "the routine agrees with a plain model, whatever she does between moves" (
+  days_between_moves: Few,
+  actions: Actions,
+) {
+  var farm = moved_every(days_between_moves), stay = 0
+  for action in actions {
+    // A day follows each change, so that the routine meets every state of the fences.
+    var days: Size = 1
+    if action is :run_days(count) {
+      days = count
+    } else if plain.act(edit farm, action) and action is :move_herd(_) {
+      stay = 0
+    }
+
+    var expected = copy farm.season
+    farm.run_days(days)
+    for _ in 0..days {
+      var start = expected.herd
+      if farm.numbers.days_between_moves > 0 and stay >= farm.numbers.days_between_moves {
+        (start, stay) = (plain_next_stop(farm.land, start), 0)
+      }
+
+      expected = expected.after_day(start, farm.land, farm.numbers)
+      stay += 1
+    }
+
+    expect farm.season == expected
+  }
 }
 
 test "goats cross a paddock to reach bramble, and its rest isn't disturbed" {

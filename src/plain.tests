@@ -1,0 +1,70 @@
+// What the generated tests share: the things that a smallholder can do, and a slow way to find her
+// paddocks that doesn't use `reach`.
+import ./farm { Farm }
+import ./grid { Side, Square, neighbor, square_count }
+import ./land { Barrier, Land }
+import ./numbers { Numbers }
+
+// These are small, so that moves fall due and hay runs out within a short test.
+pub type Few = Int where 0 <= it <= 4
+pub type Herd = Int where 1 <= it <= 120
+
+pub type Action =
+  | cycle_barrier(Square, Side)
+  | toggle_run(Square, Side)
+  | swing_gate(Square)
+  | move_herd(Square)
+  | set_numbers(goats: Herd, bale_limit: Few, days_between_moves: Few)
+  | run_days(Few)
+
+pub type Actions = List<Action> where it.size <= 24
+
+// Returns false if it was refused.
+pub fn act(edit farm: Farm, action: Action) -> Bool {
+  {
+    match action {
+      :cycle_barrier(square, side) => farm.cycle_barrier(square, side)
+      :toggle_run(square, side) => farm.toggle_run(square, side)
+      :swing_gate(choice) => {
+        gates = farm.land.gates()
+        if gates.is_empty() { return false }
+        (square, side) = gates[choice % gates.size]
+        farm.swing_gate(square, side)
+      }
+      :move_herd(square) => farm.move_herd(square)
+      :set_numbers(goats, bale_limit, days_between_moves) =>
+        farm.set_numbers(Numbers { goats, bale_limit, days_between_moves })
+      :run_days(count) => farm.run_days(count)
+    }
+  } catch _ {
+    return false
+  }
+
+  true
+}
+
+// For each square, the first one in reading order that it's joined to by those kinds of side.
+pub fn first_squares(land: Land, joining: [Barrier]) -> List<Square> {
+  var firsts = List.filled_by(square_count, index => Square(index)), is_settled = false
+  while not is_settled {
+    is_settled = true
+    for square in 0..square_count {
+      for side in Side.all {
+        if not joining.has(land.barrier(square, side)) { continue }
+        other = neighbor(square, side) else panic("the boundary is fenced")
+        if firsts[other] < firsts[square] { (firsts[square], is_settled) = (firsts[other], false) }
+      }
+    }
+  }
+
+  firsts
+}
+
+// The squares of each paddock, in the order of their letters.
+pub fn paddocks(land: Land) -> List<List<Square>> {
+  firsts = first_squares(land, [:clear])
+  owned = List.filled_by(square_count, index => Square(index)).filter(square => land.has(square))
+  owned
+    .filter(square => firsts[square] == square)
+    .map(first => owned.filter(square => firsts[square] == first))
+}
