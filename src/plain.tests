@@ -5,7 +5,8 @@ import ./grid { Side, Square, neighbor, square_count }
 import ./land { Barrier, Land }
 import ./numbers { Numbers }
 
-// These are small, so that moves fall due and hay runs out within a short test.
+// These are small, so that moves fall due and hay runs out within a short test, and so that
+// the day's ration is shown plant by plant.
 pub type Few = Int where 0 <= it <= 4
 pub type Herd = Int where 1 <= it <= 120
 

@@ -1,4 +1,5 @@
 import ./numbers { Numbers }
+import ./plain as model { Actions, Few }
 import ./sample
 
 // Returns the record's lines, with single spaces between words.
@@ -32,4 +33,100 @@ test "the record counts hay, shortfall, and fence that has since come down" {
     "Hay bought 1 bale of 50 lb, with 0.0 lb left in the barn",
     "Fence 1,440 ft of cross fence at most, inside 1,980 ft of boundary",
   ]
+}
+
+// Counts each side from both of its squares.
+fn plain_fence(farm: Farm) -> Int {
+  var sides = 0
+  for square in 0..grid.square_count {
+    sides += grid.Side.all.count(side => {
+      farm.land.across(square, side) is not none and farm.land.barrier(square, side) != :clear
+    })
+  }
+
+  sides / 2 * 45
+}
+
+fn plain_percents(patches: [plants.Patch]) -> List<Size> {
+  [grass, clover, bramble] = Plant.all.map(
+    plant => patches.sum(patch => patch.stand(plant).ground)
+  )[..] else panic("there are three plants")
+  Cover { grounds: [grass, clover, bramble, patches.sum(patch => patch.bare)] }.shares(100)
+}
+
+// A paddock's row of the table, from whether it was grazed on each day.
+fn plain_row(grazed: [Bool], spring: [plants.Patch], now: [plants.Patch]) -> Text {
+  longest = grazed.split_where(was => was).map(days => days.size).max() else 0
+  var row = "{acres(now.size * 45 * 45 * 144)} {grazed.count(was => was)} {grazed.count(was => not was)} {longest}"
+  for index, share in plain_percents(spring) {
+    row += " {share} →" + "{plain_percents(now)[index]}".pad_start(3)
+  }
+
+  row.words().list().join(" ")
+}
+
+fn plain_weeks(days: [Bool]) -> Text {
+  days.chunks(7).map(week => "{week.count(was => was)}".replace("0", "·")).join(" ")
+}
+
+test "the record's text agrees with a day-by-day account, whatever she does" (
+  days_between_moves: Few,
+  actions: Actions,
+) {
+  var farm = sample.smallholding(), most_fence = 0
+  farm.set_numbers(Numbers { goats: 40, bale_limit: 3, days_between_moves })
+  spring = copy farm.season.patches
+  for action in [model.Action.run_days(0)] + actions {
+    _ = model.act(edit farm, action)
+    farm.run_days(1)
+    most_fence = max(most_fence, plain_fence(farm))
+  }
+
+  (diary, record) = (farm.season.diary, record_of(farm))
+  (hay, short) = (diary.sum(day => day.hay), diary.sum(day => day.shortfall))
+  eaten = Plant.all.map(plant => diary.sum(day => day.meal.bites[Int(plant)]))
+  bales = hay.ceil_div(500)
+  expect record[..5] == [
+    "Record of {diary.size} of the season's 210 days",
+    "Appetite {pounds(eaten.sum() + hay + short)} lb = {pounds(eaten.sum())} forage + {pounds(hay)} hay + {pounds(short)} short",
+    "Forage {pounds(eaten[0])} grass + {pounds(eaten[1])} clover + {pounds(eaten[2])} bramble",
+    "Hay bought {bales.with_noun("bale", "bales")} of 50 lb, with {pounds(bales * 500 - hay)} lb left in the barn",
+    "Fence {most_fence.with_commas()} ft of cross fence at most, inside 1,980 ft of boundary",
+  ]
+
+  for index, squares in model.paddocks(farm.land).first_items(26) {
+    letter = Char(u8(Int('A') + index))
+    grazed = diary.map(day => squares.any(square => day.meal.grazed.has(square)))
+    now = squares.map(square => farm.season.patches[square])
+    expect record[8 + index]
+      == "{letter} {plain_row(grazed, squares.map(square => spring[square]), now)}"
+    expect record.has("{letter} {plain_weeks(grazed)}")
+  }
+
+  expect record.has("hay {plain_weeks(diary.map(day => day.hay > 0))}")
+  expect record.has("short {plain_weeks(diary.map(day => day.shortfall > 0))}")
+  expect is_charted(record, 0, spring) and is_charted(record, diary.size, farm.season.patches)
+}
+
+fn is_charted(record: [Text], day: Int, patches: [plants.Patch]) -> Bool {
+  percents = plain_percents(patches).map(share => "{share}%").join(" ")
+  record.any(line => line.starts_with("day {day} ") and line.ends_with(" {percents}"))
+}
+
+test "the chart keeps the cover as it was every five weeks" {
+  var farm = sample.smallholding()
+  farm.run_days(35)
+  earlier = copy farm.season.patches
+  farm.run_days(40)
+  expect is_charted(record_of(farm), 35, earlier)
+}
+
+test "the comparison has the season's own fence, hay and shortfall" {
+  var farm = sample.smallholding()
+  farm.set_numbers(Numbers { goats: 99, bale_limit: 7, days_between_moves: 9 })
+  farm.swing_gate(15, :east)
+  farm.run_days(day_count)
+  short = pounds(farm.season.diary.sum(day => day.shortfall))
+  row = to_text(comparison([Outcome.of(farm)])).lines()[1].words().list().join(" ")
+  expect short != "0.0" and row.starts_with("1 every 9d, 1 open 1,260 7 {short} ")
 }

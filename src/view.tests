@@ -1,7 +1,9 @@
 // A Session runs the view with no terminal.
 import extra/tui { Frame }
 import ./numbers { Numbers }
+import ./plain { Actions, Few }
 import ./reach
+import ./words { pounds }
 
 const up = "\x1b[A"
 const down = "\x1b[B"
@@ -93,6 +95,34 @@ test "the list shows each paddock's rest, and the roots of the one at the cursor
   expect screen.contains(" A   0.56   2d") and screen.contains("*B   0.74   0d")
   expect screen.contains(" C   0.74   3d")
   expect screen.lines().any(line => line.contains("Bramble") and line.contains("47d"))
+}
+
+test "the screen shows the diary's last page and each paddock's rest, whatever she does" (
+  days_between_moves: Few,
+  actions: Actions,
+) {
+  var app = App.new(), session = ui.Session.new((80, 24))
+  app.farm.set_numbers(Numbers { goats: 40, bale_limit: 3, days_between_moves })
+  for action in actions { _ = plain.act(edit app.farm, action) }
+  app.run_days(1)
+  app.cursor = 2  // This is in paddock A, so the list starts there.
+  screen = render(edit session, edit app).text().lines().map(line => line.words().list().join(" "))
+
+  season = app.farm.season
+  day = season.diary[season.diary.size - 1]
+  [grass, clover, bramble] = day.meal.bites
+  expect screen.has(
+    "{pounds(day.appetite)} lb = {pounds(bramble)} bramble + {pounds(clover)} clover + {pounds(grass)} grass + {pounds(day.hay)} hay + {pounds(day.shortfall)} short"
+  )
+
+  for index, squares in plain.paddocks(app.farm.land).first_items(9) {
+    rest = season.diary.reversed().find_where(page => page.meal.grazed.any(at => squares.has(at)))
+      else season.diary.size
+    bites = squares.sum(square => season.patches[square].stands.sum(stand => stand.bites()))
+    name = "{if squares.has(season.herd) { "*" } else { "" }}{Char(u8(Int('A') + index))}"
+    acres = words.acres(squares.size * 45 * 45 * 144)
+    expect screen[2 + index].contains(" {name} {acres} {rest}d {bites / day.appetite}d ")
+  }
 }
 
 const back_tab = "\x1b[Z"
