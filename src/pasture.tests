@@ -44,3 +44,21 @@ test "bramble creeps in from next door, but not onto land that isn't hers" {
   regrow(edit patches, habits, 100)
   expect patches[0].stand(:bramble).ground > 0 and patches[2].stand(:bramble).ground == 0
 }
+
+test "each kind of ground starts with its own mix" {
+  var land = Land.new()
+  for square, ground in Ground.all { land.ground[square] = ground }
+  covers = in_spring(land, 100)[..5].map(patch => patch.stands.map(stand => stand.ground))
+  expect covers == [[55, 25, 15], [85, 10, 0], [30, 65, 0], [20, 5, 70], [0, 0, 0]]
+}
+
+test "8% of the bare ground is grown over, and a square counts as much as its four neighbors" {
+  var patches = [Patch.new(100_000, [0, 0, 0]); square_count]
+  patches[26] = Patch.new(100_000, [50, 0, 0])
+  patches[each(14, 25, 27, 38)] = Patch.new(100_000, [0, 100, 0])
+  patches[each(13, 28, 39)] = Patch.new(100_000, [0, 0, 100])  // These aren't next to it.
+  regrow(edit patches, habits, 100)
+
+  // Of the 4,000 that are open, grass has half of four eighths, and clover one eighth.
+  expect patches[26].stands.map(stand => stand.ground) == [51_000, 500, 0]
+}

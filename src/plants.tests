@@ -41,3 +41,28 @@ test "bare ground goes to the plants that press on it, even from next door" {
   patch.spread([0, 10_000, 5000], 20_000)
   expect patch.stands.map(stand => stand.ground) == [5000, 200, 100]
 }
+
+test "a bite costs 8% of the ground, in proportion to the recovery that's still to do" {
+  expect [0, 5, 10, 15].map(days => bare_after_second_bite(days))
+    == [8, 6, 4, 2].map(percent => (acre * percent).ceil_div(100))
+}
+
+test "a recovery that's shortened after a bite makes the next cost no more than 8%" {
+  var patch = grass_acre()
+  patch.bite(:grass, 1, 999)
+  patch.bite(:grass, 1, each(1, 20, 998))
+  expect patch.bare == (acre * 8).ceil_div(100)
+}
+
+test "a plant is drawn as eaten under 150 lb an acre, and can't be bitten under 40" {
+  expect Stand { ground: acre, leaf: 150 * leaf_per_pound - 1 }.is_cropped()
+  expect not Stand { ground: acre, leaf: 150 * leaf_per_pound }.is_cropped()
+  expect Stand { ground: acre, leaf: 40 * leaf_per_pound - 1 }.bites() == 0
+  expect Stand { ground: acre, leaf: 40 * leaf_per_pound }.bites() == 400
+}
+
+test "a plant presses on bare ground in proportion to its own ground and its recovery" {
+  expect [0, 5, 10, 20].map(
+    days => Stand { ground: 1000, leaf: 0, days_to_recover: Size(days) }.pressure(habit)
+  ) == [1000, 750, 500, 0]
+}

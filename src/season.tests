@@ -154,3 +154,18 @@ test "a bite on any day of recovery costs ground, and one on the day after doesn
   season.run_day(land, numbers)
   expect (season.patches[0].stand(:bramble).ground < before) == (days_between < 50)
 }
+
+test "each spell of five weeks allows its share of the growth" {
+  var land = with_pen(:closed_gate), gains = List<Int>()
+  numbers = Numbers { habits: [plants.Habit { growth: 1, recovery: 1 }; 3] }
+  var season = Season.new(land, numbers, 0)
+  while not season.is_over() {
+    before = season.patches[95].stand(:grass).leaf
+    season.run_day(land, numbers)
+    grass = season.patches[95].stand(:grass)
+    at_full_rate = grass.ground * plants.leaf_per_pound / plants.acre
+    gains.push((100 * (grass.leaf - before)).ceil_div(at_full_rate))
+  }
+
+  expect gains == [80, 100, 85, 55, 70, 40].flat_map(percent => List.filled(35, percent))
+}
