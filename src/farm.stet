@@ -55,6 +55,8 @@ pub type Farm {
   claim every method except [paint, clear_sketch, cycle_barrier, toggle_run, swing_gate] {
     @land == old @land
   }
+  // Only she changes her numbers.
+  claim every method except [set_numbers] { @numbers == old @numbers }
   // Whatever is refused changes nothing.
   claim every method { succeeds or identical(self, old self) }
 
@@ -202,7 +204,6 @@ pub fn Farm.move_herd(edit self, to: Square) {
   spec has_a_way = reach.walk(old @land, :all_open, old @season.herd).has(to)
   claim succeeds
     == (not (old @season).is_over() and (old @land).has(to) and (has_a_way or not has_begun))
-  claim @numbers == old @numbers
   claim if succeeds { @season.herd == to and @days_since_move == 0 }
   claim if has_begun {
     identical(self, Farm { ..old self, season: @season, days_since_move: @days_since_move })

@@ -43,6 +43,22 @@ test "a side becomes a fence, then a gate, and then a gap" {
   expect reach.paddocks(app_after("S").farm.land).size == 7
 }
 
+test "each letter builds on its own side, and its capital builds the run" {
+  (key, side) = each(("w", Side.north), ("a", Side.west), ("s", Side.south), ("d", Side.east))
+  var one = App.new().farm.land, run = App.new().farm.land
+  one.build(29, side, :fence)
+  run.build_run(29, side, :fence)
+  expect app_after(right.repeat(3) + key).farm.land == one
+  expect app_after(right.repeat(3) + key.upper_ascii()).farm.land == run
+}
+
+test "o swings every gate at the cursor, and no other" {
+  (before, after) = (app_after("wwdd").farm.land, app_after("wwddo").farm.land)
+  swung = before.gates().filter(((at, side)) => after.barrier(at, side) == :open_gate)
+  expect swung == [(14, :south), (26, :east)]
+  expect screen_after("o").contains("no such gate")
+}
+
 test "a digit swings its gate" {
   expect app_after("1").farm.land.barrier(15, :east) == :open_gate
   expect app_after("11").farm.land.barrier(15, :east) == :closed_gate
@@ -64,6 +80,11 @@ test "the days run by themselves until they're paused" {
   }
 
   expect app.farm.season.diary.size == 3
+}
+
+test "the days stop running when she leaves the page, or the season ends" {
+  expect app_after(" ").is_running
+  expect not app_after(each(" \t", " e")).is_running
 }
 
 test "a day, a week or the rest of the season can be run at once" {
@@ -136,6 +157,16 @@ test "a square or a whole paddock can be painted" {
   expect sketch("x").1.contains("The goats are standing there")
 }
 
+test "each letter paints its own ground" {
+  expect ["g", "c", "b", "bv"].map(keys => sketch(keys).0.farm.land.ground[26])
+    == [:grassy, :clovery, :brambly, :mixed]
+}
+
+test "painting a paddock stops at a gate, even an open one" {
+  land = sketch("1B").0.farm.land
+  expect land.ground[15..17] == [:brambly, :mixed]
+}
+
 test "the sketch is only cleared after a yes" {
   expect sketch("zn").1.contains("with 1,260 ft of cross fence")
   expect sketch("zy").1.contains("4.46 acres in squares of 45 ft, with 0 ft")
@@ -163,10 +194,18 @@ test "every page can be drawn at any size" {
 fn numbers_after(keys: Str) -> Numbers { app_after(back_tab + keys).farm.numbers }
 
 test "a number is entered by Enter, by an arrow or by leaving the page" {
-  expect numbers_after(each("25\r", "25{down}", "25\t", "26{left}", "29\x7f5\r")).habits[0].growth
-    == 25
+  expect numbers_after(
+    each("25\r", "25{down}", "25\t", "26{left}", "24{right}", "29\x7f5\r")
+  ).habits[0].growth == 25
   expect numbers_after("{up}5\r") == Numbers { days_between_moves: 5 }
   expect screen_after("{back_tab}{down.repeat(7)}3.5\t.").contains("42.0 lb = ")
+}
+
+test "Esc drops what was typed" {
+  var app = app_after("{back_tab}25"), session = ui.Session.new((80, 24))
+  session.send_keys("\x1b", uses_alt: false)
+  _ = render(edit session, edit app)
+  expect app.typed.is_empty() and app.farm.numbers == Numbers {}
 }
 
 test "a bad number is refused where it was typed" {
@@ -193,6 +232,11 @@ test "finished seasons are compared, once each" {
   expect app.outcomes.size == 2
   expect lines[3].starts_with("1 by hand, 6 open 1,260 0 0.0 92% ")
   expect lines[4].starts_with("2 every 5d 1,260 1 0.0 55% 27% 17% ")
+}
+
+test "there's a record to print once a day has run, even after a new season is started" {
+  expect ["", ".", ".ny", "en"].map(keys => app_after(keys).has_record())
+    == [false, true, false, true]
 }
 
 test "a huge herd's shortfall stays on the screen" {
