@@ -305,3 +305,68 @@ test "the map never shows more goats than the herd has" {
   screen = screen_after(with_goats(goats) + each(".", "1.", "..", ".{right}m") + down.repeat(7))
   expect map_on(screen).sum(line => line.count(mark => mark is 'g' | 'G')) <= goats
 }
+
+// The character in the middle of that side of a square.
+fn mark_on(picture: [List<Char>], square: grid.Square, side: Side) -> Char {
+  (x, y) = (square % 12 * 4 + 2, square / 12 * 2 + 1)
+  match side {
+    :north => picture[y - 1][x]
+    :east => picture[y][x + 2]
+    :south => picture[y + 1][x]
+    :west => picture[y][x - 2]
+  }
+}
+
+test "the map draws each side as it is, and a gate's number is its key" (actions: Actions) {
+  // Four more gates make ten, which is one more than there are keys for.
+  var app = app_after("wwaassdd"), session = ui.Session.new((80, 24))
+  for action in actions { _ = plain.act(edit app.farm, action) }
+  picture = map_on(render(edit session, edit app).text())
+  land = app.farm.land
+  for square in 0..grid.square_count {
+    if not land.has(square) { continue }
+    for side in Side.all {
+      (mark, barrier) = (mark_on(picture, square, side), land.barrier(square, side))
+      if mark.to_digit(10) is some(number) {
+        var swung = copy app
+        swung.swing_gate(number - 1)
+        expect barrier.is_gate() and swung.farm.land.barrier(square, side) != barrier
+      } else {
+        expect barrier == match mark {
+          '│' | '─' => :fence
+          '+' => :closed_gate
+          '/' => :open_gate
+          else => :clear
+        }
+      }
+    }
+  }
+}
+
+test "no straggler is drawn beyond a gate that has been closed" {
+  stragglers = ["1.", "1.1"].map(
+    keys => map_on(screen_after(keys)).sum(line => line[..16].count(mark => mark == 'g'))
+  )
+  expect stragglers == [2, 0]
+}
+
+test "the paddock at the cursor shows its cover, its forage and its slowest roots" {
+  screen = screen_after("1.{right.repeat(3)}").lines().map(line => line.words().list().join(" "))
+  expect screen.any(line => line.ends_with("Paddock B"))
+  expect screen.any(line => line.contains("Bramble") and line.ends_with(" 49d"))
+
+  // A square of mixed ground has 11.5 lb of grass in spring, and paddock A has 12 of them.
+  expect screen_after("").contains("Grass    55%      138 ready")
+}
+
+test "the list scrolls to the cursor's paddock, if there are more than fit" {
+  four_pens = "wasd{right.repeat(3)}".repeat(3) + "wasd"
+  screen = screen_after(four_pens + down.repeat(7))
+  expect screen.contains(" J   0.70 ")
+    and screen.contains("and 1 more")
+    and not screen.contains(" A ")
+}
+
+test "the advice says when the goats go hungry" {
+  expect screen_after("{with_goats(999)}..").contains("The goats are going hungry")
+}
