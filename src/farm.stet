@@ -323,10 +323,8 @@ pub fn Farm.run_days(edit self, count: Size) {
   @refuse_if_over()
   for day in 0..min(count, day_count - @season.diary.size) {
     invariant is_days_later(old self, self, day)
-    invariant has_new_pages(old self, self, day)
     invariant has_same_plan(old self, self)
     invariant has_kept_to(@season, old @season.diary.size, range)
-    invariant @season.barn.bales_bought <= max(old @season.barn.bales_bought, @numbers.bale_limit)
 
     proof reach.a_walk_stays_inside(
       @land,

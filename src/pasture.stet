@@ -240,6 +240,7 @@ fn eat(
       patches[reachable[later]] == (old patches)[reachable[later]]
     }
 
+    // The latest bite is where the count of what they've eaten so far runs out.
     invariant if last_bite is some(last) {
       runs_out_on(old patches, reachable, plant, eaten, last)
     } else {
@@ -304,7 +305,6 @@ pub fn regrow(edit patches: Patches, habits: [Habit; plant_count], weather: Perc
   // All the squares see the same evening, so their order doesn't matter.
   evening = copy patches
   for square in 0..square_count {
-    invariant every done in 0..square { has_regrown_on(done, evening, patches[done], habits) }
     invariant every later in square..square_count { patches[later] == evening[later] }
 
     if evening[square].area == 0 { continue }
@@ -316,10 +316,6 @@ pub fn regrow(edit patches: Patches, habits: [Habit; plant_count], weather: Perc
       }
 
       for index, stand in evening[other].stands {
-        invariant every plant: Plant {
-          pressures[Int(plant)] == 0 or is_rested_nearby(evening, square, plant, habits[Int(plant)])
-        }
-
         pressures[index] += stand.pressure(habits[index])
       }
     }

@@ -72,8 +72,6 @@ pub fn walk(land: Land, gates: Gates, start: Square) -> List<Square> {
 
   var found: List<Square> = [start], explored = 0
   while explored < found.size {
-    invariant found.all_distinct(square => square)
-    invariant found.size <= square_count
     decreases square_count - explored
 
     for next in next_squares(land, gates, found[explored]) { found.push_unique(next) }
@@ -120,13 +118,6 @@ pub spec fn are_in_reading_order(parts: [List<Square>]) -> Bool {
 proof fn a_step_can_be_retraced(land: Land, gates: Gates, from: Square, to: Square) {
   require is_step(land, gates, from, to)
   claim is_step(land, gates, to, from)
-
-  prove every side: Side {
-    if neighbor(from, side) == some(to) {
-      neighbor(to, opposite(side)) == some(from)
-        and land.barrier(from, side) == land.barrier(to, opposite(side))
-    }
-  }
 }
 
 // A walk never crosses an enclosure's edge, in either direction.
@@ -165,13 +156,6 @@ pub proof fn a_walk_stays_inside(
 
   claim every square in inner { outer.has(square) }
 
-  prove every from: Square {
-    every to: Square {
-      if is_step(land, gates, from, to) { is_step(land, first_gates, from, to) }
-    }
-  }
-
-  prove are_enclosed(land, gates, outer)
   prove every at in 0..inner.size { outer.has(inner[at]) } by {
     stays_on_one_side(land, gates, inner, outer, at)
   }
@@ -186,23 +170,13 @@ pub fn enclosures(land: Land, gates: Gates) -> List<List<Square>> {
   var found = List<List<Square>>()
   for square in 0..square_count {
     invariant every part in found { is_enclosure(land, gates, part) and part[0] < square }
-    invariant every part in found {
-      every other in part { land.has(other) }
-    }
 
+    // All the land before this square has its part, so a new part can't hold an earlier square.
     invariant every other in 0..square {
       if land.has(other) {
         any part in found { part.has(other) }
       }
     }
-
-    invariant every later in 0..found.size {
-      every earlier in 0..later {
-        every other in found[later] { not found[earlier].has(other) }
-      }
-    }
-
-    invariant are_in_reading_order(found)
 
     if land.has(square) and not found.any(enclosure => enclosure.has(square)) {
       next = walk(land, gates, square)

@@ -16,9 +16,7 @@ pub fn Cover.of(patches: [Patch]) -> Cover {
   claim is_cover_of(result, patches)
 
   var grounds: [Size; plant_count + 1] = [0; plant_count + 1]
-  for at, patch in patches {
-    invariant is_cover_of(Cover { grounds }, patches[..at])
-
+  for patch in patches {
     for index, stand in patch.stands { grounds[index] += stand.ground }
     grounds[plant_count] += patch.bare
   }

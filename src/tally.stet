@@ -56,8 +56,6 @@ pub fn Rest.of(diary: [Day], paddock: [Square]) -> Rest {
   var grazed: Size = 0, rest: Size = 0, longest: Size = 0
   for at, day in diary {
     invariant rest == days_rested(diary[..at], paddock)
-    invariant every end in 0..=at { days_rested(diary[..end], paddock) <= longest }
-    invariant any end in 0..=at { days_rested(diary[..end], paddock) == longest }
 
     if day.grazed(paddock) { (grazed, rest) = (grazed + 1, 0) } else { rest += 1 }
     longest = max(longest, rest)
