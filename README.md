@@ -26,16 +26,35 @@ It opens on a sample of four acres, with six paddocks and a dozen goats.
 The plants follow a rough model, which NOTES.md describes. It's for comparing routines, and hasn't been checked against real pasture.
 
 ## What's proved, and what's tested
-These are proved, for every call that returns:
-- In a day, goats eat and sleep only where there's a path with no fence or closed gate on it, and every such square is within their reach. They're never off your land.
-- They sleep on the square of the day's last bite of forage, or stay put if they took none.
-- They eat a plant only when nothing that they like better is left in reach, and stop only when they're full or it's all gone. What they eat is exactly what the pasture loses.
-- Each day's appetite is exactly forage plus hay plus shortfall, and they go short only when there's no hay to be had.
-- All hay bought is eaten or in the barn, and no bale is bought early or past your limit.
-- A paddock's rest count restarts on a day when any of its squares is bitten, and otherwise goes up by one.
-- A plant loses ground if it's bitten while it's recovering, and at no other time. A square's plants and bare ground always add up to its area.
+These are proved, for every call that returns.
 
-These are only tested: dividing the land into paddocks, which squares are nearest and how ties go, how fast plants grow and recover, what's tall enough to bite, which neighbors get bare ground, that the diary gets the meal that was eaten, the rotation routine, the record's totals, and the keys and screens. Arithmetic that might overflow is checked at run time, and tested with the largest numbers.
+**Each day, however many are run at once**
+- Goats eat and sleep only where there's a path from the morning's square with no fence or closed gate on it, and every such square is within their reach. They're never off your land.
+- The meal in the diary is as much bramble as they can reach and eat, then clover, then grass. They get no hay, and don't go short, until they've eaten every bite in reach. Any plant with 40 lb to the acre counts.
+- That meal is exactly the leaf that the pasture lost to grazing. The night's growth takes none away, and adds no more than your rates allow.
+- They sleep on the square of the day's last bite of forage, or stay put if they took none.
+- The appetite is exactly forage plus hay plus shortfall, and they go short only when there's no hay to be had.
+- All hay bought is eaten or in the barn, and no bale is bought early or past your limit.
+- A bite restarts the plant's recovery, which then counts down a day at a time. A plant loses ground if it's bitten while it's recovering, and at no other time. It can win some back that night, but only from a rested stand of its kind next door. A square's area never changes, and its plants and bare ground add up to it.
+
+**Your fences and your routine**
+- Building a fence or a gate, or swinging one, changes just that side. A run changes just the sides in its line, as far as the boundary or a fence that meets it.
+- Running days never changes your fences, gates, numbers or the diary's earlier pages. It runs as many as you asked for, or as are left.
+- The herd starts each day where it slept, unless you move it or the routine's move is due. During a season, both kinds of move go only through gates.
+- Whatever the farm refuses changes nothing, and a finished season can only be restarted.
+
+**Paddocks and the record**
+- Each square of your land is in exactly one paddock, which is all that can be walked to from there with every gate closed. They're listed in reading order.
+- A paddock's rest count restarts on a day when any of its squares is bitten, and otherwise goes up by one.
+- The record's figures for feed, hay, days grazed and rested, and longest rest agree with the diary. Its feed adds up to the appetite, and its hay to the bales bought.
+
+The proofs stop at the farm and those figures. They also take as given which square is next to which, and where the boundary is.
+
+These are only tested:
+- Against plain models, as fences move: which squares are nearest and how ties go, which stop the routine picks, the length of fence, and that the map, the list of paddocks, the day's ration and the record's text show the right things.
+- By examples: the grid and its boundary, exactly how fast plants grow, how much ground a bite costs, how bare ground is shared out, the weather, the chart's earlier days, the comparison of seasons, and the keys and the rest of the screens.
+
+Arithmetic that might overflow is checked at run time, and tested with the largest numbers. That the routine finds the herd's own stop is checked at run time too.
 
 ## The code
-In src/, `grid`, `land` and `reach` have the fences, and `plants` and `pasture` what grows. `season` runs a day, with `barn` and `numbers`, and `farm` has what the smallholder can do. `app` holds the interface's state, and `view` has its pages and keys.
+In src/, `grid`, `land` and `reach` have the fences, and `plants` and `pasture` what grows. `season` runs a day, with `barn` and `numbers`, and `farm` has what the smallholder can do. `tally` and `survey` add up the figures that `record` lays out. `app` holds the interface's state, and `view` has its pages and keys. plain.tests has what the generated tests share.
