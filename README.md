@@ -35,7 +35,7 @@ These are proved, for every call that returns.
 - They sleep on the square of the day's last bite of forage, or stay put if they took none.
 - The appetite is exactly forage plus hay plus shortfall, and they go short only when there's no hay to be had.
 - All hay bought is eaten or in the barn, and no bale is bought early or past your limit.
-- A bite restarts the plant's recovery, which then counts down a day at a time. A plant loses ground if it's bitten while it's recovering, and at no other time. It can win some back that night, but only from a rested stand of its kind next door. A square's area never changes, and its plants and bare ground add up to it.
+- A bite restarts the plant's recovery, which then counts down a day at a time. A plant loses ground if it's bitten while it's recovering, and at no other time. It can win some back that night, but only from its own kind next door, where that wasn't bitten the same day. A square's area never changes, and its plants and bare ground add up to it.
 
 **Your fences and your routine**
 - Building a fence or a gate, or swinging one, changes just that side. A run changes just the sides in its line, as far as the boundary or a fence that meets it.
