@@ -49,11 +49,11 @@ test "a move by hand restarts the routine's count, and one that's refused doesn'
   expect rest_counts(farm) == [1, 0, 6, 6, 6, 6]
 }
 
-test "a routine that has nowhere else to go takes the herd to its paddock's first square" {
+test "a routine that has nowhere else to go leaves the herd where it slept" {
   var farm =
     Farm.new(Land.new(), Numbers { goats: 1, bites_per_goat: 1, days_between_moves: 1 }, 50)
   farm.run_days(2)
-  expect farm.season.diary.map(day => day.meal.last_bite) == [50, 0]
+  expect farm.season.diary.map(day => day.meal.last_bite) == [50, 50]
 }
 
 // NOTES.md's routine: the next stop in reading order that gates lead to, and then the first again.

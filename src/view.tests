@@ -4,6 +4,7 @@ import ./numbers { Numbers }
 import ./plain { Actions, Few }
 import ./reach
 import ./words { pounds }
+import ./record
 
 const up = "\x1b[A"
 const down = "\x1b[B"
@@ -369,4 +370,74 @@ test "the list scrolls to the cursor's paddock, if there are more than fit" {
 
 test "the advice says when the goats go hungry" {
   expect screen_after("{with_goats(999)}..").contains("The goats are going hungry")
+}
+
+fn with_moves_every(days: Int) -> Text { "{back_tab}{up}{days}\t" }
+
+// The lines of the record, with single spaces between words.
+fn record_after(keys: Str) -> List<Text> {
+  app_after(keys).record_lines().map(line => record.to_text([line]).words().list().join(" "))
+}
+
+// The whole farm's shares of grass and of bare ground, from the last line of a record.
+fn grass_and_bare(lines: [Text]) -> (Text, Text) {
+  shares = lines[lines.size - 1].words().list().last_items(4)
+  (shares[0], shares[3])
+}
+
+test "with every gate open, a season with a routine is the same as one without" {
+  lines = record_after("{with_moves_every(5)}123456e")
+  expect lines.has("Forage 10,209.1 grass + 1,556.6 clover + 834.3 bramble")
+  expect lines.any(line => line.starts_with("Hay bought 0 bales "))
+  expect grass_and_bare(lines) == ("92%", "2%")
+  expect lines == record_after("123456e")
+}
+
+test "with no cross fence, a season with a routine is the same as one without" {
+  cleared = "{back_tab}{back_tab}zy\t\t"
+  lines = record_after("{cleared}{with_moves_every(5)}e")
+  expect lines.has("Forage 10,459.3 grass + 1,488.9 clover + 651.8 bramble")
+  expect lines.any(line => line.starts_with("Hay bought 0 bales "))
+  expect grass_and_bare(lines) == ("93%", "2%")
+  expect lines == record_after("{cleared}e")
+}
+
+// The list's rest for each of the sample's six paddocks.
+fn rests_on(screen: Str) -> List<Text> {
+  screen.lines()[2..8].map(line => {
+    Text(line.words().first_where(word => word.ends_with("d")) else panic("it has no rest"))
+  })
+}
+
+test "with every gate open, the goats start the day where they slept though a move is due" {
+  screen = screen_after("{with_moves_every(1)}123456..")
+  expect herd_on(screen) == (5, 8) and screen.contains("*E ")
+  expect rests_on(screen) == ["1d", "1d", "2d", "0d", "0d", "2d"]
+}
+
+test "in a paddock with no gate out, the goats start the day where they slept" {
+  fenced_in = "{up}{right}dd{down}{down}{left}{left}ss"
+  expect herd_on(screen_after("{fenced_in}{with_moves_every(1)}..")) == (3, 3)
+}
+
+test "a move that had to wait is made when the gates close, and the count starts from then" {
+  week = "{with_moves_every(5)}123456\r"
+  expect herd_on(screen_after(week)) == (3, 3) and screen_after(week).contains("*A ")
+
+  screen = screen_after("{week}123456.")
+  expect screen.contains("60.0 lb = 0.0 bramble + 60.0 clover + 0.0 grass + 0.0 hay")
+  expect screen.contains("*B ") and rests_on(screen)[0] == "1d"
+
+  farm = app_after("{week}123456......").farm
+  paddocks = reach.paddocks(farm.land)
+  grazed = farm.season.diary[7..].map(
+    day => paddocks.filter(paddock => day.grazed(paddock.squares)).map(paddock => paddock.name)
+  )
+  expect grazed == [["B"], ["B"], ["B"], ["B"], ["B"], ["C"]]
+}
+
+test "two stops are enough for the routine to move the goats" {
+  lines = record_after("{with_moves_every(5)}1235e")
+  expect lines.has("Appetite 12,600.0 lb = 7,711.6 forage + 4,888.4 hay + 0.0 short")
+  expect lines.any(line => line.starts_with("Hay bought 98 bales "))
 }
