@@ -242,13 +242,24 @@ spec fn is_move_due(farm: Farm) -> Bool {
   farm.numbers.days_between_moves != 0 and farm.days_since_move >= farm.numbers.days_between_moves
 }
 
-// The herd starts where it slept, unless a move is due. Then it's led through gates to the next
-// stop.
+// The goats can be led there through gates, but can't get there by themselves.
+spec fn is_in_other_stop(farm: Farm, square: Square) -> Bool {
+  reach.walk(farm.land, :all_open, farm.season.herd).has(square)
+    and not reach.walk(farm.land, :as_set, farm.season.herd).has(square)
+}
+
+spec fn has_other_stop(farm: Farm) -> Bool {
+  any square: Square { is_in_other_stop(farm, square) }
+}
+
+// A move that's due waits for a morning that has another stop.
+spec fn is_moving_day(farm: Farm) -> Bool { is_move_due(farm) and has_other_stop(farm) }
+
+// The herd starts where it slept, except on a moving day. Then it's led through gates to the next
+// stop, which is never its own.
 spec fn starts_on(farm: Farm, start: Square) -> Bool {
-  if not is_move_due(farm) { return start == farm.season.herd }
-  farm.next_stop() returns _
-    and start == farm.next_stop()
-    and reach.walk(farm.land, :all_open, farm.season.herd).has(start)
+  if not is_moving_day(farm) { return start == farm.season.herd }
+  farm.next_stop() returns _ and start == farm.next_stop() and is_in_other_stop(farm, start)
 }
 
 // The season has had one day of `Season.run_day`, with her fences and her numbers.
@@ -257,7 +268,7 @@ spec fn is_next_day(before: Farm, after: Farm) -> Bool {
   (season, land, numbers) = (before.season, before.land, before.numbers)
   not season.is_over()
     and has_same_plan(before, after)
-    and after.days_since_move == if is_move_due(before) { 1 } else { before.days_since_move + 1 }
+    and after.days_since_move == if is_moving_day(before) { 1 } else { before.days_since_move + 1 }
     and any start: Square {
       starts_on(before, start)
         and season.after_day(start, land, numbers) returns _
@@ -298,6 +309,12 @@ fn Farm.run_day(edit self) {
     reach.walk(@land, gates_for(self), old @season.herd),
   )
   claim @season.barn.bales_bought <= max(old @season.barn.bales_bought, @numbers.bale_limit)
+
+  // While there's only one stop, the goats graze exactly as they would with no routine.
+  claim if not has_other_stop(old self) {
+    by_hand = Numbers { ..@numbers, days_between_moves: 0 }
+    identical(@season, (old @season).after_day(old @season.herd, @land, by_hand))
+  }
 
   if 0 < @numbers.days_between_moves <= @days_since_move { @move_herd(@next_stop()) }
   proof reach.a_walk_stays_inside(@land, :as_set, @season.herd, gates_for(self), old @season.herd)

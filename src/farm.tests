@@ -57,11 +57,18 @@ test "a routine that has nowhere else to go leaves the herd where it slept" {
 }
 
 // NOTES.md's routine: the next stop in reading order that gates lead to, and then the first again.
-fn plain_next_stop(land: Land, herd: Square) -> Square {
+// The herd's own stop doesn't count.
+fn plain_next_stop(land: Land, herd: Square) -> Square? {
   stop_of = plain.first_squares(land, [:clear, :open_gate])
   part_of = plain.first_squares(land, [:clear, :open_gate, :closed_gate])
-  stops = stop_of.filter(stop => part_of[stop] == part_of[herd])
-  stops.filter(stop => stop > stop_of[herd]).min() else part_of[herd]
+  stops = stop_of.filter(stop => part_of[stop] == part_of[herd] and stop != stop_of[herd])
+  stops.filter(stop => stop > stop_of[herd]).min() else stops.min()
+}
+
+fn open_every_gate(edit farm: Farm) {
+  for (square, side) in farm.land.gates() {
+    if farm.land.barrier(square, side) == :closed_gate { farm.swing_gate(square, side) }
+  }
 }
 
 test "the routine agrees with a plain model, whatever she does between moves" (
@@ -69,6 +76,9 @@ test "the routine agrees with a plain model, whatever she does between moves" (
   actions: Actions,
 ) {
   var farm = moved_every(days_between_moves), stay = 0
+
+  // From an open farm, moves often have to wait until she has closed a gate or two.
+  if each(false, true) { open_every_gate(edit farm) }
   for action in actions {
     // A day follows each change, so that the routine meets every state of the fences.
     var days: Size = 1
@@ -82,9 +92,8 @@ test "the routine agrees with a plain model, whatever she does between moves" (
     farm.run_days(days)
     for _ in 0..days {
       var start = expected.herd
-      if farm.numbers.days_between_moves > 0 and stay >= farm.numbers.days_between_moves {
-        (start, stay) = (plain_next_stop(farm.land, start), 0)
-      }
+      is_due = farm.numbers.days_between_moves > 0 and stay >= farm.numbers.days_between_moves
+      if is_due and plain_next_stop(farm.land, start) is some(stop) { (start, stay) = (stop, 0) }
 
       expected = expected.after_day(start, farm.land, farm.numbers)
       stay += 1
@@ -92,6 +101,22 @@ test "the routine agrees with a plain model, whatever she does between moves" (
 
     expect farm.season == expected
   }
+}
+
+test "with one stop, a routine changes nothing, wherever she has put fences and goats" (
+  days_between_moves: Few,
+  actions: Actions,
+) {
+  var farm = sample.smallholding()
+  for action in actions { _ = plain.act(edit farm, action) }
+  open_every_gate(edit farm)
+
+  var by_hand = copy farm
+  by_hand.set_numbers(Numbers { ..farm.numbers, days_between_moves: 0 })
+  farm.set_numbers(Numbers { ..farm.numbers, days_between_moves })
+  by_hand.run_days(10)
+  farm.run_days(10)
+  expect farm.season == by_hand.season
 }
 
 test "goats cross a paddock to reach bramble, and its rest isn't disturbed" {
@@ -149,7 +174,7 @@ fn final_cover(take farm: Farm) -> List<Int> {
 // The sample starts as 49% grass, 25% clover and 19% bramble.
 test "with every gate open, grass takes over from the favorites" {
   var farm = sample.smallholding()
-  for (square, side) in farm.land.gates() { farm.swing_gate(square, side) }
+  open_every_gate(edit farm)
   expect final_cover(farm) == [92, 3, 2]
 }
 
