@@ -1,8 +1,7 @@
 # Notes
 
 ## Open questions
-- Should a plant be kept from spreading onto a square on the day that it's bitten there? A bite during recovery always costs ground, but the same plant next door can grow in that night, and now and then by more than was lost. On the sample with daily moves, that's 2 such bites in about 6,400. For now it's allowed.
-- Should a move that's due be skipped when there's no other stop, as when every gate is open? For now the herd is still led to the first square of the stop that it's in, which changes what it eats first.
+None.
 
 ## Rules that must always hold
 1. My goats never eat, sleep or wander beyond a fence or a closed gate, and they find all the land that's open to them.
@@ -15,6 +14,7 @@
 8. My fences and gates change only when I change them, and then only the side or the run that I chose.
 9. The routine moves my goats only through gates, and only when a move is due.
 10. Each square of my land is in just one paddock, and the record's totals agree with the diary.
+11. While there's only one stop, my goats graze exactly as they would with no routine.
 
 ## Other rules
 - The land's boundary is always fenced, and so is any square that isn't pasture. Goats don't cross corners.
@@ -24,6 +24,7 @@
 - A new season goes back to spring's plants and the herd's starting square, and keeps the present fences, gates and numbers.
 - Before a season the goats can be put on any pasture. During one they need a way through gates, and eat nothing on the way.
 - The routine moves the herd in the morning, and a move by hand restarts its count. Paddocks joined by an open gate are one stop, and those that no gates lead to are skipped. The herd is put on the next stop's first square in reading order.
+- A move that's due waits while there's no stop but the herd's own, as with every gate open, no cross fence or no gate out. It's made on the first morning that has another stop, and the count starts again from then.
 - A day starts from where the herd slept, unless it's been moved. For each plant, goats eat down the nearest squares first, counting steps from that start, around fences and through open gates.
 - Among equally near squares, the shortest ways to them are compared a step at a time: north comes first, then east, south and west. So on open ground, the squares two steps away go N-N, N-E, N-W, E-E, E-S, S-S, S-W, W-W.
 - After fences move, a paddock's rest is the days since any square now in it was bitten. A day when the goats find nothing to eat in it counts as rest.
@@ -34,6 +35,7 @@
 - Any bite restarts that plant's recovery on that square. It then grows at 30% of its rate, rising as it recovers.
 - A bite during recovery costs up to 8% of the plant's ground, in proportion to the recovery still to do. That ground goes bare.
 - Up to 8% of a square's bare ground is grown over each day, by the plants on it and on the four next to it, in proportion to their ground and recovery. The square itself counts as much as those four together. Fences don't stop that.
+- A plant can spread onto a square on the day that it's bitten there, now and then by more than the bite cost.
 - An opened bale is still fed after the limit is lowered.
 - Goats and recovery days go from 1 to 999, growth, bales and days between moves from 0 to 999, an appetite from 0.1 to 99.9 lb, and a square from 10 to 999 ft.
 - The record uses the paddocks as they're fenced now. Its fence is the most that stood on one day, and a side with a gate counts in full.

@@ -40,7 +40,9 @@ These are proved, for every call that returns.
 **Your fences and your routine**
 - Building a fence or a gate, or swinging one, changes just that side. A run changes just the sides in its line, as far as the boundary or a fence that meets it.
 - Running days never changes your fences, gates, numbers or the diary's earlier pages. It runs as many as you asked for, or as are left.
-- The herd starts each day where it slept, unless you move it or the routine's move is due. During a season, both kinds of move go only through gates.
+- The herd starts each day where it slept, unless you move it or the routine does. During a season, both kinds of move go only through gates.
+- The routine moves the herd just when a move is due and gates lead to another stop, which is land that the goats can't get to by themselves. The move ends on such land, and restarts the count. Until then the count runs on, so the move stays due.
+- On any day with only one stop, the goats graze exactly as they would with no routine.
 - Whatever the farm refuses changes nothing, and a finished season can only be restarted.
 
 **Paddocks and the record**
@@ -51,7 +53,7 @@ These are proved, for every call that returns.
 The proofs stop at the farm and those figures. They also take as given which square is next to which, and where the boundary is.
 
 These are only tested:
-- Against plain models, as fences move: which squares are nearest and how ties go, which stop the routine picks, the length of fence, and that the map, the list of paddocks, the day's ration and the record's text show the right things.
+- Against plain models, as fences move: which squares are nearest and how ties go, which of the other stops the routine picks and where in it the herd is put, the length of fence, and that the map, the list of paddocks, the day's ration and the record's text show the right things.
 - By examples: the grid and its boundary, exactly how fast plants grow, how much ground a bite costs, how bare ground is shared out, the weather, the chart's earlier days, the comparison of seasons, and the keys and the rest of the screens.
 
 Arithmetic that might overflow is checked at run time, and tested with the largest numbers. That the routine finds the herd's own stop is checked at run time too.

@@ -223,13 +223,30 @@ pub fn Farm.move_herd(edit self, to: Square) {
   }
 }
 
-// Where the routine takes the herd next. Paddocks with an open gate between them are one stop.
-fn Farm.next_stop(self) -> Square {
-  claim reach.walk(@land, :all_open, @season.herd).has(result)
+// Where the routine takes the herd next, or none if gates lead to no stop but its own. Paddocks
+// with an open gate between them are one stop.
+fn Farm.next_stop(self) -> Square? {
+  claim (result is not none) == has_other_stop(self)
+  claim if result is some(square) { is_in_other_stop(self, square) }
 
   on_foot = reach.walk(@land, :all_open, @season.herd)
-  stops = reach.enclosures(@land, :as_set).filter(stop => on_foot.has(stop[0]))
+  parts = reach.enclosures(@land, :as_set)
+  stops = parts.filter(stop => on_foot.has(stop[0]))
   current = stops.find_where(stop => stop.has(@season.herd)) else panic("the herd is on the land")
+  proof reach.a_walk_fills_its_enclosure(@land, :as_set, stops[current], @season.herd)
+  prove every part in parts {
+    every square in part { on_foot.has(square) == on_foot.has(part[0]) }
+  } by {
+    reach.a_walk_finds_all_or_none(@land, :as_set, part, :all_open, @season.herd)
+  }
+
+  prove every square in on_foot {
+    any stop in stops { stop.has(square) }
+  }
+
+  if stops.size == 1 { return none }
+  prove every other in 0..stops.size { other == current or not stops[current].has(stops[other][0]) }
+  prove is_in_other_stop(self, stops[(current + 1) % stops.size][0])
   stops[(current + 1) % stops.size][0]
 }
 
@@ -259,7 +276,7 @@ spec fn is_moving_day(farm: Farm) -> Bool { is_move_due(farm) and has_other_stop
 // stop, which is never its own.
 spec fn starts_on(farm: Farm, start: Square) -> Bool {
   if not is_moving_day(farm) { return start == farm.season.herd }
-  farm.next_stop() returns _ and start == farm.next_stop() and is_in_other_stop(farm, start)
+  farm.next_stop() returns _ and farm.next_stop() == some(start) and is_in_other_stop(farm, start)
 }
 
 // The season has had one day of `Season.run_day`, with her fences and her numbers.
@@ -316,7 +333,11 @@ fn Farm.run_day(edit self) {
     identical(@season, (old @season).after_day(old @season.herd, @land, by_hand))
   }
 
-  if 0 < @numbers.days_between_moves <= @days_since_move { @move_herd(@next_stop()) }
+  if 0 < @numbers.days_between_moves <= @days_since_move and @next_stop() is some(stop) {
+    @move_herd(stop)
+  }
+
+  prove starts_on(old self, @season.herd)
   proof reach.a_walk_stays_inside(@land, :as_set, @season.herd, gates_for(self), old @season.herd)
   @season.run_day(@land, @numbers)
   @days_since_move += 1

@@ -183,7 +183,7 @@ test "a steady rotation keeps the mix, and a hurried one bares the ground" {
   expect final_cover(moved_every(1)) == [47, 7, 4]
 }
 
-// See the open question in NOTES.md.
+// A plant may spread onto a square on the day that it's bitten there.
 test "bramble from next door can grow in overnight by more than a late bite cost" {
   var farm = moved_every(1)
   farm.run_days(147)

@@ -161,6 +161,44 @@ pub proof fn a_walk_stays_inside(
   }
 }
 
+// A walk takes in all of an enclosure or none of it, so long as it can pass as many gates.
+pub proof fn a_walk_finds_all_or_none(
+  land: Land,
+  gates: Gates,
+  enclosure: [Square],
+  walk_gates: Gates,
+  start: Square,
+) {
+  spec walked = walk(land, walk_gates, start)
+
+  require is_enclosure(land, gates, enclosure), gates == walk_gates or walk_gates == :all_open
+
+  claim every square in enclosure { walked.has(square) == walked.has(enclosure[0]) }
+
+  prove every at in 0..enclosure.size { walked.has(enclosure[at]) == walked.has(enclosure[0]) } by {
+    stays_on_one_side(land, gates, enclosure, walked, at)
+  }
+}
+
+// A walk from anywhere in an enclosure finds just that enclosure.
+pub proof fn a_walk_fills_its_enclosure(
+  land: Land,
+  gates: Gates,
+  enclosure: [Square],
+  start: Square,
+) {
+  spec walked = walk(land, gates, start)
+
+  require is_enclosure(land, gates, enclosure), enclosure.has(start)
+
+  claim every square: Square { walked.has(square) == enclosure.has(square) }
+
+  a_walk_finds_all_or_none(land, gates, enclosure, gates, start)
+  prove every at in 0..walked.size { enclosure.has(walked[at]) } by {
+    stays_on_one_side(land, gates, walked, enclosure, at)
+  }
+}
+
 // Divides the land into the parts that can't be walked between. They're in reading order, and each
 // begins with its first square in that order.
 pub fn enclosures(land: Land, gates: Gates) -> List<List<Square>> {
