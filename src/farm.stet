@@ -233,6 +233,8 @@ fn Farm.next_stop(self) -> Square? {
   parts = reach.enclosures(@land, :as_set)
   stops = parts.filter(stop => on_foot.has(stop[0]))
   current = stops.find_where(stop => stop.has(@season.herd)) else panic("the herd is on the land")
+
+  // The current stop is what the goats can walk to, and the stops cover all that gates lead to.
   proof reach.a_walk_fills_its_enclosure(@land, :as_set, stops[current], @season.herd)
   prove every part in parts {
     every square in part { on_foot.has(square) == on_foot.has(part[0]) }
@@ -245,6 +247,8 @@ fn Farm.next_stop(self) -> Square? {
   }
 
   if stops.size == 1 { return none }
+
+  // Stops don't overlap, so the next one begins outside the current one.
   prove every other in 0..stops.size { other == current or not stops[current].has(stops[other][0]) }
   prove is_in_other_stop(self, stops[(current + 1) % stops.size][0])
   stops[(current + 1) % stops.size][0]

@@ -305,6 +305,7 @@ pub fn regrow(edit patches: Patches, habits: [Habit; plant_count], weather: Perc
   // All the squares see the same evening, so their order doesn't matter.
   evening = copy patches
   for square in 0..square_count {
+    // A square's growth changes no square that's still to come.
     invariant every later in square..square_count { patches[later] == evening[later] }
 
     if evening[square].area == 0 { continue }
