@@ -441,3 +441,27 @@ test "two stops are enough for the routine to move the goats" {
   expect lines.has("Appetite 12,600.0 lb = 7,711.6 forage + 4,888.4 hay + 0.0 short")
   expect lines.any(line => line.starts_with("Hay bought 98 bales "))
 }
+
+fn with_bramble_recovery(days: Int) -> Text { "{back_tab}{down.repeat(5)}{days}\t" }
+
+// The cover, forage and roots of the bramble in the paddock at the cursor.
+fn bramble_after(keys: Str) -> Text {
+  line = screen_after(keys).lines().first_where(line => line.contains("& Bramble"))
+    else panic("the cursor is off the land")
+  line.words().list().last_items(3).join(" ")
+}
+
+// The goats graze A for a day and are led to B. The cursor goes back to A.
+const after_a_day_in_a = ".{right}{right}m{left}{left}"
+
+test "a shorter recovery doesn't make a bite cost more, for bramble that was already resting" {
+  rested = "{after_a_day_in_a}\r\r\r\r"
+  expect bramble_after(rested) == "15% 24 21d"
+  expect bramble_after("{rested}m.") == "15% 0 49d"
+  expect bramble_after("{rested}{with_bramble_recovery(20)}m.") == "15% 0 19d"
+}
+
+test "a longer recovery doesn't make bramble that was just bitten grow back faster" {
+  expect bramble_after("{after_a_day_in_a}\r") == "15% 4 42d"
+  expect bramble_after("{after_a_day_in_a}{with_bramble_recovery(500)}\r") == "15% 4 42d"
+}
