@@ -1,5 +1,5 @@
 import ./plain { Actions, Few }
-import ./plants { Plant }
+import ./plants { Plant, RecoveryDays }
 import ./sample
 import ./season { rest_count }
 
@@ -192,4 +192,25 @@ test "bramble from next door can grow in overnight by more than a late bite cost
   after = farm.season.patches[50].stand(:bramble)
   expect (before.days_to_recover, after.days_to_recover) == (2, 49)
   expect after.ground > before.ground
+}
+
+fn ground_and_leaf(farm: Farm) -> List<(Int, Int)> {
+  farm.season.patches.flat_map(patch => patch.stands.map(stand => (stand.ground, stand.leaf)))
+}
+
+test "recoveries that she enters in the morning don't change what the day costs or grows" (
+  days_between_moves: Few,
+  actions: Actions,
+  recoveries: [RecoveryDays; 3],
+) {
+  var farm = moved_every(days_between_moves)
+  farm.run_days(7)
+  for action in actions { _ = plain.act(edit farm, action) }
+
+  var changed = copy farm, entered = copy farm.numbers
+  for index, recovery in recoveries { entered.habits[index].recovery = recovery }
+  changed.set_numbers(entered)
+  changed.run_days(1)
+  farm.run_days(1)
+  expect ground_and_leaf(changed) == ground_and_leaf(farm)
 }

@@ -66,3 +66,35 @@ test "a plant presses on bare ground in proportion to its own ground and its rec
     days => Stand { ground: 1000, leaf: 0, days_to_recover: Size(days) }.pressure(habit)
   ) == [1000, 750, 500, 0]
 }
+
+type Wait = Int where 0 <= it <= 60
+
+// Each step is the recovery that she enters, the days that then pass, and whether a bite follows.
+type Steps = List<(RecoveryDays, Wait, Bool)> where it.size <= 12
+
+test "the recovery still to do is a share of the one that the last bite began" (steps: Steps) {
+  var patch = grass_acre(), length = 1, rested = 1
+  for (recovery, wait, is_bitten) in steps {
+    entered = Habit { growth: 1, recovery }
+    for _ in 0..wait {
+      (before, to_do) = (patch.stand(:grass), percent_to_do(length, rested))
+      expect before.pressure(entered) == before.ground * (100 - to_do) / 100
+
+      patch.grow([entered; plant_count], 100)
+      at_full_rate = before.ground * leaf_per_pound / acre
+      expect patch.stand(:grass).leaf - before.leaf == at_full_rate * (100 - 70 * to_do / 100) / 100
+      rested += 1
+    }
+
+    if is_bitten {
+      (ground, to_do) = (patch.stand(:grass).ground, percent_to_do(length, rested))
+      patch.bite(:grass, 1, recovery)
+      expect ground - patch.stand(:grass).ground == (ground * 8 * to_do).ceil_div(100 * 100)
+      (length, rested) = (recovery, 0)
+    }
+  }
+}
+
+fn percent_to_do(length: Int, rested: Int) -> Int {
+  (100 * max(length - rested, 0)).ceil_div(length)
+}
