@@ -33,6 +33,7 @@ None.
 - A plant starts with 450 lb for each acre that it covers, can't be bitten under 40, is drawn as eaten under 150, and stops growing at 1,500.
 - The weather is the same each season. Its six spells of five weeks allow 80%, 100%, 85%, 55%, 70% and 40% of the entered growth.
 - Any bite restarts that plant's recovery on that square. It then grows at 30% of its rate, rising as it recovers.
+- A recovery runs for the days that were entered when the bite was taken. A new number applies to each plant from its next bite.
 - A bite during recovery costs up to 8% of the plant's ground, in proportion to the recovery still to do. That ground goes bare.
 - Up to 8% of a square's bare ground is grown over each day, by the plants on it and on the four next to it, in proportion to their ground and recovery. The square itself counts as much as those four together. Fences don't stop that.
 - A plant can spread onto a square on the day that it's bitten there, now and then by more than the bite cost.

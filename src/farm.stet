@@ -297,6 +297,17 @@ spec fn is_next_day(before: Farm, after: Farm) -> Bool {
     }
 }
 
+// Spares the prover a search for the square that the day started on.
+proof fn a_day_was_run_from(start: Square, before: Farm, after: Farm) {
+  require not before.season.is_over(),
+    has_same_plan(before, after),
+    after.days_since_move == if is_moving_day(before) { 1 } else { before.days_since_move + 1 },
+    starts_on(before, start),
+    before.season.after_day(start, before.land, before.numbers) returns _,
+    identical(after.season, before.season.after_day(start, before.land, before.numbers))
+  claim is_next_day(before, after)
+}
+
 spec fn is_days_later(first: Farm, last: Farm, days: Int) -> Bool {
   decreases days
 
@@ -341,12 +352,14 @@ fn Farm.run_day(edit self) {
     @move_herd(stop)
   }
 
-  prove starts_on(old self, @season.herd)
+  spec start = @season.herd
+  prove starts_on(old self, start)
   proof reach.a_walk_stays_inside(@land, :as_set, @season.herd, gates_for(self), old @season.herd)
   @season.run_day(@land, @numbers)
   @days_since_move += 1
   @covers.push(Cover.of(@season.patches))
   @most_fence = max(@most_fence, @cross_fence())
+  proof a_day_was_run_from(start, old self, self)
 }
 
 // Stops early at the end of the season.

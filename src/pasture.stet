@@ -110,6 +110,7 @@ spec fn follows_bite_rule(before: Stand, after: Stand, habit: Habit) -> Bool {
   after == before
     or (after.leaf < before.leaf
       and after.days_to_recover == habit.recovery
+      and after.recovery == habit.recovery
       and if before.days_to_recover > 0 and before.ground > 0 {
         after.ground < before.ground
       } else {
@@ -266,10 +267,10 @@ fn eat(
 }
 
 // The plant is on this square or the next, and has had at least a day to recover there.
-spec fn is_rested_nearby(dusk: Patches, square: Square, plant: Plant, habit: Habit) -> Bool {
+spec fn is_rested_nearby(dusk: Patches, square: Square, plant: Plant) -> Bool {
   any other: Square {
     stand = dusk[other].stand(plant)
-    is_near(square, other) and stand.ground > 0 and stand.days_to_recover < habit.recovery
+    is_near(square, other) and stand.ground > 0 and stand.days_to_recover < stand.recovery
   }
 }
 
@@ -289,8 +290,9 @@ spec fn has_regrown_on(
     (before, after, habit) = (dusk[square].stand(plant), dawn.stand(plant), habits[Int(plant)])
     grows_within(before, after, habit)
       and after.ground >= before.ground
-      and (after.ground == before.ground or is_rested_nearby(dusk, square, plant, habit))
+      and (after.ground == before.ground or is_rested_nearby(dusk, square, plant))
       and (dawn.area == 0 or after.days_to_recover == max(before.days_to_recover - 1, 0))
+      and after.recovery == before.recovery
   }
 }
 
@@ -313,7 +315,7 @@ pub fn regrow(edit patches: Patches, habits: [Habit; plant_count], weather: Perc
     var pressures: [Size; plant_count] = [0; plant_count]
     for other in nearby {
       invariant every plant: Plant {
-        pressures[Int(plant)] == 0 or is_rested_nearby(evening, square, plant, habits[Int(plant)])
+        pressures[Int(plant)] == 0 or is_rested_nearby(evening, square, plant)
       }
 
       for index, stand in evening[other].stands {

@@ -39,8 +39,10 @@ pub type Percent = Int where 0 <= it <= 100
 
 pub data Habit { growth: GrowthRate, recovery: RecoveryDays }
 
-// One kind of plant on one square.
-pub data Stand { ground: Size, leaf: Size, days_to_recover: Size = 0 }
+// One kind of plant on one square. `recovery` is the whole length of the one that its last bite
+// began, whatever has been entered since.
+pub data Stand { ground: Size, leaf: Size, days_to_recover: Size = 0, recovery: RecoveryDays = 1 }
+  where days_to_recover <= recovery
 
 fn leaf_on(ground: Size, pounds_per_acre: Size) -> Size {
   ground * pounds_per_acre * leaf_per_pound / acre
@@ -63,22 +65,17 @@ pub fn Stand.bites(self) -> Size {
 // Says whether it looks eaten down.
 pub fn Stand.is_cropped(self) -> Bool { @leaf < leaf_on(@ground, cropped_leaf) }
 
-// How much of its recovery is still to do. It can have more days to go than a whole recovery takes,
-// if that was shortened after the bite.
-fn Stand.weakness(self, recovery: RecoveryDays) -> Percent {
-  (100 * min(@days_to_recover, recovery)).ceil_div(recovery)
-}
+// How much of its recovery is still to do.
+fn Stand.weakness(self) -> Percent { (100 * @days_to_recover).ceil_div(@recovery) }
 
-fn Stand.vigor(self, recovery: RecoveryDays) -> Percent {
-  100 - (100 - weakest_vigor) * @weakness(recovery) / 100
-}
+fn Stand.vigor(self) -> Percent { 100 - (100 - weakest_vigor) * @weakness() / 100 }
 
 // The ground that a bite today would cost it.
-fn Stand.setback(self, recovery: RecoveryDays) -> Size {
+fn Stand.setback(self) -> Size {
   claim result <= @ground
   claim (result > 0) == (@days_to_recover > 0 and @ground > 0)
 
-  (@ground * worst_setback * @weakness(recovery)).ceil_div(100 * 100)
+  (@ground * worst_setback * @weakness()).ceil_div(100 * 100)
 }
 
 pub type Patch {
@@ -112,7 +109,7 @@ pub fn Patch.stand(self, plant: Plant) -> Stand { @stands[Int(plant)] }
 pub fn Patch.bite(edit self, plant: Plant, bites: Size, recovery: RecoveryDays) {
   require 0 < bites <= @stand(plant).bites()
   claim @stand(plant).leaf == (old self).stand(plant).leaf - bites * leaf_per_bite
-  claim @stand(plant).days_to_recover == recovery
+  claim @stand(plant).days_to_recover == recovery and @stand(plant).recovery == recovery
   claim if (old self).stand(plant).days_to_recover > 0 and (old self).stand(plant).ground > 0 {
     @stand(plant).ground < (old self).stand(plant).ground
   } else {
@@ -124,11 +121,12 @@ pub fn Patch.bite(edit self, plant: Plant, bites: Size, recovery: RecoveryDays) 
   claim @area == old @area
 
   stand = @stand(plant)
-  lost = stand.setback(recovery)
+  lost = stand.setback()
   @stands[Int(plant)] = Stand {
     ground: stand.ground - lost,
     leaf: stand.leaf - bites * leaf_per_bite,
     days_to_recover: recovery,
+    recovery,
   }
 
   @bare += lost
@@ -147,6 +145,7 @@ pub fn Patch.grow(edit self, habits: [Habit; plant_count], weather: Percent) {
     (before, after) = ((old self).stand(plant), @stand(plant))
     grows_within(before, after, habits[Int(plant)])
       and after.days_to_recover == max(before.days_to_recover - 1, 0)
+      and after.recovery == before.recovery
   }
 
   claim @area == old @area
@@ -161,21 +160,17 @@ pub fn Patch.grow(edit self, habits: [Habit; plant_count], weather: Percent) {
 fn Stand.grown(self, habit: Habit, weather: Percent) -> Stand {
   claim grows_within(self, result, habit)
 
-  growth = leaf_on(@ground, habit.growth) * weather * @vigor(habit.recovery) / (100 * 100)
+  growth = leaf_on(@ground, habit.growth) * weather * @vigor() / (100 * 100)
   room = max(leaf_on(@ground, tallest) - @leaf, 0)
-  Stand {
-    ground: @ground,
-    leaf: @leaf + min(growth, room),
-    days_to_recover: max(@days_to_recover - 1, 0),
-  }
+  Stand { ..self, leaf: @leaf + min(growth, room), days_to_recover: max(@days_to_recover - 1, 0) }
 }
 
 // How hard it presses on bare ground nearby: its own ground, less for weak roots. A plant that was
 // bitten today, or doesn't grow, doesn't press at all.
 pub fn Stand.pressure(self, habit: Habit) -> Size {
-  claim if @days_to_recover >= habit.recovery or habit.growth == 0 or @ground == 0 { result == 0 }
+  claim if @days_to_recover == @recovery or habit.growth == 0 or @ground == 0 { result == 0 }
 
-  if habit.growth == 0 { 0 } else { @ground * (100 - @weakness(habit.recovery)) / 100 }
+  if habit.growth == 0 { 0 } else { @ground * (100 - @weakness()) / 100 }
 }
 
 // Hands some of the bare ground to the plants that press on it. `pressures` is for the whole
@@ -187,6 +182,7 @@ pub fn Patch.spread(edit self, pressures: [Size; plant_count], nearby_area: Size
     (before, after) = ((old self).stand(plant), @stand(plant))
     after.leaf == before.leaf
       and after.days_to_recover == before.days_to_recover
+      and after.recovery == before.recovery
       and (pressures[Int(plant)] > 0 or after.ground == before.ground)
   }
 

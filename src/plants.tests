@@ -62,9 +62,14 @@ test "a plant is drawn as eaten under 150 lb an acre, and can't be bitten under 
 }
 
 test "a plant presses on bare ground in proportion to its own ground and its recovery" {
-  expect [0, 5, 10, 20].map(
-    days => Stand { ground: 1000, leaf: 0, days_to_recover: Size(days) }.pressure(habit)
-  ) == [1000, 750, 500, 0]
+  stands = [0, 5, 10, 20].map(days => Stand {
+    ground: 1000,
+    leaf: 0,
+    days_to_recover: Size(days),
+    recovery: habit.recovery,
+  })
+
+  expect stands.map(stand => stand.pressure(habit)) == [1000, 750, 500, 0]
 }
 
 type Wait = Int where 0 <= it <= 60
