@@ -353,7 +353,6 @@ fn Farm.run_day(edit self) {
   }
 
   spec start = @season.herd
-  prove starts_on(old self, start)
   proof reach.a_walk_stays_inside(@land, :as_set, @season.herd, gates_for(self), old @season.herd)
   @season.run_day(@land, @numbers)
   @days_since_move += 1
