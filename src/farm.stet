@@ -57,6 +57,8 @@ pub type Farm {
   }
   // Only she changes her numbers.
   claim every method except [set_numbers] { @numbers == old @numbers }
+  // Only she chooses where a season starts.
+  claim every method except [move_herd] { @turnout == old @turnout }
   // Whatever is refused changes nothing.
   claim every method { succeeds or identical(self, old self) }
 
@@ -205,6 +207,7 @@ pub fn Farm.move_herd(edit self, to: Square) {
   claim succeeds
     == (not (old @season).is_over() and (old @land).has(to) and (has_a_way or not has_begun))
   claim if succeeds { @season.herd == to and @days_since_move == 0 }
+  claim if succeeds and not has_begun { @turnout == to }
   claim if has_begun {
     identical(self, Farm { ..old self, season: @season, days_since_move: @days_since_move })
       and @season.patches == old @season.patches

@@ -145,6 +145,14 @@ test "the goats can't be left off the land" {
   expect farm.cycle_barrier(2, :west) fails :boundary
 }
 
+test "a square that's made pasture again gets back the fences and gates that it had" {
+  var farm = sample.smallholding()
+  farm.paint([15], :outside)
+  expect farm.land.gates().size == 5
+  farm.paint([15], :mixed)
+  expect farm == sample.smallholding()
+}
+
 test "only a gate can be swung, and only on the land" {
   var farm = sample.smallholding()
   expect farm.swing_gate(each(26, 27), :east) fails :no_gate
