@@ -1,7 +1,12 @@
 # Notes
 
 ## Open questions
-None.
+- **Should goats take less than a tenth of a pound from a square?** For now they can't, so on small squares thin clover and bramble are passed over for grass, despite rule 2, and open gates look kinder than they are. With every gate open and the same appetite to the acre, the sample ends 92% grass on squares of 45 ft, 89% on 30 ft, 82% on 20 ft and 64% on 10 ft. Finer bites should close the gap, but would shift every season's figures.
+- **Should a new recovery number apply to plants that are already recovering?** For now it waits for their next bite. So if you run a day with 500 for 50 and then correct it, what was bitten that day still has 499 days to go. It could count the new number from the last bite instead.
+- **Should the comparison say more about each try?** It has only the last day's routine and open gates. So 209 days of moves every 5 days read "by hand" if you turn them off for the last, and tries with 12 goats and with 6 look alike. It could count the moves made, and show the herd.
+- **Should `n` ask before it drops a finished season's record?** For now it doesn't. Only the season's line in the comparison is kept, so its rest days aren't printed when you quit.
+- **Should `x` remove a square's fences and gates for good?** For now painting it again brings them back. That undoes a slip, but an old gate also returns after the rest of its run has been taken down.
+- **Should letting the goats through a gate restart the routine's count?** For now only `m` does. With moves every 5 days, if they wander from A to B on day 5 and you close the gate, they're led on to C the next morning.
 
 ## Rules that must always hold
 1. My goats never eat, sleep or wander beyond a fence or a closed gate, and they find all the land that's open to them.
@@ -18,6 +23,7 @@ None.
 
 ## Other rules
 - The land's boundary is always fenced, and so is any square that isn't pasture. Goats don't cross corners.
+- A square that's made pasture again gets back the fences and gates that it had.
 - Every gate, open or closed, bounds a paddock. Paddocks are lettered, and the first nine gates numbered, in reading order, so both can change when a fence does.
 - A run of fence ends at the boundary, or where a fence or a gate meets it from either side. Putting one up or taking it down removes any gates along it.
 - Fences, gates and numbers can change on any day. The painted ground and the size of a square can only change before a season, and nothing can once it's over.
@@ -28,16 +34,17 @@ None.
 - A day starts from where the herd slept, unless it's been moved. For each plant, goats eat down the nearest squares first, counting steps from that start, around fences and through open gates.
 - Among equally near squares, the shortest ways to them are compared a step at a time: north comes first, then east, south and west. So on open ground, the squares two steps away go N-N, N-E, N-W, E-E, E-S, S-S, S-W, W-W.
 - After fences move, a paddock's rest is the days since any square now in it was bitten. A day when the goats find nothing to eat in it counts as rest.
-- Feed is dry weight, in tenths of a pound. Going short doesn't change the herd or the next day's appetite.
+- Feed is dry weight, in tenths of a pound, and less than that of a plant on a square can't be bitten. Going short doesn't change the herd or the next day's appetite.
 - In spring, varied ground is 55% grass, 25% clover and 15% bramble. Grassy is 85, 10 and 0, clovery 30, 65 and 0, and brambly 20, 5 and 70. The rest is bare.
 - A plant starts with 450 lb for each acre that it covers, can't be bitten under 40, is drawn as eaten under 150, and stops growing at 1,500.
 - The weather is the same each season. Its six spells of five weeks allow 80%, 100%, 85%, 55%, 70% and 40% of the entered growth.
 - Any bite restarts that plant's recovery on that square. It then grows at 30% of its rate, rising as it recovers.
 - A recovery runs for the days that were entered when the bite was taken. A new number applies to each plant from its next bite.
 - A bite during recovery costs up to 8% of the plant's ground, in proportion to the recovery still to do. That ground goes bare.
-- Up to 8% of a square's bare ground is grown over each day, by the plants on it and on the four next to it, in proportion to their ground and recovery. The square itself counts as much as those four together. Fences don't stop that.
+- Up to 8% of a square's bare ground is grown over each day, by the plants on it and on the four next to it, in proportion to their ground and recovery. The square itself counts as much as those four together. Fences don't stop that. A plant whose growth is 0 doesn't spread.
 - A plant can spread onto a square on the day that it's bitten there, now and then by more than the bite cost.
 - An opened bale is still fed after the limit is lowered.
 - Goats and recovery days go from 1 to 999, growth, bales and days between moves from 0 to 999, an appetite from 0.1 to 99.9 lb, and a square from 10 to 999 ft.
 - The record uses the paddocks as they're fenced now. Its fence is the most that stood on one day, and a side with a gate counts in full.
+- Percentages of cover are rounded so that they add up to 100, so each can be out by up to one.
 - The comparison names a season by the routine and the open gates of its last day.

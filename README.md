@@ -23,14 +23,14 @@ It opens on a sample of four acres, with six paddocks and a dozen goats.
 | Numbers | ↑ and ↓ choose. Type a number, or nudge it with ← and → |
 | Graze | Space runs or pauses. `.` runs a day, Enter a week, and `e` the rest |
 
-The plants follow a rough model, which NOTES.md describes. It's for comparing routines, and hasn't been checked against real pasture.
+The plants follow a rough model, which NOTES.md describes. It's for comparing routines, and hasn't been checked against real pasture. With squares under about 30 ft, it understates what grazing costs the favorites.
 
 ## What's proved, and what's tested
 These are proved, for every call that returns.
 
 **Each day, however many are run at once**
 - Goats eat and sleep only where there's a path from the morning's square with no fence or closed gate on it, and every such square is within their reach. They're never off your land.
-- The meal in the diary is as much bramble as they can reach and eat, then clover, then grass. They get no hay, and don't go short, until they've eaten every bite in reach. Any plant with 40 lb to the acre counts.
+- The meal in the diary is as much bramble as they can reach and eat, then clover, then grass. They get no hay, and don't go short, until they've eaten every bite in reach. A plant counts if it has 40 lb to the acre, and a tenth of a pound on its square.
 - That meal is exactly the leaf that the pasture lost to grazing. The night's growth takes none away, and adds no more than your rates allow.
 - They sleep on the square of the day's last bite of forage, or stay put if they took none.
 - The appetite is exactly forage plus hay plus shortfall, and they go short only when there's no hay to be had.
@@ -43,6 +43,7 @@ These are proved, for every call that returns.
 - The herd starts each day where it slept, unless you move it or the routine does. During a season, both kinds of move go only through gates.
 - The routine moves the herd just when a move is due and gates lead to another stop, which is land that the goats can't get to by themselves. The move ends on such land, and restarts the count. Until then the count runs on, so the move stays due.
 - On any day with only one stop, the goats graze exactly as they would with no routine.
+- A new season starts on the square where you last put the goats before a season.
 - Whatever the farm refuses changes nothing, and a finished season can only be restarted.
 
 **Paddocks and the record**
@@ -54,7 +55,8 @@ The proofs stop at the farm and those figures. They also take as given which squ
 
 These are only tested:
 - Against plain models, as fences move: which squares are nearest and how ties go, which of the other stops the routine picks and where in it the herd is put, the length of fence, and that the map, the list of paddocks, the day's ration and the record's text show the right things.
-- By examples: the grid and its boundary, exactly how fast plants grow, how much ground a bite costs, how bare ground is shared out, the weather, the chart's earlier days, the comparison of seasons, and the keys and the rest of the screens.
+- Against a plain model, as you change recovery times: how much ground a bite costs, and how much weak roots slow a plant's growth and spread.
+- By examples: the grid and its boundary, exactly how fast plants grow, how bare ground is shared out, the weather, the chart's earlier days, the comparison of seasons, and the keys and the rest of the screens.
 
 Arithmetic that might overflow is checked at run time, and tested with the largest numbers. That the routine finds the herd's own stop is checked at run time too.
 
