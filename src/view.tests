@@ -465,3 +465,19 @@ test "a longer recovery doesn't make bramble that was just bitten grow back fast
   expect bramble_after("{after_a_day_in_a}\r") == "15% 4 42d"
   expect bramble_after("{after_a_day_in_a}{with_bramble_recovery(500)}\r") == "15% 4 42d"
 }
+
+fn with_herd(goats: Int, appetite: Str, square_side: Int = 45) -> Text {
+  "{back_tab}{down.repeat(6)}{goats}{down}{appetite}{down}{down}{square_side}{down}{down}\t"
+}
+
+test "on small squares, a goat eats all of the thin bramble before any clover" {
+  expect screen_after("{with_herd(1, "3.0", 10)}.")
+    .contains("3.0 lb = 1.8 bramble + 1.2 clover + 0.0 grass + 0.0 hay + 0.0 short")
+}
+
+test "with every gate open, grass takes over a small farm as it does a large one" {
+  (herd, grass) = each((with_herd(1, "3.0", 10), "93%"), (with_herd(2, "4.8", 18), "92%"))
+  lines = record_after("{herd}123456e")
+  expect grass_and_bare(lines).0 == grass
+  expect lines.any(line => line.starts_with("Hay bought 0 bales "))
+}
