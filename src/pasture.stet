@@ -1,7 +1,10 @@
 // The plants on every square, what the goats choose from them, and how they grow back.
 import ./grid { Side, Square, columns, neighbor, square_count }
 import ./land { Ground, Land }
-import ./plants { Habit, Patch, Percent, Plant, Stand, grows_within, leaf_per_bite, plant_count }
+import ./plants {
+  Habit, Patch, Percent, Plant, Stand, acre, grows_within, leaf_per_bite, leaf_per_pound,
+  plant_count,
+}
 
 pub type Patches = [Patch; square_count]
 
@@ -35,6 +38,12 @@ spec fn liking(plant: Plant) -> Int {
     :clover => 2
     :grass => 1
   }
+}
+
+// It has a thousandth of a pound, at 40 lb to the acre or more. This is stated in leaf, so that it
+// doesn't depend on what the code counts as a bite.
+spec fn is_worth_eating(stand: Stand) -> Bool {
+  1000 * stand.leaf >= leaf_per_pound and stand.leaf * acre >= 40 * leaf_per_pound * stand.ground
 }
 
 spec fn was_bitten(before: Patch, after: Patch, plant: Plant) -> Bool {
@@ -150,7 +159,10 @@ pub fn graze(
   claim every eaten: Plant {
     every better: Plant {
       if result.bites[Int(eaten)] > 0 and liking(better) > liking(eaten) {
-        every square in reachable { patches[square].stand(better).bites() == 0 }
+        every square in reachable {
+          left = patches[square].stand(better)
+          left.bites() == 0 and not is_worth_eating(left)
+        }
       }
     }
   }

@@ -1,4 +1,4 @@
-import ./plants { acre }
+import ./numbers { Feet }
 
 const habits = [Habit { growth: 50, recovery: 20 }; plant_count]
 
@@ -61,4 +61,23 @@ test "8% of the bare ground is grown over, and a square counts as much as its fo
 
   // Of the 4,000 that are open, grass has half of four eighths, and clover one eighth.
   expect patches[26].stands.map(stand => stand.ground) == [51_000, 500, 0]
+}
+
+type Appetite = Int where 0 <= it <= 100_000
+
+test "on squares of any size, no thousandth of a pound of a better plant is left for a worse one" (
+  side: Feet,
+  ground: Ground,
+  appetite: Appetite,
+) {
+  var land = Land.new()
+  land.ground[6] = ground
+  var patches = in_spring(land, side * side * 144)
+  [grass, clover, _] = graze(edit patches, [5, 6], appetite, habits).bites
+
+  // In spring, everything is tall enough to bite.
+  for patch in patches[5..=6] {
+    expect grass + clover == 0 or 1000 * patch.stand(:bramble).leaf < leaf_per_pound
+    expect grass == 0 or 1000 * patch.stand(:clover).leaf < leaf_per_pound
+  }
 }

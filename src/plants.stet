@@ -52,9 +52,9 @@ fn leaf_on(ground: Size, pounds_per_acre: Size) -> Size {
 pub fn Stand.bites(self) -> Size {
   claim result * leaf_per_bite <= @leaf
 
-  // With 40 lb to the acre or more, all of it is on offer, down to the last tenth of a pound.
+  // With 40 lb to the acre or more, all of it is on offer, down to the last thousandth of a pound.
   claim if @leaf * acre >= 40 * leaf_per_pound * @ground {
-    10 * @leaf < (result + 1) * leaf_per_pound
+    1000 * @leaf < (result + 1) * leaf_per_pound
   }
 
   claim if (@leaf + 1) * acre <= 40 * leaf_per_pound * @ground { result == 0 }
