@@ -51,7 +51,7 @@ test "a move by hand restarts the routine's count, and one that's refused doesn'
 
 test "a routine that has nowhere else to go leaves the herd where it slept" {
   var farm =
-    Farm.new(Land.new(), Numbers { goats: 1, bites_per_goat: 1, days_between_moves: 1 }, 50)
+    Farm.new(Land.new(), Numbers { goats: 1, tenths_per_goat: 1, days_between_moves: 1 }, 50)
   farm.run_days(2)
   expect farm.season.diary.map(day => day.meal.last_bite) == [50, 50]
 }

@@ -1,7 +1,7 @@
 // The list in which the numbers are entered. This is where their ranges are checked.
-import ./numbers { Bales, BitesPerGoat, Days, Feet, Goats, Numbers }
+import ./numbers { Bales, Days, Feet, Goats, Numbers, TenthsPerGoat }
 import ./plants { GrowthRate, Plant, RecoveryDays }
-import ./words
+import ./words { Pounds, pounds }
 
 pub type Field =
   | growth(Plant)
@@ -80,7 +80,7 @@ pub fn Field.value(self, numbers: Numbers) -> Size {
     :growth(plant) => numbers.habits[Int(plant)].growth
     :recovery(plant) => numbers.habits[Int(plant)].recovery
     :goats => numbers.goats
-    :appetite => numbers.bites_per_goat
+    :appetite => numbers.tenths_per_goat
     :bale_limit => numbers.bale_limit
     :square_side => numbers.square_side
     :routine => numbers.days_between_moves
@@ -93,7 +93,7 @@ pub fn Field.with_value(self, take numbers: Numbers, value: Int) -> Numbers? {
     :growth(plant) => numbers.habits[Int(plant)].growth = try GrowthRate.of(value)
     :recovery(plant) => numbers.habits[Int(plant)].recovery = try RecoveryDays.of(value)
     :goats => numbers.goats = try Goats.of(value)
-    :appetite => numbers.bites_per_goat = try BitesPerGoat.of(value)
+    :appetite => numbers.tenths_per_goat = try TenthsPerGoat.of(value)
     :bale_limit => numbers.bale_limit = try Bales.of(value)
     :square_side => numbers.square_side = try Feet.of(value)
     :routine => numbers.days_between_moves = try Days.of(value)
@@ -103,7 +103,7 @@ pub fn Field.with_value(self, take numbers: Numbers, value: Int) -> Numbers? {
 }
 
 pub fn Field.format(self, value: Size) -> Text {
-  if self is :appetite { words.pounds(value) } else { "{value}" }
+  if self is :appetite { pounds(Pounds.units(value)) } else { "{value}" }
 }
 
 // An appetite is typed in pounds, with at most one decimal place, and kept in tenths.

@@ -5,15 +5,16 @@ import ./farm { Farm }
 import ./grid { Square }
 import ./palette
 import ./plants { Plant, plant_count }
+import ./ration { Ration }
 import ./reach { Paddock }
 import ./season { rest_count }
 import ./survey { Cover }
-import ./words { acres, pounds }
+import ./words { Pounds, acres, pounds }
 
 const listed_paddocks = 9
 
 // Above this, a figure for each plant would push the shortfall off the screen.
-const max_itemized_bites = 9999
+const max_itemized: Pounds = 999.9
 
 pub fn show_paddocks(farm: Farm, cursor: Square) {
   paddocks = reach.paddocks(farm.land)
@@ -70,27 +71,28 @@ fn show_plants(farm: Farm, paddock: Paddock) {
 
 pub fn show_ration(farm: Farm) {
   day = farm.season.diary.last() else return ui.label(
-    "The herd of {farm.numbers.goats} needs {pounds(farm.numbers.appetite())} lb a day."
+    "The herd of {farm.numbers.goats} needs {pounds(farm.numbers.pounds_a_day())} lb a day."
   )
 
-  var runs: List<Run> = [Run { text: "{pounds(day.appetite)} lb = " }]
-  if day.appetite <= max_itemized_bites {
+  ration = Ration.of_day(day)
+  var runs: List<Run> = [Run { text: "{pounds(ration.appetite)} lb = " }]
+  if ration.appetite <= max_itemized {
     for plant in reverse Plant.all {
-      text = "{pounds(day.meal.bites[Int(plant)])} {plant.name}"
+      text = "{pounds(ration.by_plant[Int(plant)])} {plant.name}"
       runs += [Run { text, style: palette.plant_style(plant) }, Run { text: " + " }]
     }
   } else {
-    runs.push(Run { text: "{pounds(day.meal.bites.sum())} forage + " })
+    runs.push(Run { text: "{pounds(ration.forage)} forage + " })
   }
 
   runs += [
     Run {
-      text: "{pounds(day.hay)} hay",
+      text: "{pounds(ration.hay)} hay",
       style: if day.hay > 0 { palette.hay } else { palette.muted },
     },
     Run { text: " + " },
     Run {
-      text: "{pounds(day.shortfall)} short",
+      text: "{pounds(ration.shortfall)} short",
       style: if day.shortfall > 0 { palette.alarm } else { palette.muted },
     },
   ]

@@ -1,15 +1,17 @@
 // The rough numbers that the smallholder enters.
-import ./plants { Habit, plant_count }
+import ./plants { Habit, bites_per_tenth, plant_count }
+import ./words { Pounds }
 
 pub type Goats = Int where 1 <= it <= 999
-pub type BitesPerGoat = Int where 1 <= it <= 999
+pub type TenthsPerGoat = Int where 1 <= it <= 999
 pub type Feet = Int where 10 <= it <= 999
 pub type Bales = Int where 0 <= it <= 999
 pub type Days = Int where 0 <= it <= 999
 
 pub data Numbers {
   goats: Goats = 12,
-  bites_per_goat: BitesPerGoat = 50,
+  // A day's appetite, in tenths of a pound.
+  tenths_per_goat: TenthsPerGoat = 50,
   habits: [Habit; plant_count] = [
     Habit { growth: 40, recovery: 18 },
     Habit { growth: 30, recovery: 26 },
@@ -24,5 +26,8 @@ pub data Numbers {
 // In square inches.
 pub fn Numbers.square_area(self) -> Size { @square_side * @square_side * 144 }
 
-// The whole herd's, in bites a day.
-pub fn Numbers.appetite(self) -> Size { @goats * @bites_per_goat }
+// What the whole herd eats.
+pub fn Numbers.pounds_a_day(self) -> Pounds { Pounds.units(@goats * @tenths_per_goat) }
+
+// The same, in bites.
+pub fn Numbers.appetite(self) -> Size { @pounds_a_day().units * bites_per_tenth }

@@ -1,9 +1,11 @@
-// What the generated tests share: the things that a smallholder can do, and a slow way to find her
-// paddocks that doesn't use `reach`.
+// What the generated tests share: the things that a smallholder can do, a slow way to find her
+// paddocks that doesn't use `reach`, and a way to read back the pounds that she's shown.
 import ./farm { Farm }
 import ./grid { Side, Square, neighbor, square_count }
 import ./land { Barrier, Land }
 import ./numbers { Numbers }
+import ./plants { bites_per_tenth }
+import ./words { Pounds, pounds }
 
 // These are small, so that moves fall due and hay runs out within a short test, and so that
 // the day's ration is shown plant by plant.
@@ -68,4 +70,29 @@ pub fn paddocks(land: Land) -> List<List<Square>> {
   owned
     .filter(square => firsts[square] == square)
     .map(first => owned.filter(square => firsts[square] == first))
+}
+
+// Reads a line that has the pattern's words, with pounds to one decimal place for each #. Returns
+// those figures in bites, or none if the line is anything else.
+pub fn figures(line: Str, pattern: Str) -> List<Int>? {
+  (found, expected) = (line.words().list(), pattern.words().list())
+  if found.size != expected.size { return none }
+  var amounts = List<Int>()
+  for index, word in found {
+    if expected[index] == "#" {
+      amount = try Pounds.read(word.replace(",", ""))
+      if word != pounds(amount) { return none }
+      amounts.push(amount.units * bites_per_tenth)
+    } else if word != expected[index] {
+      return none
+    }
+  }
+
+  amounts
+}
+
+// Says whether each figure is less than a tenth of a pound from the true one.
+pub fn are_near(shown: [Int], exact: [Int]) -> Bool {
+  shown.size == exact.size
+    and every index in 0..shown.size { (shown[index] - exact[index]).abs() < bites_per_tenth }
 }

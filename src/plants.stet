@@ -13,6 +13,7 @@ pub table Plant | title: Str {
 pub const plant_count = 3
 
 pub const bites_per_pound = 10
+pub const bites_per_tenth = bites_per_pound / 10
 pub const leaf_per_pound = 1_000_000
 pub const leaf_per_bite = leaf_per_pound / bites_per_pound
 pub const acre = 43_560 * 144

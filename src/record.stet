@@ -6,11 +6,12 @@ import ./grid { Square }
 import ./palette
 import ./pasture
 import ./plants { Plant }
+import ./ration { is_near }
 import ./reach { Paddock }
 import ./season { Day, day_count, week_count }
 import ./survey { Cover, is_cover_of, patches_in }
 import ./tally { Feed, Rest }
-import ./words { acres, pounds }
+import ./words { Pounds, acres, pounds }
 
 pub type Line = List<Run>
 
@@ -45,9 +46,11 @@ fn columns(widths: [Int], cells: [Text]) -> Text {
 
 fn totals(farm: Farm) -> List<Line> {
   feed = Feed.of(farm.season)
-  by_plant = Plant.all.map(plant => "{pounds(feed.forage[Int(plant)])} {plant.name}").join(" + ")
-  (appetite, forage) = (pounds(feed.appetite), pounds(feed.forage.sum()))
-  (hay, shortfall, left) = (pounds(feed.hay), pounds(feed.shortfall), pounds(feed.left_in_barn))
+  ration = feed.ration
+  by_plant =
+    Plant.all.map(plant => "{pounds(ration.by_plant[Int(plant)])} {plant.name}").join(" + ")
+  (appetite, forage) = (pounds(ration.appetite), pounds(ration.forage))
+  (hay, shortfall, left) = (pounds(ration.hay), pounds(ration.shortfall), pounds(feed.left_in_barn))
   boundary = (farm.land.boundary_length() * farm.numbers.square_side).with_commas()
   [
     heading("Record of {farm.season.diary.size} of the season's {day_count} days"),
@@ -139,12 +142,15 @@ fn cover_chart(farm: Farm) -> List<Line> {
 }
 
 // What's kept of a finished season, to compare routines by.
-pub type Outcome { routine: Text, fence: Size, bales: Size, shortfall: Size, cover: Cover }
+pub type Outcome { routine: Text, fence: Size, bales: Size, shortfall: Pounds, cover: Cover }
 
 pub fn Outcome.of(farm: Farm) -> Outcome {
   claim result.bales == farm.season.barn.bales_bought and result.fence == farm.most_fence
-  claim result.shortfall == farm.season.diary.sum(day => day.shortfall)
+  claim is_near(result.shortfall, farm.season.diary.sum(day => day.shortfall))
   claim is_cover_of(result.cover, farm.season.patches)
+
+  // A try's shortfall reads the same here as in its record.
+  claim result.shortfall == Feed.of(farm.season).ration.shortfall
 
   days = farm.numbers.days_between_moves
   open = farm.land.gates().count(((square, side)) => farm.land.barrier(square, side) == :open_gate)
@@ -153,7 +159,7 @@ pub fn Outcome.of(farm: Farm) -> Outcome {
     routine: if open == 0 { moves } else { "{moves}, {open} open" },
     fence: farm.most_fence,
     bales: farm.season.barn.bales_bought,
-    shortfall: farm.season.diary.sum(day => day.shortfall),
+    shortfall: Feed.of(farm.season).ration.shortfall,
     cover: Cover.of(farm.season.patches),
   }
 }

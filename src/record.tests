@@ -1,5 +1,5 @@
 import ./numbers { Numbers }
-import ./plain as model { Actions, Few }
+import ./plain as model { Actions, Few, are_near, figures }
 import ./sample
 
 // Returns the record's lines, with single spaces between words.
@@ -86,13 +86,21 @@ test "the record's text agrees with a day-by-day account, whatever she does" (
   (hay, short) = (diary.sum(day => day.hay), diary.sum(day => day.shortfall))
   eaten = Plant.all.map(plant => diary.sum(day => day.meal.bites[Int(plant)]))
   bales = hay.ceil_div(500)
-  expect record[..5] == [
-    "Record of {diary.size} of the season's 210 days",
-    "Appetite {pounds(eaten.sum() + hay + short)} lb = {pounds(eaten.sum())} forage + {pounds(hay)} hay + {pounds(short)} short",
-    "Forage {pounds(eaten[0])} grass + {pounds(eaten[1])} clover + {pounds(eaten[2])} bramble",
-    "Hay bought {bales.with_noun("bale", "bales")} of 50 lb, with {pounds(bales * 500 - hay)} lb left in the barn",
-    "Fence {most_fence.with_commas()} ft of cross fence at most, inside 1,980 ft of boundary",
-  ]
+  expect record[0] == "Record of {diary.size} of the season's 210 days"
+
+  feed = figures(record[1], "Appetite # lb = # forage + # hay + # short") else panic("no appetite")
+  expect are_near(feed, [eaten.sum() + hay + short, eaten.sum(), hay, short])
+  expect feed[0] == eaten.sum() + hay + short and feed[1..].sum() == feed[0]
+
+  forage = figures(record[2], "Forage # grass + # clover + # bramble") else panic("no forage")
+  expect are_near(forage, eaten) and forage.sum() == feed[1]
+
+  bought = "Hay bought {bales.with_noun("bale", "bales")} of 50 lb, with # lb left in the barn"
+  left = figures(record[3], bought) else panic("no hay")
+  expect are_near(left, [bales * 500 - hay]) and feed[2] + left[0] == bales * 500
+
+  expect record[4]
+    == "Fence {most_fence.with_commas()} ft of cross fence at most, inside 1,980 ft of boundary"
 
   for index, squares in model.paddocks(farm.land).first_items(26) {
     letter = Char(u8(Int('A') + index))
@@ -126,7 +134,10 @@ test "the comparison has the season's own fence, hay and shortfall" {
   farm.set_numbers(Numbers { goats: 99, bale_limit: 7, days_between_moves: 9 })
   farm.swing_gate(15, :east)
   farm.run_days(day_count)
-  short = pounds(farm.season.diary.sum(day => day.shortfall))
+  short = Text(record_of(farm)[1].words().list().last_items(2)[0])
+  shown = figures(short, "#") else panic("the record has no shortfall")
+  expect are_near(shown, [farm.season.diary.sum(day => day.shortfall)])
+
   row = to_text(comparison([Outcome.of(farm)])).lines()[1].words().list().join(" ")
   expect short != "0.0" and row.starts_with("1 every 9d, 1 open 1,260 7 {short} ")
 }

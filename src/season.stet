@@ -4,7 +4,7 @@ import ./grid { Square }
 import ./land { Land }
 import ./numbers { Numbers }
 import ./pasture { Meal, Patches }
-import ./plants { Percent, Plant }
+import ./plants { Percent, Plant, bites_per_tenth }
 import ./reach
 
 pub const week_count = 30
@@ -70,7 +70,8 @@ pub fn Season.run_day(edit self, land: Land, numbers: Numbers) {
   require not @is_over()
   spec reachable = reach.walk(land, :as_set, old @herd)
   claim @diary.size == old @diary.size + 1 and @diary[..@diary.size - 1] == old @diary
-  claim @diary.last() is some(today) and today.appetite == numbers.goats * numbers.bites_per_goat
+  claim @diary.last() is some(today)
+    and today.appetite == numbers.goats * numbers.tenths_per_goat * bites_per_tenth
 
   // The goats eat and sleep within their reach.
   claim reachable.has(@herd)

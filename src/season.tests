@@ -39,7 +39,7 @@ test "the largest and smallest numbers last a whole season" {
   herd = each(1, 999)
   numbers = Numbers {
     goats: herd,
-    bites_per_goat: herd,
+    tenths_per_goat: herd,
     habits: [habit; 3],
     square_side: each(10, 999),
   }
@@ -59,7 +59,7 @@ fn plain_ration(season: Season, reachable: [Square], numbers: Numbers) -> List<I
 
   supplies.push(numbers.bale_limit * 500 - season.diary.sum(day => day.hay))
 
-  var hunger = numbers.goats * numbers.bites_per_goat
+  var hunger = numbers.goats * numbers.tenths_per_goat
   for supply in supplies {
     ration.push(min(supply, hunger))
     hunger -= min(supply, hunger)
@@ -111,7 +111,7 @@ fn nearest_first(land: Land, start: Square) -> List<Square> {
 // Follows the herd from stand to stand through the coming day.
 fn plain_bed(season: Season, land: Land, numbers: Numbers) -> Square {
   squares = nearest_first(land, season.herd)
-  var bed = season.herd, hunger = numbers.goats * numbers.bites_per_goat
+  var bed = season.herd, hunger = numbers.goats * numbers.tenths_per_goat
   for plant in [Plant.bramble, :clover, :grass] {
     for square in squares {
       on_offer = season.patches[square].stand(plant).bites()
@@ -141,7 +141,7 @@ test "the herd sleeps where a plain model takes its last bite, as fences move" (
 }
 
 test "a bite on any day of recovery costs ground, and one on the day after doesn't" {
-  (land, numbers) = (with_pen(:closed_gate), Numbers { goats: 1, bites_per_goat: 1 })
+  (land, numbers) = (with_pen(:closed_gate), Numbers { goats: 1, tenths_per_goat: 1 })
   var season = Season.new(land, numbers, 0)
   season.run_day(land, numbers)
 

@@ -1,43 +1,38 @@
 // The record's figures, added up from the diary.
-import ./barn { bites_per_bale }
+import ./barn { pounds_per_bale }
 import ./grid { Square }
 import ./plants { plant_count }
+import ./ration { Ration, is_near }
 import ./season { Day, Season, days_rested }
+import ./words { Pounds }
 
-// Amounts are in bites.
-pub data Feed {
-  appetite: Size,
-  forage: [Size; plant_count],
-  hay: Size,
-  shortfall: Size,
-  bales: Size,
-  left_in_barn: Size,
-}
+pub data Feed { ration: Ration, bales: Size, left_in_barn: Pounds }
 
 pub fn Feed.of(season: Season) -> Feed {
-  claim result.appetite == season.diary.sum(day => day.appetite)
+  claim is_near(result.ration.appetite, season.diary.sum(day => day.appetite))
+  claim is_near(
+    result.ration.forage,
+    season.diary.sum(day => day.meal.bites[0] + day.meal.bites[1] + day.meal.bites[2]),
+  )
   claim every index in 0..plant_count {
-    result.forage[index] == season.diary.sum(day => day.meal.bites[index])
+    is_near(result.ration.by_plant[index], season.diary.sum(day => day.meal.bites[index]))
   }
 
-  claim result.hay == season.diary.sum(day => day.hay)
-  claim result.shortfall == season.diary.sum(day => day.shortfall)
+  claim is_near(result.ration.hay, season.diary.sum(day => day.hay))
+  claim is_near(result.ration.shortfall, season.diary.sum(day => day.shortfall))
   claim result.bales == season.barn.bales_bought
+  claim is_near(result.left_in_barn, season.barn.bites_left())
 
-  // The record's sums come out: all of the appetite is accounted for, and all of the hay.
-  claim result.appetite
-    == result.forage[0] + result.forage[1] + result.forage[2] + result.hay + result.shortfall
-  claim result.bales * bites_per_bale == result.hay + result.left_in_barn
+  // As it's shown, all of the hay is accounted for.
+  claim result.bales * pounds_per_bale * 10 == result.ration.hay.units + result.left_in_barn.units
 
-  diary = season.diary
-  Feed {
-    appetite: diary.sum(day => day.appetite),
-    forage: [eaten(diary, 0), eaten(diary, 1), eaten(diary, 2)],
-    hay: diary.sum(day => day.hay),
-    shortfall: diary.sum(day => day.shortfall),
-    bales: season.barn.bales_bought,
-    left_in_barn: season.barn.bites_left(),
-  }
+  (diary, bales) = (season.diary, season.barn.bales_bought)
+  ration = Ration.of(
+    [eaten(diary, 0), eaten(diary, 1), eaten(diary, 2)],
+    diary.sum(day => day.hay),
+    diary.sum(day => day.shortfall),
+  )
+  Feed { ration, bales, left_in_barn: Pounds(bales * pounds_per_bale) - ration.hay }
 }
 
 fn eaten(diary: [Day], index: Size) -> Size { diary.sum(day => day.meal.bites[index]) }

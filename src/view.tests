@@ -3,8 +3,8 @@ import extra/tui { Frame }
 import ./numbers { Numbers }
 import ./plain { Actions, Few }
 import ./reach
-import ./words { pounds }
 import ./record
+import ./words
 
 const up = "\x1b[A"
 const down = "\x1b[B"
@@ -133,9 +133,10 @@ test "the screen shows the diary's last page and each paddock's rest, whatever s
   season = app.farm.season
   day = season.diary[season.diary.size - 1]
   [grass, clover, bramble] = day.meal.bites
-  expect screen.has(
-    "{pounds(day.appetite)} lb = {pounds(bramble)} bramble + {pounds(clover)} clover + {pounds(grass)} grass + {pounds(day.hay)} hay + {pounds(day.shortfall)} short"
-  )
+  pattern = "# lb = # bramble + # clover + # grass + # hay + # short"
+  shown = plain.figures(screen[map.height + 2], pattern) else panic("the ration isn't shown")
+  expect plain.are_near(shown, [day.appetite, bramble, clover, grass, day.hay, day.shortfall])
+  expect shown[0] == day.appetite and shown[1..].sum() == day.appetite
 
   for index, squares in plain.paddocks(app.farm.land).first_items(9) {
     rest = season.diary.reversed().find_where(page => page.meal.grazed.any(at => squares.has(at)))
