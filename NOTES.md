@@ -1,7 +1,6 @@
 # Notes
 
 ## Open questions
-- **Should goats take less than a tenth of a pound from a square?** For now they can't, so on small squares thin clover and bramble are passed over for grass, despite rule 2, and open gates look kinder than they are. With every gate open and the same appetite to the acre, the sample ends 92% grass on squares of 45 ft, 89% on 30 ft, 82% on 20 ft and 64% on 10 ft. Finer bites should close the gap, but would shift every season's figures.
 - **Should a new recovery number apply to plants that are already recovering?** For now it waits for their next bite. So if you run a day with 500 for 50 and then correct it, what was bitten that day still has 499 days to go. It could count the new number from the last bite instead.
 - **Should the comparison say more about each try?** It has only the last day's routine and open gates. So 209 days of moves every 5 days read "by hand" if you turn them off for the last, and tries with 12 goats and with 6 look alike. It could count the moves made, and show the herd.
 - **Should `n` ask before it drops a finished season's record?** For now it doesn't. Only the season's line in the comparison is kept, so its rest days aren't printed when you quit.
@@ -10,8 +9,8 @@
 
 ## Rules that must always hold
 1. My goats never eat, sleep or wander beyond a fence or a closed gate, and they find all the land that's open to them.
-2. They never eat a plant while one that they like better is within reach. They like bramble best, then clover, then grass, and hay last.
-3. Each day's appetite is exactly forage plus hay plus shortfall. They get no hay while there's forage, and don't go short while there's hay.
+2. They never eat a plant while they can reach a thousandth of a pound, on one square and tall enough to bite, of one that they like better. They like bramble best, then clover, then grass, and hay last.
+3. Each day's appetite is exactly forage plus hay plus shortfall, and the figures that I'm shown add up too. They get no hay while there's forage, and don't go short while there's hay.
 4. A paddock's rest count restarts on any day it's grazed, and otherwise goes up by one.
 5. A plant loses ground when it's bitten again before its roots recover, and at no other time. Ground is never made or lost.
 6. All the hay that I buy is eaten or still in the barn, and no bale is bought early or past my limit.
@@ -34,7 +33,9 @@
 - A day starts from where the herd slept, unless it's been moved. For each plant, goats eat down the nearest squares first, counting steps from that start, around fences and through open gates.
 - Among equally near squares, the shortest ways to them are compared a step at a time: north comes first, then east, south and west. So on open ground, the squares two steps away go N-N, N-E, N-W, E-E, E-S, S-S, S-W, W-W.
 - After fences move, a paddock's rest is the days since any square now in it was bitten. A day when the goats find nothing to eat in it counts as rest.
-- Feed is dry weight, in tenths of a pound, and less than that of a plant on a square can't be bitten. Going short doesn't change the herd or the next day's appetite.
+- Feed is dry weight, kept in thousandths of a pound. Going short doesn't change the herd or the next day's appetite.
+- Feed is shown in tenths, each less than a tenth from the true figure. They're rounded so that the feed adds up to the appetite, the plants to the forage, and hay eaten and left to the bales. A try's shortfall reads the same in the comparison as in its record.
+- Under a tenth of a pound of hay or shortfall may show as 0.0. It still counts in the advice and the record's calendar, and can open a bale.
 - In spring, varied ground is 55% grass, 25% clover and 15% bramble. Grassy is 85, 10 and 0, clovery 30, 65 and 0, and brambly 20, 5 and 70. The rest is bare.
 - A plant starts with 450 lb for each acre that it covers, can't be bitten under 40, is drawn as eaten under 150, and stops growing at 1,500.
 - The weather is the same each season. Its six spells of five weeks allow 80%, 100%, 85%, 55%, 70% and 40% of the entered growth.

@@ -10,7 +10,7 @@ It needs a terminal of at least 80 by 24. Nothing is saved, but the record is pr
 ## A first try
 It opens on a sample of four acres, with six paddocks and a dozen goats.
 
-1. Type `123456` to open every gate, and `e` to run to the end. The goats pick out their favorites, and 92% of the farm ends up as grass.
+1. Type `123456` to open every gate, and `e` to run to the end. The goats pick out their favorites, and 91% of the farm ends up as grass.
 2. Type `n` for a new season, and `123456` to close the gates.
 3. Press Shift-Tab, ↑, `5` and Tab, so that the goats move every five days. Press Space to watch, or `e`. The record compares the two seasons: this time clover keeps 27% and bramble 17%.
 
@@ -23,14 +23,14 @@ It opens on a sample of four acres, with six paddocks and a dozen goats.
 | Numbers | ↑ and ↓ choose. Type a number, or nudge it with ← and → |
 | Graze | Space runs or pauses. `.` runs a day, Enter a week, and `e` the rest |
 
-The plants follow a rough model, which NOTES.md describes. It's for comparing routines, and hasn't been checked against real pasture. With squares under about 30 ft, it understates what grazing costs the favorites.
+The plants follow a rough model, which NOTES.md describes. It's for comparing routines, and hasn't been checked against real pasture. Goats can't take less than a thousandth of a pound of a plant from a square. So they may pass over a favorite that's tall enough to bite, where it covers about a square foot or less.
 
 ## What's proved, and what's tested
 These are proved, for every call that returns.
 
 **Each day, however many are run at once**
 - Goats eat and sleep only where there's a path from the morning's square with no fence or closed gate on it, and every such square is within their reach. They're never off your land.
-- The meal in the diary is as much bramble as they can reach and eat, then clover, then grass. They get no hay, and don't go short, until they've eaten every bite in reach. A plant counts if it has 40 lb to the acre, and a tenth of a pound on its square.
+- The meal in the diary is as much bramble as they can reach and eat, then clover, then grass. They get no hay, and don't go short, until they've eaten every bite in reach. A plant counts if it has 40 lb to the acre, and a thousandth of a pound on its square.
 - That meal is exactly the leaf that the pasture lost to grazing. The night's growth takes none away, and adds no more than your rates allow.
 - They sleep on the square of the day's last bite of forage, or stay put if they took none.
 - The appetite is exactly forage plus hay plus shortfall, and they go short only when there's no hay to be had.

@@ -27,13 +27,13 @@ pub fn Barn.feed(edit self, hunger: Size, bale_limit: Size) -> Size {
 test "bales are bought as they're needed, up to the limit" {
   var barn = Barn.new()
   expect barn.feed(0, 3) == 0 and barn.bales_bought == 0
-  expect barn.feed(500, 3) == 500 and barn.bales_bought == 1
+  expect barn.feed(50_000, 3) == 50_000 and barn.bales_bought == 1
   expect barn.feed(1, 3) == 1 and barn.bales_bought == 2
-  expect barn.feed(2000, 3) == 999 and barn.bales_bought == 3
+  expect barn.feed(200_000, 3) == 99_999 and barn.bales_bought == 3
 }
 
 test "an opened bale is finished, even after the limit is lowered" {
   var barn = Barn.new()
-  _ = barn.feed(100, 5)
-  expect barn.feed(1000, 0) == 400 and barn.bales_bought == 1
+  _ = barn.feed(10_000, 5)
+  expect barn.feed(100_000, 0) == 40_000 and barn.bales_bought == 1
 }

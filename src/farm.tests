@@ -183,22 +183,23 @@ fn final_cover(take farm: Farm) -> List<Int> {
 test "with every gate open, grass takes over from the favorites" {
   var farm = sample.smallholding()
   open_every_gate(edit farm)
-  expect final_cover(farm) == [92, 3, 2]
+  expect final_cover(farm) == [91, 3, 2]
 }
 
 test "a steady rotation keeps the mix, and a hurried one bares the ground" {
-  expect final_cover(moved_every(5)) == [55, 26, 16]
-  expect final_cover(moved_every(1)) == [47, 7, 4]
+  expect final_cover(moved_every(5)) == [54, 26, 17]
+  expect final_cover(moved_every(1)) == [52, 9, 5]
 }
 
 // A plant may spread onto a square on the day that it's bitten there.
-test "bramble from next door can grow in overnight by more than a late bite cost" {
-  var farm = moved_every(1)
-  farm.run_days(147)
-  before = farm.season.patches[50].stand(:bramble)
+test "bramble from next door can grow in overnight by more than a bite cost" {
+  var farm = sample.smallholding()
+  farm.set_numbers(Numbers { goats: 20, days_between_moves: 8 })
+  farm.run_days(14)
+  before = farm.season.patches[31].stand(:bramble)
   farm.run_days(1)
-  after = farm.season.patches[50].stand(:bramble)
-  expect (before.days_to_recover, after.days_to_recover) == (2, 49)
+  after = farm.season.patches[31].stand(:bramble)
+  expect (before.days_to_recover, after.days_to_recover) == (44, 49)
   expect after.ground > before.ground
 }
 

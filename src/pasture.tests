@@ -2,7 +2,7 @@ import ./numbers { Feet }
 
 const habits = [Habit { growth: 50, recovery: 20 }; plant_count]
 
-// Each square offers 825 bites of grass, 375 of clover and 225 of bramble.
+// Each square offers 82,500 bites of grass, 37,500 of clover and 22,500 of bramble.
 fn mixed_pasture() -> Patches { in_spring(Land.new(), acre / 3) }
 
 fn meal_for(appetite: Size) -> Meal {
@@ -12,15 +12,15 @@ fn meal_for(appetite: Size) -> Meal {
 
 test "goats walk past clover and grass to reach bramble" {
   expect meal_for(0) == Meal { bites: [0, 0, 0], grazed: [], last_bite: none }
-  expect meal_for(225) == Meal { bites: [0, 0, 225], grazed: [5], last_bite: 5 }
-  expect meal_for(226) == Meal { bites: [0, 0, 226], grazed: [5, 6], last_bite: 6 }
-  expect meal_for(451).bites == [0, 1, 450]
-  expect meal_for(1201).bites == [1, 750, 450]
-  expect meal_for(9999).bites == [1650, 750, 450]
+  expect meal_for(22_500) == Meal { bites: [0, 0, 22_500], grazed: [5], last_bite: 5 }
+  expect meal_for(22_501) == Meal { bites: [0, 0, 22_501], grazed: [5, 6], last_bite: 6 }
+  expect meal_for(45_001).bites == [0, 1, 45_000]
+  expect meal_for(120_001).bites == [1, 75_000, 45_000]
+  expect meal_for(999_999).bites == [165_000, 75_000, 45_000]
 }
 
 test "the last bite can be on a square that they've come back to" {
-  expect meal_for(451) == Meal { bites: [0, 1, 450], grazed: [5, 6], last_bite: 5 }
+  expect meal_for(45_001) == Meal { bites: [0, 1, 45_000], grazed: [5, 6], last_bite: 5 }
 }
 
 test "bramble that's nibbled every day loses ground to clover and grass" {
@@ -63,7 +63,7 @@ test "8% of the bare ground is grown over, and a square counts as much as its fo
   expect patches[26].stands.map(stand => stand.ground) == [51_000, 500, 0]
 }
 
-type Appetite = Int where 0 <= it <= 100_000
+type Appetite = Int where 0 <= it <= 10_000_000
 
 test "on squares of any size, no thousandth of a pound of a better plant is left for a worse one" (
   side: Feet,

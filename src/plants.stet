@@ -1,7 +1,7 @@
 // What grows on one square, and how it answers to being bitten or rested.
 //
 // Everything is a whole number, so that accounts are exact. Ground is in square inches, leaf in
-// millionths of a pound of dry matter, and feed in bites.
+// millionths of a pound of dry matter, and feed in bites, which are thousandths of a pound.
 
 pub table Plant | title: Str {
   grass         | "Grass"
@@ -12,7 +12,7 @@ pub table Plant | title: Str {
 // Arrays of this size are indexed by `Int(plant)`.
 pub const plant_count = 3
 
-pub const bites_per_pound = 10
+pub const bites_per_pound = 1000
 pub const bites_per_tenth = bites_per_pound / 10
 pub const leaf_per_pound = 1_000_000
 pub const leaf_per_bite = leaf_per_pound / bites_per_pound

@@ -24,11 +24,11 @@ test "a rested acre grows at the rate that was entered, until it's fully grown" 
 
 test "a plant that was eaten down regrows slowly, and is too short to bite at first" {
   var patch = grass_acre()
-  patch.bite(:grass, 4500, habit.recovery)
+  patch.bite(:grass, 450_000, habit.recovery)
   rest(edit patch, 1)
   expect patch.stand(:grass).leaf == 15 * leaf_per_pound and patch.stand(:grass).bites() == 0
   rest(edit patch, 2)
-  expect patch.stand(:grass).bites() == 505  // 30%, 34% and 37% of 50 lb
+  expect patch.stand(:grass).bites() == 50_500  // 30%, 34% and 37% of 50 lb
 }
 
 test "the sooner the second bite, the more ground it costs" {
@@ -58,7 +58,7 @@ test "a plant is drawn as eaten under 150 lb an acre, and can't be bitten under 
   expect Stand { ground: acre, leaf: 150 * leaf_per_pound - 1 }.is_cropped()
   expect not Stand { ground: acre, leaf: 150 * leaf_per_pound }.is_cropped()
   expect Stand { ground: acre, leaf: 40 * leaf_per_pound - 1 }.bites() == 0
-  expect Stand { ground: acre, leaf: 40 * leaf_per_pound }.bites() == 400
+  expect Stand { ground: acre, leaf: 40 * leaf_per_pound }.bites() == 40_000
 }
 
 test "a plant presses on bare ground in proportion to its own ground and its recovery" {

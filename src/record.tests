@@ -28,8 +28,8 @@ test "the record counts hay, shortfall, and fence that has since come down" {
   farm.toggle_run(15, :east)
   expect record_of(farm)[..5] == [
     "Record of 1 of the season's 210 days",
-    "Appetite 75.0 lb = 19.8 forage + 50.0 hay + 5.2 short",
-    "Forage 11.5 grass + 5.2 clover + 3.1 bramble",
+    "Appetite 75.0 lb = 19.9 forage + 50.0 hay + 5.1 short",
+    "Forage 11.5 grass + 5.2 clover + 3.2 bramble",
     "Hay bought 1 bale of 50 lb, with 0.0 lb left in the barn",
     "Fence 1,440 ft of cross fence at most, inside 1,980 ft of boundary",
   ]
@@ -85,7 +85,7 @@ test "the record's text agrees with a day-by-day account, whatever she does" (
   (diary, record) = (farm.season.diary, record_of(farm))
   (hay, short) = (diary.sum(day => day.hay), diary.sum(day => day.shortfall))
   eaten = Plant.all.map(plant => diary.sum(day => day.meal.bites[Int(plant)]))
-  bales = hay.ceil_div(500)
+  bales = hay.ceil_div(50_000)
   expect record[0] == "Record of {diary.size} of the season's 210 days"
 
   feed = figures(record[1], "Appetite # lb = # forage + # hay + # short") else panic("no appetite")
@@ -97,7 +97,7 @@ test "the record's text agrees with a day-by-day account, whatever she does" (
 
   bought = "Hay bought {bales.with_noun("bale", "bales")} of 50 lb, with # lb left in the barn"
   left = figures(record[3], bought) else panic("no hay")
-  expect are_near(left, [bales * 500 - hay]) and feed[2] + left[0] == bales * 500
+  expect are_near(left, [bales * 50_000 - hay]) and feed[2] + left[0] == bales * 50_000
 
   expect record[4]
     == "Fence {most_fence.with_commas()} ft of cross fence at most, inside 1,980 ft of boundary"

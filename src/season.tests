@@ -13,8 +13,8 @@ test "penned goats eat what's there, then hay, and then go short" {
   (land, numbers) = (with_pen(:closed_gate), Numbers { goats: 15, bale_limit: 1 })
   var season = Season.new(land, numbers, 0)
   season.run_day(land, numbers)
-  meal = Meal { bites: [115, 52, 31], grazed: [0], last_bite: 0 }
-  expect season.diary == [Day { appetite: 750, meal, hay: 500, shortfall: 52 }]
+  meal = Meal { bites: [11_505, 5229, 3137], grazed: [0], last_bite: 0 }
+  expect season.diary == [Day { appetite: 75_000, meal, hay: 50_000, shortfall: 5129 }]
 }
 
 test "a rest count climbs behind a closed gate, and restarts when the goats get in" {
@@ -46,7 +46,7 @@ test "the largest and smallest numbers last a whole season" {
 
   var season = Season.new(Land.new(), numbers, 0)
   while not season.is_over() { season.run_day(Land.new(), numbers) }
-  expect season.diary.sum(day => day.appetite) == herd * herd * 210
+  expect season.diary.sum(day => day.appetite) == herd * herd * 100 * 210
 }
 
 // SPEC.md's rule for a day's feed, worked out from the morning's totals. It returns the bites of
@@ -57,9 +57,9 @@ fn plain_ration(season: Season, reachable: [Square], numbers: Numbers) -> List<I
     supplies.push(reachable.sum(square => season.patches[square].stand(plant).bites()))
   }
 
-  supplies.push(numbers.bale_limit * 500 - season.diary.sum(day => day.hay))
+  supplies.push(numbers.bale_limit * 50_000 - season.diary.sum(day => day.hay))
 
-  var hunger = numbers.goats * numbers.tenths_per_goat
+  var hunger = numbers.goats * numbers.tenths_per_goat * 100
   for supply in supplies {
     ration.push(min(supply, hunger))
     hunger -= min(supply, hunger)
@@ -111,7 +111,7 @@ fn nearest_first(land: Land, start: Square) -> List<Square> {
 // Follows the herd from stand to stand through the coming day.
 fn plain_bed(season: Season, land: Land, numbers: Numbers) -> Square {
   squares = nearest_first(land, season.herd)
-  var bed = season.herd, hunger = numbers.goats * numbers.tenths_per_goat
+  var bed = season.herd, hunger = numbers.goats * numbers.tenths_per_goat * 100
   for plant in [Plant.bramble, :clover, :grass] {
     for square in squares {
       on_offer = season.patches[square].stand(plant).bites()

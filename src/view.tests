@@ -106,9 +106,9 @@ test "no keys leave the goats off the land" (choices: List<u8>) {
 
 test "the day's appetite is shown as a sum" {
   expect screen_after(".")
-    .contains("60.0 lb = 37.2 bramble + 22.8 clover + 0.0 grass + 0.0 hay + 0.0 short")
+    .contains("60.0 lb = 37.6 bramble + 22.4 clover + 0.0 grass + 0.0 hay + 0.0 short")
   penned = screen_after("wasd.")
-  expect penned.contains("60.0 lb = 3.1 bramble + 5.2 clover + 11.5 grass + 40.2 hay + 0.0 short")
+  expect penned.contains("60.0 lb = 3.2 bramble + 5.2 clover + 11.5 grass + 40.1 hay + 0.0 short")
   expect penned.contains("Eaten out! Open a gate or move the goats. 1 bale bought.")
 }
 
@@ -232,8 +232,8 @@ test "finished seasons are compared, once each" {
   (app, screen) = play("123456e{back_tab}en123456{back_tab}{up}5\te")
   lines = screen.lines().map(line => line.words().list().join(" "))
   expect app.outcomes.size == 2
-  expect lines[3].starts_with("1 by hand, 6 open 1,260 0 0.0 92% ")
-  expect lines[4].starts_with("2 every 5d 1,260 1 0.0 55% 27% 17% ")
+  expect lines[3].starts_with("1 by hand, 6 open 1,260 0 0.0 91% ")
+  expect lines[4].starts_with("2 every 5d 1,260 2 0.0 55% 27% 17% ")
 }
 
 test "there's a record to print once a day has run, even after a new season is started" {
@@ -241,9 +241,14 @@ test "there's a record to print once a day has run, even after a new season is s
     == [false, true, false, true]
 }
 
+test "the ration is shown plant by plant up to 999.9 lb" {
+  expect screen_after("wasd{with_herd(99, "10.1")}.").contains("999.9 lb = 3.2 bramble + ")
+  expect screen_after("wasd{with_herd(100, "10")}.").contains("1,000.0 lb = 19.9 forage + ")
+}
+
 test "a huge herd's shortfall stays on the screen" {
   screen = screen_after("wasd{back_tab}{down.repeat(6)}999{down}99.9\t.")
-  expect screen.contains("99,800.1 lb = 19.8 forage + 7,500.0 hay + 92,280.3 short")
+  expect screen.contains("99,800.1 lb = 19.9 forage + 7,500.0 hay + 92,280.2 short")
 }
 
 // The lines of the screen that have the map, without the lists beside it.
@@ -264,25 +269,25 @@ fn with_goats(count: Int) -> Text { "{back_tab}{down.repeat(6)}{count}\t" }
 
 test "the herd sleeps where it ate its last clover, though it had eaten bramble there earlier" {
   screen = screen_after(".")
-  expect screen.contains("37.2 bramble + 22.8 clover + 0.0 grass + 0.0 hay")
+  expect screen.contains("37.6 bramble + 22.4 clover + 0.0 grass + 0.0 hay")
   expect herd_on(screen) == (2, 3)
 }
 
 test "the herd comes back through a gate for clover, and sleeps on this side" {
   screen = screen_after("{with_goats(20)}1.")
-  expect screen.contains("65.1 bramble + 34.9 clover + 0.0 grass + 0.0 hay")
+  expect screen.contains("65.9 bramble + 34.1 clover + 0.0 grass + 0.0 hay")
   expect herd_on(screen) == (4, 2) and screen.contains("*A ")
 }
 
 test "a gate that's closed in the evening keeps the herd in the paddock where it last ate" {
   screen = screen_after("{with_goats(20)}1.1.")
-  expect screen.contains("0.0 bramble + 29.1 clover + 70.9 grass + 0.0 hay")
+  expect screen.contains("0.0 bramble + 30.1 clover + 69.9 grass + 0.0 hay")
   expect screen.contains("*A   0.56   0d") and screen.contains(" B   0.74   1d")
 }
 
 test "a herd that gets down to grass sleeps where it ate the last of that" {
   screen = screen_after("{with_goats(30)}.")
-  expect screen.contains("37.2 bramble + 62.4 clover + 50.4 grass + 0.0 hay")
+  expect screen.contains("37.6 bramble + 62.8 clover + 49.6 grass + 0.0 hay")
   expect herd_on(screen) == (2, 3)
 }
 
@@ -295,7 +300,7 @@ test "a herd that fills up on bramble beyond a gate sleeps there" {
 test "a herd that finds no forage stays where it is" {
   keys = "{back_tab}{"0{down}".repeat(3)}{down.repeat(3)}60\t"
   (first, second) = (screen_after("{keys}."), screen_after("{keys}.."))
-  expect first.contains(" + 62.4 hay + 0.0 short") and herd_on(first) == (1, 4)
+  expect first.contains(" + 61.5 hay + 0.0 short") and herd_on(first) == (1, 4)
   expect second.contains("0.0 bramble + 0.0 clover + 0.0 grass + 300.0 hay + 0.0 short")
   expect herd_on(second) == (1, 4) and second.contains("*A   0.56   1d")
 }
@@ -388,16 +393,16 @@ fn grass_and_bare(lines: [Text]) -> (Text, Text) {
 
 test "with every gate open, a season with a routine is the same as one without" {
   lines = record_after("{with_moves_every(5)}123456e")
-  expect lines.has("Forage 10,209.1 grass + 1,556.6 clover + 834.3 bramble")
+  expect lines.has("Forage 10,121.6 grass + 1,611.1 clover + 867.3 bramble")
   expect lines.any(line => line.starts_with("Hay bought 0 bales "))
-  expect grass_and_bare(lines) == ("92%", "2%")
+  expect grass_and_bare(lines) == ("91%", "3%")
   expect lines == record_after("123456e")
 }
 
 test "with no cross fence, a season with a routine is the same as one without" {
   cleared = "{back_tab}{back_tab}zy\t\t"
   lines = record_after("{cleared}{with_moves_every(5)}e")
-  expect lines.has("Forage 10,459.3 grass + 1,488.9 clover + 651.8 bramble")
+  expect lines.has("Forage 10,342.3 grass + 1,569.6 clover + 688.1 bramble")
   expect lines.any(line => line.starts_with("Hay bought 0 bales "))
   expect grass_and_bare(lines) == ("93%", "2%")
   expect lines == record_after("{cleared}e")
@@ -423,24 +428,24 @@ test "in a paddock with no gate out, the goats start the day where they slept" {
 
 test "a move that had to wait is made when the gates close, and the count starts from then" {
   week = "{with_moves_every(5)}123456\r"
-  expect herd_on(screen_after(week)) == (3, 3) and screen_after(week).contains("*A ")
+  expect herd_on(screen_after(week)) == (12, 8) and screen_after(week).contains("*F ")
 
   screen = screen_after("{week}123456.")
-  expect screen.contains("60.0 lb = 0.0 bramble + 60.0 clover + 0.0 grass + 0.0 hay")
-  expect screen.contains("*B ") and rests_on(screen)[0] == "1d"
+  expect screen.contains("60.0 lb = 2.7 bramble + 57.3 clover + 0.0 grass + 0.0 hay")
+  expect screen.contains("*A ") and rests_on(screen)[5] == "1d"
 
   farm = app_after("{week}123456......").farm
   paddocks = reach.paddocks(farm.land)
   grazed = farm.season.diary[7..].map(
     day => paddocks.filter(paddock => day.grazed(paddock.squares)).map(paddock => paddock.name)
   )
-  expect grazed == [["B"], ["B"], ["B"], ["B"], ["B"], ["C"]]
+  expect grazed == [["A"], ["A"], ["A"], ["A"], ["A"], ["B"]]
 }
 
 test "two stops are enough for the routine to move the goats" {
   lines = record_after("{with_moves_every(5)}1235e")
-  expect lines.has("Appetite 12,600.0 lb = 7,711.6 forage + 4,888.4 hay + 0.0 short")
-  expect lines.any(line => line.starts_with("Hay bought 98 bales "))
+  expect lines.has("Appetite 12,600.0 lb = 7,750.4 forage + 4,849.6 hay + 0.0 short")
+  expect lines.any(line => line.starts_with("Hay bought 97 bales "))
 }
 
 fn with_bramble_recovery(days: Int) -> Text { "{back_tab}{down.repeat(5)}{days}\t" }
@@ -472,8 +477,9 @@ fn with_herd(goats: Int, appetite: Str, square_side: Int = 45) -> Text {
 }
 
 test "on small squares, a goat eats all of the thin bramble before any clover" {
-  expect screen_after("{with_herd(1, "3.0", 10)}.")
-    .contains("3.0 lb = 1.8 bramble + 1.2 clover + 0.0 grass + 0.0 hay + 0.0 short")
+  (app, screen) = play("{with_herd(1, "3.0", 10)}.")
+  expect app.farm.season.diary[0].meal.bites == [0, 1152, 1848]
+  expect screen.contains("3.0 lb = 1.8 bramble + 1.2 clover + 0.0 grass + 0.0 hay + 0.0 short")
 }
 
 test "with every gate open, grass takes over a small farm as it does a large one" {
@@ -481,4 +487,25 @@ test "with every gate open, grass takes over a small farm as it does a large one
   lines = record_after("{herd}123456e")
   expect grass_and_bare(lines).0 == grass
   expect lines.any(line => line.starts_with("Hay bought 0 bales "))
+}
+
+test "the season's forage is kept in thousandths, and adds up as it's shown" {
+  diary = app_after("123456e").farm.season.diary
+  expect [0, 1, 2].map(plant => diary.sum(day => day.meal.bites[plant]))
+    == [10_121_642, 1_611_012, 867_346]
+
+  lines = record_after("123456e")
+  expect lines.has("Appetite 12,600.0 lb = 12,600.0 forage + 0.0 hay + 0.0 short")
+  expect lines.has("Forage 10,121.6 grass + 1,611.1 clover + 867.3 bramble")
+  expect grass_and_bare(lines).0 == "91%"
+}
+
+test "hay is kept in thousandths, and adds up to the bales as it's shown" {
+  barn = app_after("{with_moves_every(5)}e").farm.season.barn
+  expect (barn.bites_fed, barn.bites_left()) == (51_264, 48_736)
+
+  lines = record_after("{with_moves_every(5)}e")
+  expect lines.has("Appetite 12,600.0 lb = 12,548.7 forage + 51.3 hay + 0.0 short")
+  expect lines.has("Hay bought 2 bales of 50 lb, with 48.7 lb left in the barn")
+  expect lines[lines.size - 1].ends_with(" 55% 27% 17% 1%")
 }
