@@ -509,3 +509,32 @@ test "hay is kept in thousandths, and adds up to the bales as it's shown" {
   expect lines.has("Hay bought 2 bales of 50 lb, with 48.7 lb left in the barn")
   expect lines[lines.size - 1].ends_with(" 55% 27% 17% 1%")
 }
+
+// The comparison's rows as they're drawn at 80 by 24, with single spaces between words.
+fn tries_after(keys: Str) -> List<Text> {
+  screen_after(keys)
+    .lines()
+    .map(line => line.trim_suffix("┃").trim_suffix("│").words().list().join(" "))
+    .filter(line => line.get(0) is some(first) and first.is_digit())
+}
+
+test "a try is named by the routine of most of its days, and not of its last" {
+  all_but_one_day = "\r".repeat(29) + ".".repeat(6)
+  first = "{with_moves_every(5)}{all_but_one_day}{back_tab}0\t."
+  tries = tries_after("{first}n{back_tab}5{up.repeat(4)}6\t\r11e")
+  expect tries[0].starts_with("1* 12 5d 0 1,260 ")
+  expect tries[1].starts_with("2 6 5d 0 1,260 ")
+}
+
+test "each setting is taken separately, and a tie goes to the later one" {
+  tries = tries_after("{"\r".repeat(15)}{with_goats(6)}\r12en\t")
+  expect tries[0].starts_with("1* 6 by hand 0 1,260 ")
+}
+
+test "a try that's millions of pounds short is whole on one line" {
+  keys = "en{with_herd(999, "99.9")}{with_moves_every(5)}e"
+  expect app_after(keys).farm.season.diary.sum(day => day.shortfall) == 20_934_943_819
+  expect record_after(keys).any(line => line.ends_with(" + 20,934,943.8 short"))
+  row = tries_after(keys)[1]
+  expect row.contains(" 1,260 150 20,934,943.8 ") and row.count("%") == 4
+}
