@@ -1,3 +1,4 @@
+import arrays
 import ./numbers { Numbers }
 import ./plain as model { Actions, Few, are_near, figures }
 import ./sample
@@ -140,4 +141,59 @@ test "the comparison has the season's own fence, hay and shortfall" {
 
   row = to_text(comparison([Outcome.of(farm)])).lines()[1].words().list().join(" ")
   expect short != "0.0" and row.starts_with("1 every 9d, 1 open 1,260 7 {short} ")
+}
+
+// The setting of the most days, and then of the latest day.
+fn plain_usual(days: [Int]) -> Int {
+  var tallies = Map<Int, (Int, Int)>()
+  for day, setting in days {
+    tallies[setting] = ((tallies.get(setting) else (0, 0)).0 + 1, day)
+  }
+
+  (tallies.entry_list().max_by(entry => entry.value) else panic("no day was run")).key
+}
+
+// Each action is followed by that many fifths of a season, so that there are often ties.
+type Stretches = List<(model.Action, Fifths)> where it.size <= 8
+type Fifths = Int where 0 <= it <= 2
+
+test "the comparison agrees with a day-by-day account of her settings, whatever she does" (
+  stretches: Stretches,
+) {
+  var farm = sample.smallholding(), days = List<[Int; 3]>()
+  for (action, fifths) in stretches {
+    _ = model.act(edit farm, action)
+    if not farm.season.is_over() { farm.run_days(fifths * day_count / 5) }
+    days.grow_to(farm.season.diary.size, plain_settings(farm))
+  }
+
+  if not farm.season.is_over() { farm.run_days(day_count) }
+  days.grow_to(day_count, plain_settings(farm))
+
+  [goats, moves, open] = arrays.map([0, 1, 2], index => plain_usual(days.map(day => day[index])))
+  star = if days.all(day => day == days[0]) { "" } else { "*" }
+  routine: Text = if moves == 0 { "by hand" } else { "{moves}d" }
+  rows = comparison([Outcome.of(farm)]).map(row => to_text([row]).words().list().join(" "))
+  expect rows.any(row => row.starts_with("1{star} {goats} {routine} {open} "))
+  expect rows.any(row => row.starts_with("* ")) == (star == "*")
+}
+
+// Counts each gate from both of its squares.
+fn plain_settings(farm: Farm) -> [Int; 3] {
+  var sides = 0
+  for square in 0..grid.square_count {
+    sides += grid.Side.all.count(side => farm.land.barrier(square, side) == :open_gate)
+  }
+
+  [farm.numbers.goats, farm.numbers.days_between_moves, sides / 2]
+}
+
+// The last of the 80 columns has the scroll bar.
+fn fits(rows: [Line]) -> Bool { to_text(rows).lines().all(line => line.char_count() < 80) }
+
+test "the comparison fits the screen, whatever numbers she enters" (numbers: Numbers) {
+  var farm = sample.smallholding()
+  farm.set_numbers(Numbers { ..numbers, goats: each(numbers.goats, 999) })
+  farm.run_days(day_count)
+  expect fits(comparison([Outcome.of(farm)]))
 }
