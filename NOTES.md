@@ -2,7 +2,6 @@
 
 ## Open questions
 - **Should a new recovery number apply to plants that are already recovering?** For now it waits for their next bite. So if you run a day with 500 for 50 and then correct it, what was bitten that day still has 499 days to go. It could count the new number from the last bite instead.
-- **Should the comparison say more about each try?** It has only the last day's routine and open gates. So 209 days of moves every 5 days read "by hand" if you turn them off for the last, and tries with 12 goats and with 6 look alike. It could count the moves made, and show the herd.
 - **Should `n` ask before it drops a finished season's record?** For now it doesn't. Only the season's line in the comparison is kept, so its rest days aren't printed when you quit.
 - **Should `x` remove a square's fences and gates for good?** For now painting it again brings them back. That undoes a slip, but an old gate also returns after the rest of its run has been taken down.
 - **Should letting the goats through a gate restart the routine's count?** For now only `m` does. With moves every 5 days, if they wander from A to B on day 5 and you close the gate, they're led on to C the next morning.
@@ -19,6 +18,7 @@
 9. The routine moves my goats only through gates, and only when a move is due.
 10. Each square of my land is in just one paddock, and the record's totals agree with the diary.
 11. While there's only one stop, my goats graze exactly as they would with no routine.
+12. A try without `*` had just the goats, routine and number of open gates shown, on every day.
 
 ## Other rules
 - The land's boundary is always fenced, and so is any square that isn't pasture. Goats don't cross corners.
@@ -48,4 +48,6 @@
 - Goats and recovery days go from 1 to 999, growth, bales and days between moves from 0 to 999, an appetite from 0.1 to 99.9 lb, and a square from 10 to 999 ft.
 - The record uses the paddocks as they're fenced now. Its fence is the most that stood on one day, and a side with a gate counts in full.
 - Percentages of cover are rounded so that they add up to 100, so each can be out by up to one.
-- The comparison names a season by the routine and the open gates of its last day.
+- For a try's goats, routine and number of open gates, each taken separately, the comparison shows the setting that was in force on the most days. On a tie, it's the tied one that was in force latest.
+- A try has `*` if any of those three wasn't the same on all 210 days, and then a line under the table says so. A setting with which no day was run doesn't count, nor a move by hand, nor which gates were open.
+- Every row of the comparison fits in 80 columns, with its figures in full.

@@ -4,6 +4,7 @@ import ./land { Barrier, Ground, Land, has_one_change, has_one_new_run }
 import ./numbers { Numbers }
 import ./reach { Gates }
 import ./season { Season, day_count }
+import ./setup { Setup }
 import ./survey { Cover, is_cover_of }
 
 pub table Refusal  | message: Str {
@@ -22,6 +23,8 @@ pub type Farm {
   pub readonly season: Season,
   // The whole farm's cover in spring, and then after each day.
   pub readonly covers: List<Cover>,
+  // What each day was run with.
+  pub readonly setups: List<Setup> = [],
   // The most cross fence that stood on any day, in feet, which is how much she'd have to buy.
   pub readonly most_fence: Size = 0,
   // Where the herd starts each season.
@@ -33,6 +36,9 @@ pub type Farm {
   // The record's chart has a cover for spring and for each day, and ends with today's.
   claim @covers.size == @season.diary.size + 1
     and is_cover_of(@covers[@season.diary.size], @season.patches)
+  // Each day has a setup, and one with which no day was run isn't kept.
+  claim @setups.size == @season.diary.size
+  claim every pub method except [restart, run_days] { @setups == old @setups }
   // No move falls due before the season, when the goats needn't walk.
   claim @days_since_move <= @season.diary.size
   // Once a season has begun, only running days and moving the herd change it.
@@ -262,6 +268,14 @@ spec fn has_new_pages(before: Farm, after: Farm, count: Int) -> Bool {
     and before.season.diary.is_prefix_of(after.season.diary)
 }
 
+// The earlier days keep their setups, and each new one has the gates and numbers that she had set.
+spec fn has_noted_setups(before: Farm, after: Farm) -> Bool {
+  before.setups.is_prefix_of(after.setups) and every day in before.setups.size..after.setups.size {
+    Setup.of(before.land, before.numbers) returns _
+      and after.setups[day] == Setup.of(before.land, before.numbers)
+  }
+}
+
 spec fn is_move_due(farm: Farm) -> Bool {
   farm.numbers.days_between_moves != 0 and farm.days_since_move >= farm.numbers.days_between_moves
 }
@@ -338,6 +352,7 @@ fn Farm.run_day(edit self) {
   claim is_next_day(old self, self)
   claim has_same_plan(old self, self)
   claim has_new_pages(old self, self, 1)
+  claim has_noted_setups(old self, self)
   claim has_kept_to(
     @season,
     old @season.diary.size,
@@ -360,6 +375,7 @@ fn Farm.run_day(edit self) {
   @season.run_day(@land, @numbers)
   @days_since_move += 1
   @covers.push(Cover.of(@season.patches))
+  @setups.push(Setup.of(@land, @numbers))
   @most_fence = max(@most_fence, @cross_fence())
   proof a_day_was_run_from(start, old self, self)
 }
@@ -371,6 +387,7 @@ pub fn Farm.run_days(edit self, count: Size) {
   claim fails == (old @season).is_over()
   claim is_days_later(old self, self, days)
   claim has_new_pages(old self, self, days)
+  claim has_noted_setups(old self, self)
   claim has_same_plan(old self, self)
 
   // However long she looks away, the goats don't get out, and no hay is bought past her limit.

@@ -9,6 +9,7 @@ import ./plants { Plant }
 import ./ration { is_near }
 import ./reach { Paddock }
 import ./season { Day, day_count, week_count }
+import ./setup { Setup, is_usual }
 import ./survey { Cover, is_cover_of, patches_in }
 import ./tally { Feed, Rest }
 import ./words { Pounds, acres, pounds }
@@ -39,9 +40,16 @@ fn plain(text: Str) -> Line { [Run { text }] }
 
 fn heading(text: Str) -> Line { [Run { text, style: palette.heading }] }
 
-// Aligns each cell to the right of its column.
+// Aligns each cell to the right of its column. One that's too wide takes the spare room of those
+// after it.
 fn columns(widths: [Int], cells: [Text]) -> Text {
-  List.filled_by(cells.size, index => " {cells[index]}".pad_start(widths[index])).join("")
+  var line = "", end = 0
+  for index, cell in cells {
+    end += widths[index]
+    line += " {cell}".pad_start(end - line.char_count())
+  }
+
+  line
 }
 
 fn totals(farm: Farm) -> List<Line> {
@@ -142,9 +150,23 @@ fn cover_chart(farm: Farm) -> List<Line> {
 }
 
 // What's kept of a finished season, to compare routines by.
-pub type Outcome { routine: Text, fence: Size, bales: Size, shortfall: Pounds, cover: Cover }
+pub type Outcome {
+  usual: Setup,
+  has_varied: Bool,
+  fence: Size,
+  bales: Size,
+  shortfall: Pounds,
+  cover: Cover,
+}
 
 pub fn Outcome.of(farm: Farm) -> Outcome {
+  require farm.season.is_over()
+  claim is_usual(result.usual, farm.setups)
+  claim result.has_varied == any setup in farm.setups { setup != farm.setups[0] }
+
+  // A try without a star had just what's shown, on every day.
+  claim result.has_varied or every day in 0..day_count { farm.setups[day] == result.usual }
+
   claim result.bales == farm.season.barn.bales_bought and result.fence == farm.most_fence
   claim is_near(result.shortfall, farm.season.diary.sum(day => day.shortfall))
   claim is_cover_of(result.cover, farm.season.patches)
@@ -152,11 +174,10 @@ pub fn Outcome.of(farm: Farm) -> Outcome {
   // A try's shortfall reads the same here as in its record.
   claim result.shortfall == Feed.of(farm.season).ration.shortfall
 
-  days = farm.numbers.days_between_moves
-  open = farm.land.gates().count(((square, side)) => farm.land.barrier(square, side) == :open_gate)
-  moves: Text = if days == 0 { "by hand" } else { "every {days}d" }
+  usual = Setup.usual(farm.setups)
   Outcome {
-    routine: if open == 0 { moves } else { "{moves}, {open} open" },
+    usual,
+    has_varied: farm.setups.any(setup => setup != usual),
     fence: farm.most_fence,
     bales: farm.season.barn.bales_bought,
     shortfall: Feed.of(farm.season).ration.shortfall,
@@ -165,17 +186,28 @@ pub fn Outcome.of(farm: Farm) -> Outcome {
 }
 
 pub fn comparison(outcomes: [Outcome]) -> List<Line> {
-  widths = [4, 19, 10, 7, 11, 7, 7, 8, 6]
+  // Each has room for its largest figure, and they leave the 80th column for the scroll bar.
+  widths = [6, 6, 8, 6, 8, 6, 13, 6, 7, 8, 5]
   var rows: List<Line> = [
+    heading(columns(widths, ["", "", "moves", "open", "fence", "hay", "short"])),
     heading(columns(widths, [
-      "Try", "moves, gates", "fence ft", "bales", "short lb", "grass", "clover", "bramble", "bare",
+      "Try ", "goats", "every", "gates", "ft", "bales", "lb", "grass", "clover", "bramble", "bare",
     ])),
   ]
   for index, outcome in outcomes {
-    var cells: List<Text> = ["{index + 1}", outcome.routine, outcome.fence.with_commas()]
-    cells += ["{outcome.bales}", pounds(outcome.shortfall)]
+    Setup { goats, days_between_moves, open_gates } = outcome.usual
+    star = if outcome.has_varied { "*" } else { " " }
+    moves: Text = if days_between_moves == 0 { "by hand" } else { "{days_between_moves}d" }
+    var cells: List<Text> = ["{index + 1}{star}", "{goats}", moves, "{open_gates}"]
+    cells += [outcome.fence.with_commas(), "{outcome.bales}", pounds(outcome.shortfall)]
     cells += outcome.cover.shares(100).map(share => "{share}%")
     rows.push(plain(columns(widths, cells)))
+  }
+
+  if outcomes.any(outcome => outcome.has_varied) {
+    rows.push(
+      plain("* Goats, moves or open gates changed. Each is shown as it was on the most days.")
+    )
   }
 
   rows + [plain("")]

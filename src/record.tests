@@ -139,8 +139,8 @@ test "the comparison has the season's own fence, hay and shortfall" {
   shown = figures(short, "#") else panic("the record has no shortfall")
   expect are_near(shown, [farm.season.diary.sum(day => day.shortfall)])
 
-  row = to_text(comparison([Outcome.of(farm)])).lines()[1].words().list().join(" ")
-  expect short != "0.0" and row.starts_with("1 every 9d, 1 open 1,260 7 {short} ")
+  row = to_text(comparison([Outcome.of(farm)])).lines()[2].words().list().join(" ")
+  expect short != "0.0" and row.starts_with("1 99 9d 1 1,260 7 {short} ")
 }
 
 // The setting of the most days, and then of the latest day.
@@ -196,4 +196,20 @@ test "the comparison fits the screen, whatever numbers she enters" (numbers: Num
   farm.set_numbers(Numbers { ..numbers, goats: each(numbers.goats, 999) })
   farm.run_days(day_count)
   expect fits(comparison([Outcome.of(farm)]))
+}
+
+test "a row fits with the largest of every figure, after ten thousand tries" {
+  outcome = Outcome {
+    usual: Setup { goats: 999, days_between_moves: each(0, 999), open_gates: 172 },
+    has_varied: true,
+    fence: 172 * 999,
+    bales: 999,
+    shortfall: 20_958_021,
+    cover: Cover { grounds: each([1, 0, 0, 0], [0, 0, 0, 1]) },
+  }
+
+  rows = comparison(List.filled(10_000, outcome))
+  last = to_text([rows[10_001]]).words().list().join(" ")
+  expect fits(rows)
+  expect last.starts_with("10000* 999 ") and last.contains(" 172 171,828 999 20,958,021.0 ")
 }

@@ -232,8 +232,8 @@ test "finished seasons are compared, once each" {
   (app, screen) = play("123456e{back_tab}en123456{back_tab}{up}5\te")
   lines = screen.lines().map(line => line.words().list().join(" "))
   expect app.outcomes.size == 2
-  expect lines[3].starts_with("1 by hand, 6 open 1,260 0 0.0 91% ")
-  expect lines[4].starts_with("2 every 5d 1,260 2 0.0 55% 27% 17% ")
+  expect lines[4].starts_with("1 12 by hand 6 1,260 0 0.0 91% ")
+  expect lines[5].starts_with("2 12 5d 0 1,260 2 0.0 55% 27% 17% ")
 }
 
 test "there's a record to print once a day has run, even after a new season is started" {
@@ -537,4 +537,13 @@ test "a try that's millions of pounds short is whole on one line" {
   expect record_after(keys).any(line => line.ends_with(" + 20,934,943.8 short"))
   row = tries_after(keys)[1]
   expect row.contains(" 1,260 150 20,934,943.8 ") and row.count("%") == 4
+}
+
+test "a star is explained, and isn't given for a move by hand, other numbers or another gate" {
+  note = "* Goats, moves or open gates changed. Each is shown as it was on the most days."
+  expect screen_after(".1en\t").contains(note)
+
+  keys = "1{after_a_day_in_a}12{with_herd(12, "4")}en\t"
+  expect tries_after(keys)[0].starts_with("1 12 by hand 1 ")
+  expect not screen_after(keys).contains("*")
 }
