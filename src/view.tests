@@ -547,3 +547,11 @@ test "a star is explained, and isn't given for a move by hand, other numbers or 
   expect tries_after(keys)[0].starts_with("1 12 by hand 1 ")
   expect not screen_after(keys).contains("*")
 }
+
+test "zeros at the end of a decimal don't matter, but other digits do" {
+  expect numbers_after("{down.repeat(7)}4.50\r") == Numbers { tenths_per_goat: 45 }
+  expect numbers_after("{down.repeat(6)}6\r12.0\r") == Numbers { goats: 12 }
+
+  (app, screen) = play(back_tab + each("{down.repeat(7)}4.55\r", "{down.repeat(6)}12.5\r"))
+  expect app.farm.numbers == Numbers {} and screen.contains("That needs a number from")
+}
