@@ -131,3 +131,14 @@ test "each field takes just the range that it states, and changes no other" {
 
 expect ["4", "4.5", ".5", "4.55", "4.", ".."].map(typed => Field.appetite.parse(typed))
   == [40, 45, 5, none, none, none]
+
+type Zeros = Int where 1 <= it <= 40
+
+test "in any field, a decimal may end in zeros but in no other digit" (value: u16, zeros: Zeros) {
+  for field in fields {
+    shortest = if field is :appetite { "{value / 10}.{value % 10}" } else { "{value}." }
+    typed = shortest + "0".repeat(zeros)
+    expect field.parse(typed) == Int(value)
+    expect field.parse("{typed}1") is none and field.parse("{typed}.0") is none
+  }
+}
