@@ -46,6 +46,7 @@
 - A plant can spread onto a square on the day that it's bitten there, now and then by more than the bite cost.
 - An opened bale is still fed after the limit is lowered.
 - Goats and recovery days go from 1 to 999, growth, bales and days between moves from 0 to 999, an appetite from 0.1 to 99.9 lb, and a square from 10 to 999 ft.
+- Zeros at the end of a decimal don't matter, in any field. A number is never rounded, so 4.55 lb and 12.5 goats are refused, as is a point with no digit after it.
 - The record uses the paddocks as they're fenced now. Its fence is the most that stood on one day, and a side with a gate counts in full.
 - Percentages of cover are rounded so that they add up to 100, so each can be out by up to one.
 - For a try's goats, routine and number of open gates, each taken separately, the comparison shows the setting that was in force on the most days. On a tie, it's the tied one that was in force latest.

@@ -106,12 +106,13 @@ pub fn Field.format(self, value: Size) -> Text {
   if self is :appetite { pounds(Pounds.units(value)) } else { "{value}" }
 }
 
-// An appetite is typed in pounds, with at most one decimal place, and kept in tenths.
+type Whole = Decimal(0)
+
+// An appetite is typed in pounds and kept in tenths, and the rest are whole numbers. Any further
+// decimal places have to be zeros.
 pub fn Field.parse(self, typed: Str) -> Int? {
-  if self is not :appetite { return typed.to_int() }
-  (pounds, fraction) = typed.cut('.')
-  tenths = fraction else "0"
-  if tenths.size == 1 { "{pounds}{tenths}".to_int() } else { none }
+  if typed.ends_with(".") { return none }
+  if self is :appetite { Pounds.read(typed)?.units } else { Whole.read(typed)?.units }
 }
 
 test "each field takes just the range that it states, and changes no other" {
