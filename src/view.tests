@@ -555,3 +555,10 @@ test "zeros at the end of a decimal don't matter, but other digits do" {
   (app, screen) = play(back_tab + each("{down.repeat(7)}4.55\r", "{down.repeat(6)}12.5\r"))
   expect app.farm.numbers == Numbers {} and screen.contains("That needs a number from")
 }
+
+test "once a season has begun, z is refused with no question" {
+  on_the_sketch = each(".{back_tab}{back_tab}", "e\t")
+  (app, screen) = play("{on_the_sketch}z")
+  expect app.dialog is none and app.farm == app_after(on_the_sketch).farm
+  expect screen.contains("That can only change before a season begins. Press n for a new one.")
+}
