@@ -562,3 +562,20 @@ test "once a season has begun, z is refused with no question" {
   expect app.dialog is none and app.farm == app_after(on_the_sketch).farm
   expect screen.contains("That can only change before a season begins. Press n for a new one.")
 }
+
+test "no key asks a question whose yes is then refused, on any page at any stage of the season" {
+  var start = app_after(each("", ".", "e"))
+  for page in Page.all {
+    start.page = page
+    for key in "abcdefghijklmnopqrstuvwxyz".chars {
+      var app = copy start, session = ui.Session.new((80, 24))
+      session.send_keys("{key}")
+      _ = render(edit session, edit app)
+      if app.dialog is none { continue }
+
+      session.send_keys("y")
+      _ = render(edit session, edit app)
+      expect (key, app.notice) == (key, "") and app.dialog is none
+    }
+  }
+}
