@@ -26,6 +26,7 @@
 - Every gate, open or closed, bounds a paddock. Paddocks are lettered, and the first nine gates numbered, in reading order, so both can change when a fence does.
 - A run of fence ends at the boundary, or where a fence or a gate meets it from either side. Putting one up or taking it down removes any gates along it.
 - Fences, gates and numbers can change on any day. The painted ground and the size of a square can only change before a season, and nothing can once it's over.
+- Once a season has begun, `z` is refused without a question.
 - A new season goes back to spring's plants and the herd's starting square, and keeps the present fences, gates and numbers.
 - Before a season the goats can be put on any pasture. During one they need a way through gates, and eat nothing on the way.
 - The routine moves the herd in the morning, and a move by hand restarts its count. Paddocks joined by an open gate are one stop, and those that no gates lead to are skipped. The herd is put on the next stop's first square in reading order.

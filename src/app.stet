@@ -82,6 +82,15 @@ pub fn App.paint_paddock(edit self, ground: Ground) {
   @attempt((edit farm, square) => farm.paint(reach.walk(farm.land, :all_closed, square), ground))
 }
 
+// There's no question if a yes would be refused.
+pub fn App.ask_to_clear_sketch(edit self) {
+  if @farm.season.has_begun() {
+    @notice = Refusal.season_has_begun.message
+  } else {
+    @open(:clear_sketch)
+  }
+}
+
 // A season that's under way is only dropped after a question.
 pub fn App.ask_to_restart(edit self) {
   if @farm.season.has_begun() and not @farm.season.is_over() { @open(:restart) } else { @restart() }

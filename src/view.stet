@@ -117,7 +117,7 @@ fn sketch_page(edit app: App) {
   }
 
   if ui.is_pressed(:char('x')) { app.attempt((edit farm, at) => farm.paint([at], :outside)) }
-  if ui.is_pressed(:char('z')) { app.open(:clear_sketch) }
+  if ui.is_pressed(:char('z')) { app.ask_to_clear_sketch() }
 }
 
 fn numbers_page(edit app: App) {
