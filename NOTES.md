@@ -1,10 +1,7 @@
 # Notes
 
 ## Open questions
-- **Should a new recovery number apply to plants that are already recovering?** For now it waits for their next bite. So if you run a day with 500 for 50 and then correct it, what was bitten that day still has 499 days to go. It could count the new number from the last bite instead.
-- **Should `n` ask before it drops a finished season's record?** For now it doesn't. Only the season's line in the comparison is kept, so its rest days aren't printed when you quit.
-- **Should `x` remove a square's fences and gates for good?** For now painting it again brings them back. That undoes a slip, but an old gate also returns after the rest of its run has been taken down.
-- **Should letting the goats through a gate restart the routine's count?** For now only `m` does. With moves every 5 days, if they wander from A to B on day 5 and you close the gate, they're led on to C the next morning.
+None.
 
 ## Rules that must always hold
 1. My goats never eat, sleep or wander beyond a fence or a closed gate, and they find all the land that's open to them.
@@ -28,8 +25,9 @@
 - Fences, gates and numbers can change on any day. The painted ground and the size of a square can only change before a season, and nothing can once it's over.
 - Once a season has begun, `z` is refused without a question.
 - A new season goes back to spring's plants and the herd's starting square, and keeps the present fences, gates and numbers.
+- `n` asks before it drops a season that's under way, but not after a finished one. Of that, only its row in the comparison is kept.
 - Before a season the goats can be put on any pasture. During one they need a way through gates, and eat nothing on the way.
-- The routine moves the herd in the morning, and a move by hand restarts its count. Paddocks joined by an open gate are one stop, and those that no gates lead to are skipped. The herd is put on the next stop's first square in reading order.
+- The routine moves the herd in the morning, and a move by hand restarts its count. Wandering through an open gate doesn't. Paddocks joined by an open gate are one stop, and those that no gates lead to are skipped. The herd is put on the next stop's first square in reading order.
 - A move that's due waits while there's no stop but the herd's own, as with every gate open, no cross fence or no gate out. It's made on the first morning that has another stop, and the count starts again from then.
 - A day starts from where the herd slept, unless it's been moved. For each plant, goats eat down the nearest squares first, counting steps from that start, around fences and through open gates.
 - Among equally near squares, the shortest ways to them are compared a step at a time: north comes first, then east, south and west. So on open ground, the squares two steps away go N-N, N-E, N-W, E-E, E-S, S-S, S-W, W-W.

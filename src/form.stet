@@ -40,7 +40,7 @@ pub fn Field.wording(self) -> Wording {
       title: "{plant.title} roots recover in",
       unit: "days",
       range: "1 to 999",
-      hint: "If it's bitten again sooner than this, it loses ground.",
+      hint: "Bitten again sooner, it loses ground. A new number waits for its next bite.",
     }
     :goats => Wording {
       title: "The herd has",

@@ -579,3 +579,8 @@ test "no key asks a question whose yes is then refused, on any page at any stage
     }
   }
 }
+
+test "each recovery's hint says that a new number waits for the next bite" {
+  expect screen_after(back_tab + down.repeat(each(3, 4, 5)))
+    .contains("Bitten again sooner, it loses ground. A new number waits for its next bite.")
+}
