@@ -159,10 +159,8 @@ pub fn graze(
   claim every eaten: Plant {
     every better: Plant {
       if result.bites[Int(eaten)] > 0 and liking(better) > liking(eaten) {
-        every square in reachable {
-          left = patches[square].stand(better)
-          left.bites() == 0 and not is_worth_eating(left)
-        }
+        every square in reachable { patches[square].stand(better).bites() == 0 }
+          and every square in reachable { not is_worth_eating(patches[square].stand(better)) }
       }
     }
   }
@@ -213,6 +211,8 @@ fn eat(
   claim result.bites == min(hunger, bites_on(old patches, reachable, plant))
   claim result.bites == hunger
     or every square in reachable { patches[square].stand(plant).bites() == 0 }
+  claim result.bites == hunger
+    or every square in reachable { not is_worth_eating(patches[square].stand(plant)) }
   claim every kind: Plant {
     total_leaf(patches, kind)
       == total_leaf(old patches, kind)

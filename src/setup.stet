@@ -50,6 +50,10 @@ fn commonest(days: [Size]) -> Size {
 
   var best: Size = 0, most: Size = 0
   for at, setting in days {
+    invariant if at == 0 { most == 0 } else { best < at and most == days_with(days, days[best]) }
+    invariant every earlier in 0..at { days_with(days, days[earlier]) <= most }
+    invariant every later in best + 1..at { days_with(days, days[later]) < most }
+
     count = days.count(day => day == setting)
     if count >= most { (best, most) = (at, count) }
   }
