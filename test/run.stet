@@ -1,5 +1,5 @@
 // Types into the built program, PROGRAM, on a terminal of its own, and checks what it draws.
-// It grazes the sample for a week, and then the largest farm for a season.
+// It grazes the sample for a week, and then compares two seasons of the largest herd.
 import exec
 import net
 import settings
@@ -48,6 +48,13 @@ fn main() {
   terminal.add(("\t" + "999{down}".repeat(7) + "99.9{down}999{down}999{down}1\te").bytes)
   wait_for(terminal, edit screen, "Appetite    20,958,021.0 lb = ")
   wait_for(terminal, edit screen, " forage + 49,950.0 hay + ")
+
+  // With no hay and the smallest squares they go as short as can be, and the row is still whole.
+  terminal.add("n\t\t\t{up}10{up}0\te".bytes)
+  wait_for(terminal, edit screen, " forage + 0.0 hay + ")
+  row = screen.frame(0).text().lines().first_where(line => line.trim().starts_with("2 "))
+    else panic("the second try isn't shown")
+  if not row.contains(" 20,95") or row.count("%") != 4 { panic("the row isn't whole: {row}") }
 
   terminal.add("qy".bytes)
 
