@@ -14,6 +14,8 @@ It opens on a sample of four acres, with six paddocks and a dozen goats.
 2. Type `n` for a new season, and `123456` to close the gates.
 3. Press Shift-Tab, ↑, `5` and Tab, so that the goats move every five days. Press Space to watch, or `e`. The record compares the two seasons: this time clover keeps 27% and bramble 17%.
 
+The comparison shows each try's goats, routine and number of open gates as they were on the most days, with a `*` if you changed any of them during the season.
+
 ## Keys
 | Where | Keys |
 |-|-|
@@ -49,16 +51,24 @@ These are proved, for every call that returns.
 **Paddocks and the record**
 - Each square of your land is in exactly one paddock, which is all that can be walked to from there with every gate closed. They're listed in reading order.
 - A paddock's rest count restarts on a day when any of its squares is bitten, and otherwise goes up by one.
-- The record's figures for feed, hay, days grazed and rested, and longest rest agree with the diary. Its feed adds up to the appetite, and its hay to the bales bought.
+- The record's figures for days grazed and rested, and longest rest agree with the diary.
+- In the day's ration and the record, each figure for feed or hay is less than a tenth of a pound from the true one. After that rounding, the feed adds up to the appetite, the three plants to the forage, and the record's hay eaten and left to the bales bought.
+
+**The comparison**
+- Each day's goats, routine and number of open gates are noted as it's run, and at no other time. Counting the open gates is only tested.
+- For each of those, a try gets the setting of the most days, and on a tie the tied one that was in force latest.
+- A try is marked as changed just if its days differ in one of them. If it isn't, it had just those settings on all 210 days.
+- A try's shortfall is the same figure as in its record.
 
 The proofs stop at the farm and those figures. They also take as given which square is next to which, and where the boundary is.
 
 These are only tested:
-- Against plain models, as fences move: which squares are nearest and how ties go, which of the other stops the routine picks and where in it the herd is put, the length of fence, and that the map, the list of paddocks, the day's ration and the record's text show the right things.
+- Against plain models, as fences move: which squares are nearest and how ties go, which of the other stops the routine picks and where in it the herd is put, the length of fence, the number of open gates, and that the map, the list of paddocks, the day's ration, the record's text and a try's settings and `*` show the right things.
 - Against a plain model, as you change recovery times: how much ground a bite costs, and how much weak roots slow a plant's growth and spread.
-- By examples: the grid and its boundary, exactly how fast plants grow, how bare ground is shared out, the weather, the chart's earlier days, the comparison of seasons, and the keys and the rest of the screens.
+- With generated numbers: that the comparison fits in 80 columns, and that a decimal may end in zeros.
+- By examples: the grid and its boundary, exactly how fast plants grow, how bare ground is shared out, the weather, the chart's earlier days, the rest of the comparison, and the keys and the rest of the screens.
 
 Arithmetic that might overflow is checked at run time, and tested with the largest numbers. That the routine finds the herd's own stop is checked at run time too.
 
 ## The code
-In src/, `grid`, `land` and `reach` have the fences, and `plants` and `pasture` what grows. `season` runs a day, with `barn` and `numbers`, and `farm` has what the smallholder can do. `tally` and `survey` add up the figures that `record` lays out. `app` holds the interface's state, and `view` has its pages and keys. plain.tests has what the generated tests share.
+In src/, `grid`, `land` and `reach` have the fences, and `plants` and `pasture` what grows. `season` runs a day, with `barn` and `numbers`, and `farm` has what the smallholder can do. `tally` and `survey` add up the figures that `record` lays out, `ration` rounds feed to the tenths that are shown, and `setup` has the settings that a try is known by. `app` holds the interface's state, and `view` has its pages and keys. plain.tests has what the generated tests share.
