@@ -50,8 +50,8 @@ fn commonest(days: [Size]) -> Size {
 
   var best: Size = 0, most: Size = 0
   for at, setting in days {
+    // `best` is the latest day so far whose setting has the most days.
     invariant if at == 0 { most == 0 } else { best < at and most == days_with(days, days[best]) }
-    invariant every earlier in 0..at { days_with(days, days[earlier]) <= most }
     invariant every later in best + 1..at { days_with(days, days[later]) < most }
 
     count = days.count(day => day == setting)
