@@ -1,7 +1,7 @@
 # Notes
 
 ## Open questions
-None.
+- **Should the record's Appetite line also fit in 80 columns?** For now only the comparison's rows must. With a herd that needs ten million pounds or so in a season, the end of that line can wrap onto the next, though no figure is cut. It could have a shorter label then.
 
 ## Rules that must always hold
 1. My goats never eat, sleep or wander beyond a fence or a closed gate, and they find all the land that's open to them.
