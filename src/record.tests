@@ -1,4 +1,3 @@
-import arrays
 import ./numbers { Numbers }
 import ./plain as model { Actions, Few, are_near, figures }
 import ./sample
@@ -144,7 +143,7 @@ test "the comparison has the season's own fence, hay and shortfall" {
 }
 
 // The setting of the most days, and then of the latest day.
-fn plain_usual(days: [Int]) -> Int {
+fn plain_usual(days: [Size]) -> Int {
   var tallies = Map<Int, (Int, Int)>()
   for day, setting in days {
     tallies[setting] = ((tallies.get(setting) else (0, 0)).0 + 1, day)
@@ -160,7 +159,7 @@ type Fifths = Int where 0 <= it <= 2
 test "the comparison agrees with a day-by-day account of her settings, whatever she does" (
   stretches: Stretches,
 ) {
-  var farm = sample.smallholding(), days = List<[Int; 3]>()
+  var farm = sample.smallholding(), days = List<Setup>()
   for (action, fifths) in stretches {
     _ = model.act(edit farm, action)
     if not farm.season.is_over() { farm.run_days(fifths * day_count / 5) }
@@ -170,7 +169,9 @@ test "the comparison agrees with a day-by-day account of her settings, whatever 
   if not farm.season.is_over() { farm.run_days(day_count) }
   days.grow_to(day_count, plain_settings(farm))
 
-  [goats, moves, open] = arrays.map([0, 1, 2], index => plain_usual(days.map(day => day[index])))
+  goats = plain_usual(days.map(day => day.goats))
+  moves = plain_usual(days.map(day => day.days_between_moves))
+  open = plain_usual(days.map(day => day.open_gates))
   star = if days.all(day => day == days[0]) { "" } else { "*" }
   routine: Text = if moves == 0 { "by hand" } else { "{moves}d" }
   rows = comparison([Outcome.of(farm)]).map(row => to_text([row]).words().list().join(" "))
@@ -179,13 +180,17 @@ test "the comparison agrees with a day-by-day account of her settings, whatever 
 }
 
 // Counts each gate from both of its squares.
-fn plain_settings(farm: Farm) -> [Int; 3] {
+fn plain_settings(farm: Farm) -> Setup {
   var sides = 0
   for square in 0..grid.square_count {
     sides += grid.Side.all.count(side => farm.land.barrier(square, side) == :open_gate)
   }
 
-  [farm.numbers.goats, farm.numbers.days_between_moves, sides / 2]
+  Setup {
+    goats: farm.numbers.goats,
+    days_between_moves: farm.numbers.days_between_moves,
+    open_gates: sides / 2,
+  }
 }
 
 // The last of the 80 columns has the scroll bar.
