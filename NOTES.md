@@ -1,7 +1,7 @@
 # Notes
 
 ## Open questions
-- **Should the record's Appetite line also fit in 80 columns?** For now only the comparison's rows must. With a herd that needs ten million pounds or so in a season, the end of that line can wrap onto the next, though no figure is cut. It could have a shorter label then.
+None.
 
 ## Rules that must always hold
 1. My goats never eat, sleep or wander beyond a fence or a closed gate, and they find all the land that's open to them.
@@ -15,7 +15,10 @@
 9. The routine moves my goats only through gates, and only when a move is due.
 10. Each square of my land is in just one paddock, and the record's totals agree with the diary.
 11. While there's only one stop, my goats graze exactly as they would with no routine.
-12. A try without `*` had just the goats, routine and number of open gates shown, on every day.
+12. A try without `*` had just the goats, routine and number of open gates shown, on every day. The routine includes the feed and rest numbers.
+13. The routine never puts my goats in a stop that has had less rest, or has less feed, than I asked for.
+14. It moves them on just the mornings when a move is due and gates lead to another stop that's ready.
+15. The record lists every move that the routine made, and no other.
 
 ## Other rules
 - The land's boundary is always fenced, and so is any square that isn't pasture. Goats don't cross corners.
@@ -27,8 +30,15 @@
 - A new season goes back to spring's plants and the herd's starting square, and keeps the present fences, gates and numbers.
 - `n` asks before it drops a season that's under way, but not after a finished one. Of that, only its row in the comparison is kept.
 - Before a season the goats can be put on any pasture. During one they need a way through gates, and eat nothing on the way.
-- The routine moves the herd in the morning, and a move by hand restarts its count. Wandering through an open gate doesn't. Paddocks joined by an open gate are one stop, and those that no gates lead to are skipped. The herd is put on the next stop's first square in reading order.
-- A move that's due waits while there's no stop but the herd's own, as with every gate open, no cross fence or no gate out. It's made on the first morning that has another stop, and the count starts again from then.
+- The routine has three numbers: the days between moves, the feed number and the rest number. Each starts at 0, for off.
+- Paddocks joined by an open gate are one stop. Its feed is all the forage that could be bitten in it that morning, against that day's appetite, with no rounding.
+- A move is due in the morning if the days between moves are up, or if the herd's stop has fewer days of feed than the feed number. The rest number alone never makes one due.
+- A stop is ready if its feed isn't under the feed number, and none of its squares was bitten in as many days before this morning as the rest number. So one that hasn't been grazed this season has rested enough, whatever rest the list shows.
+- The routine tries the other stops that gates lead to, in reading order from the herd's own and round again. It puts the herd on the first square of the first that's ready, once a day at most.
+- Any move restarts the count of days, whether it's the routine's or by hand. Wandering through an open gate doesn't. A move by hand can go to a stop that isn't ready.
+- The routine can move the herd on day 1. That too needs gates, and doesn't change where the next season starts.
+- If a move is due and no other stop is ready, the goats stay, and that's a day of waiting. So is one with no other stop at all, even with the feed and rest numbers at 0. Each morning is judged afresh.
+- After a day of waiting the advice says so, unless the goats went short or the season is over.
 - A day starts from where the herd slept, unless it's been moved. For each plant, goats eat down the nearest squares first, counting steps from that start, around fences and through open gates.
 - Among equally near squares, the shortest ways to them are compared a step at a time: north comes first, then east, south and west. So on open ground, the squares two steps away go N-N, N-E, N-W, E-E, E-S, S-S, S-W, W-W.
 - After fences move, a paddock's rest is the days since any square now in it was bitten. A day when the goats find nothing to eat in it counts as rest.
@@ -44,10 +54,13 @@
 - Up to 8% of a square's bare ground is grown over each day, by the plants on it and on the four next to it, in proportion to their ground and recovery. The square itself counts as much as those four together. Fences don't stop that. A plant whose growth is 0 doesn't spread.
 - A plant can spread onto a square on the day that it's bitten there, now and then by more than the bite cost.
 - An opened bale is still fed after the limit is lowered.
-- Goats and recovery days go from 1 to 999, growth, bales and days between moves from 0 to 999, an appetite from 0.1 to 99.9 lb, and a square from 10 to 999 ft.
+- Goats and recovery days go from 1 to 999, growth, bales and the routine's three numbers from 0 to 999, an appetite from 0.1 to 99.9 lb, and a square from 10 to 999 ft.
 - Zeros at the end of a decimal don't matter, in any field. A number is never rounded, so 4.55 lb and 12.5 goats are refused, as is a point with no digit after it.
 - The record uses the paddocks as they're fenced now. Its fence is the most that stood on one day, and a side with a gate counts in full.
+- The record counts the routine's moves and the days of waiting, and ends with a list of those moves, if there were any. Each has its day, from 1 to 210, the paddock that now holds the square where the herd was put, and the reason. That's "feed" if their feed was under the number, and otherwise "days". Moves by hand aren't counted or listed.
+- The record's Appetite line may wrap, so long as no figure is cut.
 - Percentages of cover are rounded so that they add up to 100, so each can be out by up to one.
-- For a try's goats, routine and number of open gates, each taken separately, the comparison shows the setting that was in force on the most days. On a tie, it's the tied one that was in force latest.
-- A try has `*` if any of those three wasn't the same on all 210 days, and then a line under the table says so. A setting with which no day was run doesn't count, nor a move by hand, nor which gates were open.
-- Every row of the comparison fits in 80 columns, with its figures in full.
+- For a try's goats, number of open gates and the routine's three numbers, each taken separately, the comparison shows the setting that was in force on the most days. On a tie, it's the tied one that was in force latest.
+- A try has `*` if any of those five wasn't the same on all 210 days, and then a line under the table says so. A setting with which no day was run doesn't count, nor a move by hand, nor which gates were open.
+- A try that had a feed or rest number above 0 on any day has a second line with both, even if each was 0 on most days. With no days between moves, it reads "by feed" if the feed number shown is above 0, and otherwise "by hand".
+- Every line of the comparison fits in 80 columns, with its figures in full.
