@@ -3,6 +3,7 @@ import ./grid { Side, Square }
 import ./land { Barrier, Ground, Land, has_one_change, has_one_new_run }
 import ./numbers { Numbers }
 import ./reach { Gates }
+import ./routine { Morning }
 import ./season { Season, day_count }
 import ./setup { Setup }
 import ./survey { Cover, is_cover_of }
@@ -25,6 +26,8 @@ pub type Farm {
   pub readonly covers: List<Cover>,
   // What each day was run with.
   pub readonly setups: List<Setup> = [],
+  // What the routine did on each day.
+  pub readonly mornings: List<Morning> = [],
   // The most cross fence that stood on any day, in feet, which is how much she'd have to buy.
   pub readonly most_fence: Size = 0,
   // Where the herd starts each season.
@@ -39,6 +42,9 @@ pub type Farm {
   // Each day has a setup, and one with which no day was run isn't kept.
   claim @setups.size == @season.diary.size
   claim every pub method except [restart, run_days] { @setups == old @setups }
+  // Each day has a morning, and nothing that she does by hand adds or changes one.
+  claim @mornings.size == @season.diary.size
+  claim every pub method except [restart, run_days] { @mornings == old @mornings }
   // No move falls due before the season, when the goats needn't walk.
   claim @days_since_move <= @season.diary.size
   // Once a season has begun, only running days and moving the herd change it.
@@ -263,9 +269,17 @@ fn Farm.next_stop(self) -> Square? {
   stops[(current + 1) % stops.size][0]
 }
 
+fn Farm.plan_morning(self) -> Morning {
+  claim is_morning_of(self, result)
+
+  if not 0 < @numbers.days_between_moves <= @days_since_move { return :stayed }
+  :moved(@next_stop() else return :waited)
+}
+
 spec fn has_new_pages(before: Farm, after: Farm, count: Int) -> Bool {
   after.season.diary.size == before.season.diary.size + count
     and before.season.diary.is_prefix_of(after.season.diary)
+    and before.mornings.is_prefix_of(after.mornings)
 }
 
 // The earlier days keep their setups, and each new one has the gates and numbers that she had set.
@@ -300,12 +314,28 @@ spec fn starts_on(farm: Farm, start: Square) -> Bool {
   farm.next_stop() returns _ and farm.next_stop() == some(start) and is_in_other_stop(farm, start)
 }
 
+// It's noted as a move just on a moving day, and then with the square that the day starts on.
+spec fn is_morning_of(farm: Farm, morning: Morning) -> Bool {
+  match morning {
+    :stayed => not is_move_due(farm)
+    :waited => is_move_due(farm) and not is_moving_day(farm)
+    :moved(to) => is_moving_day(farm) and starts_on(farm, to)
+  }
+}
+
+spec fn has_noted_morning(before: Farm, after: Farm) -> Bool {
+  after.mornings.last() is some(today)
+    and after.mornings == before.mornings + [today]
+    and is_morning_of(before, today)
+}
+
 // The season has had one day of `Season.run_day`, with her fences and her numbers.
 spec fn is_next_day(before: Farm, after: Farm) -> Bool {
   opaque
   (season, land, numbers) = (before.season, before.land, before.numbers)
   not season.is_over()
     and has_same_plan(before, after)
+    and has_noted_morning(before, after)
     and after.days_since_move == if is_moving_day(before) { 1 } else { before.days_since_move + 1 }
     and any start: Square {
       starts_on(before, start)
@@ -318,6 +348,7 @@ spec fn is_next_day(before: Farm, after: Farm) -> Bool {
 proof fn a_day_was_run_from(start: Square, before: Farm, after: Farm) {
   require not before.season.is_over(),
     has_same_plan(before, after),
+    has_noted_morning(before, after),
     after.days_since_move == if is_moving_day(before) { 1 } else { before.days_since_move + 1 },
     starts_on(before, start),
     before.season.after_day(start, before.land, before.numbers) returns _,
@@ -366,9 +397,8 @@ fn Farm.run_day(edit self) {
     identical(@season, (old @season).after_day(old @season.herd, @land, by_hand))
   }
 
-  if 0 < @numbers.days_between_moves <= @days_since_move and @next_stop() is some(stop) {
-    @move_herd(stop)
-  }
+  morning = @plan_morning()
+  if morning is :moved(to) { @move_herd(to) }
 
   spec start = @season.herd
   proof reach.a_walk_stays_inside(@land, :as_set, @season.herd, gates_for(self), old @season.herd)
@@ -376,6 +406,7 @@ fn Farm.run_day(edit self) {
   @days_since_move += 1
   @covers.push(Cover.of(@season.patches))
   @setups.push(Setup.of(@land, @numbers))
+  @mornings.push(morning)
   @most_fence = max(@most_fence, @cross_fence())
   proof a_day_was_run_from(start, old self, self)
 }

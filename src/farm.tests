@@ -75,7 +75,7 @@ test "the routine agrees with a plain model, whatever she does between moves" (
   days_between_moves: Few,
   actions: Actions,
 ) {
-  var farm = moved_every(days_between_moves), stay = 0
+  var farm = moved_every(days_between_moves), stay = 0, mornings = List<Morning>()
 
   // From an open farm, moves often have to wait until she has closed a gate or two.
   if each(false, true) { open_every_gate(edit farm) }
@@ -93,13 +93,18 @@ test "the routine agrees with a plain model, whatever she does between moves" (
     for _ in 0..days {
       var start = expected.herd
       is_due = farm.numbers.days_between_moves > 0 and stay >= farm.numbers.days_between_moves
-      if is_due and plain_next_stop(farm.land, start) is some(stop) { (start, stay) = (stop, 0) }
+      if is_due and plain_next_stop(farm.land, start) is some(stop) {
+        (start, stay) = (stop, 0)
+        mornings.push(:moved(stop))
+      } else {
+        mornings.push(if is_due { :waited } else { :stayed })
+      }
 
       expected = expected.after_day(start, farm.land, farm.numbers)
       stay += 1
     }
 
-    expect farm.season == expected
+    expect farm.season == expected and farm.mornings == mornings
   }
 }
 

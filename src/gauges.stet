@@ -116,6 +116,10 @@ pub fn advice(farm: Farm) -> Text {
     return "The goats are going hungry, and hay is at its limit: {bought}."
   }
 
+  if farm.mornings.last() == some(:waited) {
+    return "The move is waiting for a stop to be ready. {bought}."
+  }
+
   if day.hay > 0 { return "Eaten out! Open a gate or move the goats. {bought}." }
   "The goats are full on forage. {bought}."
 }

@@ -584,3 +584,20 @@ test "each recovery's hint says that a new number waits for the next bite" {
   expect screen_after(back_tab + down.repeat(each(3, 4, 5)))
     .contains("Bitten again sooner, it loses ground. A new number waits for its next bite.")
 }
+
+const waiting = "The move is waiting for a stop to be ready."
+
+test "the advice says that a move is waiting, until it's made" {
+  five_days = "{with_moves_every(5)}123456....."
+  expect ["", ".", ".123456", ".123456."].map(
+    keys => screen_after(five_days + keys).contains(waiting)
+  ) == [false, true, true, false]
+}
+
+test "waiting comes before hay in the advice, but not before hunger or the season's end" {
+  penned = "wasd{with_moves_every(1)}"
+  expect screen_after("{penned}..").contains("{waiting} 3 bales bought.")
+  expect screen_after("{penned}{back_tab}{up.repeat(4)}999\t..")
+    .contains("The goats are going hungry")
+  expect screen_after("{with_moves_every(1)}123456e{back_tab}").contains("The season is over")
+}
