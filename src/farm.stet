@@ -273,7 +273,8 @@ fn Farm.plan_morning(self) -> Morning {
   claim is_morning_of(self, result)
 
   if not 0 < @numbers.days_between_moves <= @days_since_move { return :stayed }
-  :moved(@next_stop() else return :waited)
+  to = @next_stop() else return :waited
+  :moved(to, :days)
 }
 
 spec fn has_new_pages(before: Farm, after: Farm, count: Int) -> Bool {
@@ -319,7 +320,7 @@ spec fn is_morning_of(farm: Farm, morning: Morning) -> Bool {
   match morning {
     :stayed => not is_move_due(farm)
     :waited => is_move_due(farm) and not is_moving_day(farm)
-    :moved(to) => is_moving_day(farm) and starts_on(farm, to)
+    :moved(to, reason) => is_moving_day(farm) and starts_on(farm, to) and reason == :days
   }
 }
 
@@ -398,7 +399,7 @@ fn Farm.run_day(edit self) {
   }
 
   morning = @plan_morning()
-  if morning is :moved(to) { @move_herd(to) }
+  if morning is :moved(to, _) { @move_herd(to) }
 
   spec start = @season.herd
   proof reach.a_walk_stays_inside(@land, :as_set, @season.herd, gates_for(self), old @season.herd)

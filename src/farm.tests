@@ -95,7 +95,7 @@ test "the routine agrees with a plain model, whatever she does between moves" (
       is_due = farm.numbers.days_between_moves > 0 and stay >= farm.numbers.days_between_moves
       if is_due and plain_next_stop(farm.land, start) is some(stop) {
         (start, stay) = (stop, 0)
-        mornings.push(:moved(stop))
+        mornings.push(:moved(stop, :days))
       } else {
         mornings.push(if is_due { :waited } else { :stayed })
       }

@@ -11,7 +11,7 @@ import ./reach { Paddock }
 import ./season { Day, day_count, week_count }
 import ./setup { Setup, is_usual }
 import ./survey { Cover, is_cover_of, patches_in }
-import ./tally { Feed, Rest }
+import ./tally { Feed, Move, Rest, Rotation }
 import ./words { Pounds, acres, pounds }
 
 pub type Line = List<Run>
@@ -23,13 +23,15 @@ pub fn lines(farm: Farm) -> List<Line> {
 
   paddocks = reach.paddocks(farm.land)
   gap: List<Line> = [plain("")]
-  totals(farm)
+  rotation = Rotation.of(farm.mornings)
+  totals(farm, rotation)
     + gap
     + paddock_table(farm, paddocks)
     + gap
     + calendar(farm.season.diary, paddocks)
     + gap
     + cover_chart(farm)
+    + move_list(rotation.moves, paddocks)
 }
 
 pub fn to_text(record: [Line]) -> Text {
@@ -52,7 +54,7 @@ fn columns(widths: [Int], cells: [Text]) -> Text {
   line
 }
 
-fn totals(farm: Farm) -> List<Line> {
+fn totals(farm: Farm, rotation: Rotation) -> List<Line> {
   feed = Feed.of(farm.season)
   ration = feed.ration
   by_plant =
@@ -60,6 +62,7 @@ fn totals(farm: Farm) -> List<Line> {
   (appetite, forage) = (pounds(ration.appetite), pounds(ration.forage))
   (hay, shortfall, left) = (pounds(ration.hay), pounds(ration.shortfall), pounds(feed.left_in_barn))
   boundary = (farm.land.boundary_length() * farm.numbers.square_side).with_commas()
+  moves = rotation.moves.size.with_noun("move", "moves")
   [
     heading("Record of {farm.season.diary.size} of the season's {day_count} days"),
     plain("Appetite    {appetite} lb = {forage} forage + {hay} hay + {shortfall} short"),
@@ -70,6 +73,7 @@ fn totals(farm: Farm) -> List<Line> {
     plain(
       "Fence       {farm.most_fence.with_commas()} ft of cross fence at most, inside {boundary} ft of boundary"
     ),
+    plain("Routine     {moves}, and {rotation.days_waited.with_noun("day", "days")} of waiting"),
   ]
 }
 
@@ -143,6 +147,20 @@ fn cover_chart(farm: Farm) -> List<Line> {
     percents = columns([6, 7, 8, 6], cover.shares(100).map(share => "{share}%"))
     rows.push(
       plain("day {day}".pad_end(label_width)) + palette.cover_bar(cover, 44) + plain(percents)
+    )
+  }
+
+  rows
+}
+
+fn move_list(moves: [Move], paddocks: [Paddock]) -> List<Line> {
+  if moves.is_empty() { return [] }
+  var rows: List<Line> = [plain(""), heading("Moves that the routine made")]
+  for move in moves {
+    paddock = paddocks.first_where(paddock => paddock.squares.has(move.to))
+      else panic("the ground is fixed during a season")
+    rows.push(
+      plain("day {move.day}".pad_end(label_width) + "to {paddock.name}, for {move.reason.name}")
     )
   }
 

@@ -17,7 +17,8 @@ test "a rotation's rest days are counted for each paddock" {
   expect record.count(line => line.contains(" 35 175 25 ")) == 6
   expect record.has("Appetite 6,300.0 lb = 6,300.0 forage + 0.0 hay + 0.0 short")
   expect record.any(line => line.starts_with("B 2 3 · · · 5 · "))
-  expect record.count(line => line.starts_with("day ")) == 7
+  expect record.count(line => line.starts_with("day ") and line.ends_with("%")) == 7
+  expect record.has("Routine 41 moves, and 0 days of waiting")
 }
 
 test "the record counts hay, shortfall, and fence that has since come down" {
@@ -106,7 +107,7 @@ test "the record's text agrees with a day-by-day account, whatever she does" (
     letter = Char(u8(Int('A') + index))
     grazed = diary.map(day => squares.any(square => day.meal.grazed.has(square)))
     now = squares.map(square => farm.season.patches[square])
-    expect record[8 + index]
+    expect record[9 + index]
       == "{letter} {plain_row(grazed, squares.map(square => spring[square]), now)}"
     expect record.has("{letter} {plain_weeks(grazed)}")
   }
@@ -114,6 +115,25 @@ test "the record's text agrees with a day-by-day account, whatever she does" (
   expect record.has("hay {plain_weeks(diary.map(day => day.hay > 0))}")
   expect record.has("short {plain_weeks(diary.map(day => day.shortfall > 0))}")
   expect is_charted(record, 0, spring) and is_charted(record, diary.size, farm.season.patches)
+
+  moves = plain_moves(farm)
+  waits = farm.mornings.count(morning => morning == :waited).with_noun("day", "days")
+  expect record[5] == "Routine {moves.size.with_noun("move", "moves")}, and {waits} of waiting"
+  expect record.last_items(moves.size) == moves
+  expect record.count(line => line.contains(", for ")) == moves.size
+}
+
+fn plain_moves(farm: Farm) -> List<Text> {
+  var moves = List<Text>()
+  paddocks = model.paddocks(farm.land)
+  for at, morning in farm.mornings {
+    :moved(to, reason) = morning else continue
+    index = paddocks.find_where(squares => squares.has(to)) else panic("it's off the land")
+    name = "{Char(u8(Int('A') + index % 26))}" + if index < 26 { "" } else { "{index / 26 + 1}" }
+    moves.push("day {at + 1} to {name}, for {if reason == :feed { "feed" } else { "days" }}")
+  }
+
+  moves
 }
 
 fn is_charted(record: [Text], day: Int, patches: [plants.Patch]) -> Bool {

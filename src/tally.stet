@@ -3,6 +3,7 @@ import ./barn { pounds_per_bale }
 import ./grid { Square }
 import ./plants { plant_count }
 import ./ration { Ration, is_near }
+import ./routine { Morning, Reason }
 import ./season { Day, Season, days_rested }
 import ./words { Pounds }
 
@@ -57,4 +58,34 @@ pub fn Rest.of(diary: [Day], paddock: [Square]) -> Rest {
   }
 
   Rest { grazed, rested: diary.size - grazed, longest }
+}
+
+// Days are counted from 1.
+pub data Move { day: Size, to: Square, reason: Reason }
+
+pub data Rotation { moves: List<Move>, days_waited: Size }
+
+pub fn Rotation.of(mornings: [Morning]) -> Rotation {
+  claim lists_just(result.moves, mornings)
+  claim result.days_waited == mornings.count(morning => morning == :waited)
+
+  var moves = List<Move>()
+  for at, morning in mornings {
+    invariant lists_just(moves, mornings[..at])
+
+    if morning is :moved(to, reason) { moves.push(Move { day: at + 1, to, reason }) }
+  }
+
+  Rotation { moves, days_waited: mornings.count(morning => morning == :waited) }
+}
+
+// Every move that the routine made is listed, once and in order, and no other.
+spec fn lists_just(moves: [Move], mornings: [Morning]) -> Bool {
+  every move in moves {
+    1 <= move.day <= mornings.size and mornings[move.day - 1] == :moved(move.to, move.reason)
+  }
+    and every at in 0..mornings.size {
+      mornings[at] is not :moved(_, _) or any move in moves { move.day == at + 1 }
+    }
+    and every later in 1..moves.size { moves[later - 1].day < moves[later].day }
 }

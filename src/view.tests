@@ -391,12 +391,24 @@ fn grass_and_bare(lines: [Text]) -> (Text, Text) {
   (shares[0], shares[3])
 }
 
+// The lines that aren't the same in the other record.
+fn differences(lines: [Text], others: [Text]) -> List<Text> {
+  require lines.size == others.size
+
+  var found = List<Text>()
+  for index, line in lines {
+    if line != others[index] { found.push(line) }
+  }
+
+  found
+}
+
 test "with every gate open, a season with a routine is the same as one without" {
   lines = record_after("{with_moves_every(5)}123456e")
   expect lines.has("Forage 10,121.6 grass + 1,611.1 clover + 867.3 bramble")
   expect lines.any(line => line.starts_with("Hay bought 0 bales "))
   expect grass_and_bare(lines) == ("91%", "3%")
-  expect lines == record_after("123456e")
+  expect differences(lines, record_after("123456e")) == ["Routine 0 moves, and 205 days of waiting"]
 }
 
 test "with no cross fence, a season with a routine is the same as one without" {
@@ -405,7 +417,8 @@ test "with no cross fence, a season with a routine is the same as one without" {
   expect lines.has("Forage 10,342.3 grass + 1,569.6 clover + 688.1 bramble")
   expect lines.any(line => line.starts_with("Hay bought 0 bales "))
   expect grass_and_bare(lines) == ("93%", "2%")
-  expect lines == record_after("{cleared}e")
+  expect differences(lines, record_after("{cleared}e"))
+    == ["Routine 0 moves, and 205 days of waiting"]
 }
 
 // The list's rest for each of the sample's six paddocks.
@@ -507,7 +520,7 @@ test "hay is kept in thousandths, and adds up to the bales as it's shown" {
   lines = record_after("{with_moves_every(5)}e")
   expect lines.has("Appetite 12,600.0 lb = 12,548.7 forage + 51.3 hay + 0.0 short")
   expect lines.has("Hay bought 2 bales of 50 lb, with 48.7 lb left in the barn")
-  expect lines[lines.size - 1].ends_with(" 55% 27% 17% 1%")
+  expect lines.any(line => line.starts_with("day 210 ") and line.ends_with(" 55% 27% 17% 1%"))
 }
 
 // The comparison's rows as they're drawn at 80 by 24, with single spaces between words.
@@ -600,4 +613,28 @@ test "waiting comes before hay in the advice, but not before hunger or the seaso
   expect screen_after("{penned}{back_tab}{up.repeat(4)}999\t..")
     .contains("The goats are going hungry")
   expect screen_after("{with_moves_every(1)}123456e{back_tab}").contains("The season is over")
+}
+
+// The list that the record ends with.
+fn moves_in(lines: [Text]) -> List<Text> {
+  title = lines.find("Moves that the routine made") else return []
+  copy lines[title + 1..]
+}
+
+test "a move is listed under the paddock that now holds its square" {
+  two_weeks = "{with_moves_every(5)}\r\r"
+  expect moves_in(record_after(two_weeks)) == ["day 6 to B, for days", "day 11 to C, for days"]
+  expect moves_in(record_after("{two_weeks}{right}D"))
+    == ["day 6 to A, for days", "day 11 to B, for days"]
+}
+
+test "a move by hand isn't counted or listed, and a new season starts a new list" {
+  lines = record_after("{with_moves_every(5)}{each("", "\r\rny")}{after_a_day_in_a}......")
+  expect lines.has("Routine 1 move, and 0 days of waiting")
+  expect moves_in(lines) == ["day 7 to C, for days"]
+}
+
+test "the record scrolls to the last of a season of daily moves" {
+  end = "\x1b[F"
+  expect screen_after("{with_moves_every(1)}e{end}").contains("day 210 to F, for days")
 }
