@@ -3,7 +3,7 @@ import ./grid { Side, Square }
 import ./land { Barrier, Ground, Land, has_one_change, has_one_new_run }
 import ./numbers { Numbers }
 import ./reach { Gates }
-import ./routine { Morning }
+import ./routine { Morning, Reason, has_feed }
 import ./season { Season, day_count }
 import ./setup { Setup }
 import ./survey { Cover, is_cover_of }
@@ -238,11 +238,10 @@ pub fn Farm.move_herd(edit self, to: Square) {
   }
 }
 
-// Where the routine takes the herd next, or none if gates lead to no stop but its own. Paddocks
-// with an open gate between them are one stop.
+// Where the routine takes the herd next, or none if gates lead to no other stop that's ready.
 fn Farm.next_stop(self) -> Square? {
-  claim (result is not none) == has_other_stop(self)
-  claim if result is some(square) { is_in_other_stop(self, square) }
+  claim (result is not none) == has_ready_stop(self)
+  claim if result is some(square) { is_in_ready_stop(self, square) }
 
   on_foot = reach.walk(@land, :all_open, @season.herd)
   parts = reach.enclosures(@land, :as_set)
@@ -261,20 +260,29 @@ fn Farm.next_stop(self) -> Square? {
     any stop in stops { stop.has(square) }
   }
 
-  if stops.size == 1 { return none }
+  in_turn = stops[current + 1..] + stops[..current]
+  next = try in_turn.first_where(stop => routine.is_ready(@season, @numbers, stop))
+  next[0]
+}
 
-  // Stops don't overlap, so the next one begins outside the current one.
-  prove every other in 0..stops.size { other == current or not stops[current].has(stops[other][0]) }
-  prove is_in_other_stop(self, stops[(current + 1) % stops.size][0])
-  stops[(current + 1) % stops.size][0]
+// Returns none if no move is due.
+fn Farm.reason_to_move(self) -> Reason? {
+  claim (result is not none) == is_move_due(self)
+  claim (result == some(:feed)) == not has_feed_at(self, @season.herd)
+
+  if routine.is_low_on_feed(@season, @numbers, reach.walk(@land, :as_set, @season.herd)) {
+    return :feed
+  }
+
+  if 0 < @numbers.days_between_moves <= @days_since_move { :days } else { none }
 }
 
 fn Farm.plan_morning(self) -> Morning {
   claim is_morning_of(self, result)
 
-  if not 0 < @numbers.days_between_moves <= @days_since_move { return :stayed }
+  reason = @reason_to_move() else return :stayed
   to = @next_stop() else return :waited
-  :moved(to, :days)
+  :moved(to, reason)
 }
 
 spec fn has_new_pages(before: Farm, after: Farm, count: Int) -> Bool {
@@ -291,8 +299,14 @@ spec fn has_noted_setups(before: Farm, after: Farm) -> Bool {
   }
 }
 
+// A square's stop is all that the goats could walk to from there.
+spec fn has_feed_at(farm: Farm, square: Square) -> Bool {
+  has_feed(farm.season, farm.numbers, reach.walk(farm.land, :as_set, square))
+}
+
 spec fn is_move_due(farm: Farm) -> Bool {
-  farm.numbers.days_between_moves != 0 and farm.days_since_move >= farm.numbers.days_between_moves
+  days = farm.numbers.days_between_moves
+  (days != 0 and farm.days_since_move >= days) or not has_feed_at(farm, farm.season.herd)
 }
 
 // The goats can be led there through gates, but can't get there by themselves.
@@ -305,14 +319,22 @@ spec fn has_other_stop(farm: Farm) -> Bool {
   any square: Square { is_in_other_stop(farm, square) }
 }
 
-// A move that's due waits for a morning that has another stop.
-spec fn is_moving_day(farm: Farm) -> Bool { is_move_due(farm) and has_other_stop(farm) }
+spec fn is_in_ready_stop(farm: Farm, square: Square) -> Bool {
+  is_in_other_stop(farm, square) and has_feed_at(farm, square)
+}
+
+spec fn has_ready_stop(farm: Farm) -> Bool {
+  any square: Square { is_in_ready_stop(farm, square) }
+}
+
+// A move that's due waits for a morning when another stop is ready.
+spec fn is_moving_day(farm: Farm) -> Bool { is_move_due(farm) and has_ready_stop(farm) }
 
 // The herd starts where it slept, except on a moving day. Then it's led through gates to the next
-// stop, which is never its own.
+// stop that's ready, which is never its own.
 spec fn starts_on(farm: Farm, start: Square) -> Bool {
   if not is_moving_day(farm) { return start == farm.season.herd }
-  farm.next_stop() returns _ and farm.next_stop() == some(start) and is_in_other_stop(farm, start)
+  farm.next_stop() returns _ and farm.next_stop() == some(start) and is_in_ready_stop(farm, start)
 }
 
 // It's noted as a move just on a moving day, and then with the square that the day starts on.
@@ -320,7 +342,9 @@ spec fn is_morning_of(farm: Farm, morning: Morning) -> Bool {
   match morning {
     :stayed => not is_move_due(farm)
     :waited => is_move_due(farm) and not is_moving_day(farm)
-    :moved(to, reason) => is_moving_day(farm) and starts_on(farm, to) and reason == :days
+    :moved(to, reason) => is_moving_day(farm)
+      and starts_on(farm, to)
+      and (reason == :days) == has_feed_at(farm, farm.season.herd)
   }
 }
 
@@ -368,7 +392,11 @@ spec fn is_days_later(first: Farm, last: Farm, days: Int) -> Bool {
 
 // The routine can take them through closed gates. Without one, nothing can.
 spec fn gates_for(farm: Farm) -> Gates {
-  if farm.numbers.days_between_moves == 0 { :as_set } else { :all_open }
+  if farm.numbers.days_between_moves == 0 and farm.numbers.days_of_feed == 0 {
+    :as_set
+  } else {
+    :all_open
+  }
 }
 
 // The herd is on one of these squares, and has eaten from no other since that page of the diary.
@@ -394,12 +422,16 @@ fn Farm.run_day(edit self) {
 
   // While there's only one stop, the goats graze exactly as they would with no routine.
   claim if not has_other_stop(old self) {
-    by_hand = Numbers { ..@numbers, days_between_moves: 0 }
+    by_hand = Numbers { ..@numbers, days_between_moves: 0, days_of_feed: 0 }
     identical(@season, (old @season).after_day(old @season.herd, @land, by_hand))
   }
 
   morning = @plan_morning()
-  if morning is :moved(to, _) { @move_herd(to) }
+  if morning is :moved(to, _) {
+    // On day 1, `move_herd` would also change where each season starts.
+    if not @season.lead_herd(@land, to) { fail Refusal.no_way_there }
+    @days_since_move = 0
+  }
 
   spec start = @season.herd
   proof reach.a_walk_stays_inside(@land, :as_set, @season.herd, gates_for(self), old @season.herd)

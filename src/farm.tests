@@ -1,4 +1,4 @@
-import ./plain { Actions, Few }
+import ./plain { Actions, Few, Routine, with_routine }
 import ./plants { Plant, RecoveryDays }
 import ./sample
 import ./season { rest_count }
@@ -56,13 +56,25 @@ test "a routine that has nowhere else to go leaves the herd where it slept" {
   expect farm.season.diary.map(day => day.meal.last_bite) == [50, 50]
 }
 
-// NOTES.md's routine: the next stop in reading order that gates lead to, and then the first again.
-// The herd's own stop doesn't count.
-fn plain_next_stop(land: Land, herd: Square) -> Square? {
+// NOTES.md's routine. Each stop is known by its first square. It tries those that gates lead to in
+// reading order, from after the herd's own and then from the first again.
+fn plain_morning(land: Land, numbers: Numbers, season: Season, stay: Int) -> Morning {
   stop_of = plain.first_squares(land, [:clear, :open_gate])
   part_of = plain.first_squares(land, [:clear, :open_gate, :closed_gate])
-  stops = stop_of.filter(stop => part_of[stop] == part_of[herd] and stop != stop_of[herd])
-  stops.filter(stop => stop > stop_of[herd]).min() else stops.min()
+  var feed = [0; grid.square_count]
+  for square, patch in season.patches {
+    feed[stop_of[square]] += patch.stands.sum(stand => stand.bites())
+  }
+
+  own = stop_of[season.herd]
+  needed = numbers.days_of_feed * numbers.goats * numbers.tenths_per_goat * 100
+  are_days_up = numbers.days_between_moves > 0 and stay >= numbers.days_between_moves
+  if feed[own] >= needed and not are_days_up { return :stayed }
+
+  others = stop_of.filter(stop => part_of[stop] == part_of[own] and stop != own)
+  ready = others.filter(stop => feed[stop] >= needed)
+  next = ready.filter(stop => stop > own).min() else ready.min() else return :waited
+  :moved(next, if feed[own] < needed { :feed } else { :days })
 }
 
 fn open_every_gate(edit farm: Farm) {
@@ -72,10 +84,11 @@ fn open_every_gate(edit farm: Farm) {
 }
 
 test "the routine agrees with a plain model, whatever she does between moves" (
-  days_between_moves: Few,
+  entered: Routine,
   actions: Actions,
 ) {
-  var farm = moved_every(days_between_moves), stay = 0, mornings = List<Morning>()
+  var farm = sample.smallholding(), stay = 0, mornings = List<Morning>()
+  farm.set_numbers(with_routine(Numbers {}, entered))
 
   // From an open farm, moves often have to wait until she has closed a gate or two.
   if each(false, true) { open_every_gate(edit farm) }
@@ -92,14 +105,10 @@ test "the routine agrees with a plain model, whatever she does between moves" (
     farm.run_days(days)
     for _ in 0..days {
       var start = expected.herd
-      is_due = farm.numbers.days_between_moves > 0 and stay >= farm.numbers.days_between_moves
-      if is_due and plain_next_stop(farm.land, start) is some(stop) {
-        (start, stay) = (stop, 0)
-        mornings.push(:moved(stop, :days))
-      } else {
-        mornings.push(if is_due { :waited } else { :stayed })
-      }
+      morning = plain_morning(farm.land, farm.numbers, expected, stay)
+      if morning is :moved(to, _) { (start, stay) = (to, 0) }
 
+      mornings.push(morning)
       expected = expected.after_day(start, farm.land, farm.numbers)
       stay += 1
     }
@@ -109,7 +118,7 @@ test "the routine agrees with a plain model, whatever she does between moves" (
 }
 
 test "with one stop, a routine changes nothing, wherever she has put fences and goats" (
-  days_between_moves: Few,
+  entered: Routine,
   actions: Actions,
 ) {
   var farm = sample.smallholding()
@@ -117,11 +126,36 @@ test "with one stop, a routine changes nothing, wherever she has put fences and 
   open_every_gate(edit farm)
 
   var by_hand = copy farm
-  by_hand.set_numbers(Numbers { ..farm.numbers, days_between_moves: 0 })
-  farm.set_numbers(Numbers { ..farm.numbers, days_between_moves })
+  by_hand.set_numbers(Numbers { ..farm.numbers, days_between_moves: 0, days_of_feed: 0 })
+  farm.set_numbers(with_routine(farm.numbers, entered))
   by_hand.run_days(10)
   farm.run_days(10)
   expect farm.season == by_hand.season
+}
+
+test "a stop with exactly the feed number isn't under it, either to leave or to go to" {
+  var farm = sample.smallholding()
+  for paddock in reach.paddocks(farm.land) { farm.paint(paddock.squares, :grassy) }
+  farm.set_numbers(Numbers { square_side: 660, goats: 60 })
+
+  // A square is ten acres, with 4,275 lb. So A has 171 days of feed, B 228, and no stop has more.
+  var mornings = List<Morning>()
+  for days_of_feed in [171, 172, 228, 229] {
+    farm.restart()
+    farm.set_numbers(Numbers { ..farm.numbers, days_of_feed })
+    farm.run_days(1)
+    mornings += farm.mornings
+  }
+
+  expect mornings == [:stayed, :moved(4, :feed), :moved(4, :feed), :waited]
+}
+
+test "a move on day 1 needs a gate" {
+  var farm = sample.smallholding()
+  for side in Side.all { farm.cycle_barrier(farm.season.herd, side) }
+  farm.set_numbers(Numbers { days_of_feed: 1 })
+  farm.run_days(1)
+  expect farm.mornings == [:waited] and farm.season.herd == 26
 }
 
 test "goats cross a paddock to reach bramble, and its rest isn't disturbed" {

@@ -11,6 +11,7 @@ pub type Field =
   | bale_limit
   | square_side
   | routine
+  | days_of_feed
 
 pub const fields: List<Field> = [
   :growth(:grass),
@@ -24,6 +25,7 @@ pub const fields: List<Field> = [
   :bale_limit,
   :square_side,
   :routine,
+  :days_of_feed,
 ]
 
 pub data Wording { title: Text, unit: Text, range: Text, hint: Text }
@@ -68,9 +70,15 @@ pub fn Field.wording(self) -> Wording {
     }
     :routine => Wording {
       title: "Move the goats every",
-      unit: "days (0 is by hand)",
+      unit: "days (0 is off)",
       range: "0 to 999",
-      hint: "They're led to each paddock in turn, by letter, if gates lead there.",
+      hint: "They're led by gates to the next stop that's ready, in order of letter.",
+    }
+    :days_of_feed => Wording {
+      title: "Or when feed is under",
+      unit: "days (the feed number, 0 is off)",
+      range: "0 to 999",
+      hint: "They leave a stop that has less feed, and only go to one that has this much.",
     }
   }
 }
@@ -84,6 +92,7 @@ pub fn Field.value(self, numbers: Numbers) -> Size {
     :bale_limit => numbers.bale_limit
     :square_side => numbers.square_side
     :routine => numbers.days_between_moves
+    :days_of_feed => numbers.days_of_feed
   }
 }
 
@@ -97,6 +106,7 @@ pub fn Field.with_value(self, take numbers: Numbers, value: Int) -> Numbers? {
     :bale_limit => numbers.bale_limit = try Bales.of(value)
     :square_side => numbers.square_side = try Feet.of(value)
     :routine => numbers.days_between_moves = try Days.of(value)
+    :days_of_feed => numbers.days_of_feed = try Days.of(value)
   }
 
   numbers

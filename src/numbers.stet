@@ -19,8 +19,10 @@ pub data Numbers {
   ],
   square_side: Feet = 45,
   bale_limit: Bales = 150,
-  // With 0, the goats are only moved by hand.
+  // The routine. Each of these is off at 0.
   days_between_moves: Days = 0,
+  // The feed number: the goats leave a stop that has less, and aren't put in one.
+  days_of_feed: Days = 0,
 }
 
 // In square inches.

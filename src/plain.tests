@@ -12,12 +12,19 @@ import ./words { Pounds, pounds }
 pub type Few = Int where 0 <= it <= 4
 pub type Herd = Int where 1 <= it <= 120
 
+pub data Routine { days_between_moves: Few, days_of_feed: Few }
+
+pub fn with_routine(numbers: Numbers, routine: Routine) -> Numbers {
+  Routine { days_between_moves, days_of_feed } = routine
+  Numbers { ..numbers, days_between_moves, days_of_feed }
+}
+
 pub type Action =
   | cycle_barrier(Square, Side)
   | toggle_run(Square, Side)
   | swing_gate(Square)
   | move_herd(Square)
-  | set_numbers(goats: Herd, bale_limit: Few, days_between_moves: Few)
+  | set_numbers(goats: Herd, bale_limit: Few, routine: Routine)
   | run_days(Few)
 
 pub type Actions = List<Action> where it.size <= 24
@@ -35,8 +42,8 @@ pub fn act(edit farm: Farm, action: Action) -> Bool {
         farm.swing_gate(square, side)
       }
       :move_herd(square) => farm.move_herd(square)
-      :set_numbers(goats, bale_limit, days_between_moves) =>
-        farm.set_numbers(Numbers { goats, bale_limit, days_between_moves })
+      :set_numbers(goats, bale_limit, routine) =>
+        farm.set_numbers(with_routine(Numbers { goats, bale_limit }, routine))
       :run_days(count) => farm.run_days(count)
     }
   } catch _ {

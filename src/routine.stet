@@ -1,8 +1,36 @@
-// What the routine can do on a morning.
+// What the routine can do on a morning, and how it judges a stop. Paddocks with an open gate
+// between them are one stop.
 import ./grid { Square }
+import ./numbers { Numbers }
+import ./pasture { bites_on }
+import ./plants { Plant, bites_per_tenth }
+import ./season { Season }
+import ./survey
 
 // On a day of waiting a move was due, and there was nowhere to go.
 pub type Morning = stayed | waited | moved(to: Square, reason: Reason)
 
 // Why a move is due. The record shows a case by its name.
 pub type Reason = feed | days
+
+// All the forage on those squares would last the herd for as many days as she asked.
+pub spec fn has_feed(season: Season, numbers: Numbers, stop: [Square]) -> Bool {
+  forage = bites_on(season.patches, stop, :grass)
+    + bites_on(season.patches, stop, :clover)
+    + bites_on(season.patches, stop, :bramble)
+  forage >= numbers.days_of_feed * numbers.goats * numbers.tenths_per_goat * bites_per_tenth
+}
+
+pub fn is_low_on_feed(season: Season, numbers: Numbers, stop: [Square]) -> Bool {
+  claim result == not has_feed(season, numbers, stop)
+
+  patches = survey.patches_in(season.patches, stop)
+  Plant.all.sum(plant => survey.bites_of(patches, plant))
+    < numbers.days_of_feed * numbers.appetite()
+}
+
+pub fn is_ready(season: Season, numbers: Numbers, stop: [Square]) -> Bool {
+  claim result == has_feed(season, numbers, stop)
+
+  not is_low_on_feed(season, numbers, stop)
+}

@@ -11,6 +11,10 @@ const down = "\x1b[B"
 const right = "\x1b[C"
 const left = "\x1b[D"
 
+// These go round between the first of the numbers and "Move the goats every".
+const up_to_routine = up.repeat(2)
+const down_from_routine = down.repeat(2)
+
 fn render(edit session: ui.Session, edit app: App) -> Frame {
   session.render((edit provider) => with ui.View = edit provider { show(edit app) })
 }
@@ -199,7 +203,7 @@ test "a number is entered by Enter, by an arrow or by leaving the page" {
   expect numbers_after(
     each("25\r", "25{down}", "25\t", "26{left}", "24{right}", "29\x7f5\r")
   ).habits[0].growth == 25
-  expect numbers_after("{up}5\r") == Numbers { days_between_moves: 5 }
+  expect numbers_after("{up_to_routine}5\r") == Numbers { days_between_moves: 5 }
   expect screen_after("{back_tab}{down.repeat(7)}3.5\t.").contains("42.0 lb = ")
 }
 
@@ -217,8 +221,8 @@ test "a bad number is refused where it was typed" {
 }
 
 test "the size of a square sets the acreage, until the season begins" {
-  expect screen_after("{back_tab}{up}{up}90\r").contains("16.92 acres")
-  expect screen_after(".{back_tab}{up}{up}90\r").contains("only change before a season")
+  expect screen_after("{back_tab}{up_to_routine}{up}90\r").contains("16.92 acres")
+  expect screen_after(".{back_tab}{up_to_routine}{up}90\r").contains("only change before a season")
 }
 
 test "the season ends with its record, which scrolls" {
@@ -229,7 +233,7 @@ test "the season ends with its record, which scrolls" {
 
 test "finished seasons are compared, once each" {
   expect not screen_after("e").contains("Try")
-  (app, screen) = play("123456e{back_tab}en123456{back_tab}{up}5\te")
+  (app, screen) = play("123456e{back_tab}en123456{back_tab}{up_to_routine}5\te")
   lines = screen.lines().map(line => line.words().list().join(" "))
   expect app.outcomes.size == 2
   expect lines[4].starts_with("1 12 by hand 6 1,260 0 0.0 91% ")
@@ -378,7 +382,7 @@ test "the advice says when the goats go hungry" {
   expect screen_after("{with_goats(999)}..").contains("The goats are going hungry")
 }
 
-fn with_moves_every(days: Int) -> Text { "{back_tab}{up}{days}\t" }
+fn with_moves_every(days: Int) -> Text { "{back_tab}{up_to_routine}{days}\t" }
 
 // The lines of the record, with single spaces between words.
 fn record_after(keys: Str) -> List<Text> {
@@ -486,7 +490,7 @@ test "a longer recovery doesn't make bramble that was just bitten grow back fast
 }
 
 fn with_herd(goats: Int, appetite: Str, square_side: Int = 45) -> Text {
-  "{back_tab}{down.repeat(6)}{goats}{down}{appetite}{down}{down}{square_side}{down}{down}\t"
+  "{back_tab}{down.repeat(6)}{goats}{down}{appetite}{down}{down}{square_side}{down}{down_from_routine}\t"
 }
 
 test "on small squares, a goat eats all of the thin bramble before any clover" {
@@ -637,4 +641,74 @@ test "a move by hand isn't counted or listed, and a new season starts a new list
 test "the record scrolls to the last of a season of daily moves" {
   end = "\x1b[F"
   expect screen_after("{with_moves_every(1)}e{end}").contains("day 210 to F, for days")
+}
+
+// Leaves the first of the numbers selected, as it found it.
+fn with_routine(days: Int = 0, feed: Int = 0) -> Text {
+  "{back_tab}{up_to_routine}{days}{down}{feed}{down}\t"
+}
+
+fn has_totals(lines: [Text], bales: Str, routine: Str) -> Bool {
+  lines.any(line => line.starts_with("Hay bought {bales} of "))
+    and lines.has("Routine {routine} of waiting")
+}
+
+fn for_feed(moves: [(Int, Str)]) -> List<Text> {
+  moves.map(((day, paddock)) => "day {day} to {paddock}, for feed")
+}
+
+test "moving as the feed runs out takes no hay" {
+  lines = record_after("{with_routine(feed: 1)}e")
+  expect has_totals(lines, "0 bales", "13 moves, and 0 days")
+  expect moves_in(lines) == for_feed([
+    (5, "B"),
+    (12, "C"),
+    (22, "D"),
+    (38, "E"),
+    (56, "F"),
+    (74, "A"),
+    (88, "B"),
+    (107, "C"),
+    (126, "D"),
+    (145, "E"),
+    (163, "F"),
+    (180, "A"),
+    (193, "B"),
+  ])
+}
+
+test "with gates 1 and 5 open, moving by feed takes no hay where weekly moves take 23 bales" {
+  expect has_totals(record_after("15{with_routine(days: 7)}e"), "23 bales", "29 moves, and 0 days")
+
+  lines = record_after("15{with_routine(feed: 1)}e")
+  expect has_totals(lines, "0 bales", "8 moves, and 0 days")
+  expect moves_in(lines)[..4] == for_feed([(14, "C"), (25, "D"), (64, "F"), (82, "A")])
+}
+
+test "a move for feed restarts the count, and feed is the reason when the days are up too" {
+  lines = record_after("{with_routine(days: 7, feed: 1)}e")
+  moves = moves_in(lines)
+  expect has_totals(lines, "0 bales", "30 moves, and 0 days")
+  expect moves[..3] == for_feed([(5, "B"), (12, "C")]) + ["day 19 to D, for days"]
+  expect moves.count(move => move.ends_with("for days")) == 28
+}
+
+test "a move on day 1 leaves the first paddock ungrazed, and the next season's start as it was" {
+  keys = "{with_routine(feed: 4)}."
+  expect moves_in(record_after(keys)) == for_feed([(1, "B")])
+  expect rests_on(screen_after(keys))[..2] == ["1d", "0d"]
+  expect app_after("{keys}ny").farm.season.herd == App.new().farm.season.herd
+}
+
+test "if no stop has the feed, they graze where they are and wait" {
+  keys = "{with_routine(feed: 4)}.ny{with_routine(feed: 6)}."
+  expect record_after(keys).has("Routine 0 moves, and 1 day of waiting")
+  expect screen_after(keys).contains("*A   0.56   0d") and screen_after(keys).contains(waiting)
+}
+
+test "a stop's paddocks are added together before any rounding" {
+  keys = "1{with_routine(feed: 9)}"
+  listed = screen_after(keys)
+  expect listed.contains("*A   0.56   0d    3d") and listed.contains(" B   0.74   0d    5d")
+  expect record_after("{keys}.").has("Routine 0 moves, and 0 days of waiting")
 }
