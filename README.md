@@ -12,7 +12,7 @@ It opens on a sample of four acres, with six paddocks and a dozen goats.
 
 1. Type `123456` to open every gate, and `e` to run to the end. The goats pick out their favorites, and 91% of the farm ends up as grass.
 2. Type `n` for a new season, and `123456` to close the gates.
-3. Press Shift-Tab, ↑ twice, `5` and Tab, so that the goats move every five days. Press Space to watch, or `e`. The record compares the two seasons: this time clover keeps 27% and bramble 17%.
+3. Press Shift-Tab, ↑ three times, `5` and Tab, so that the goats move every five days. Press Space to watch, or `e`. The record compares the two seasons: this time clover keeps 27% and bramble 17%.
 
 The comparison shows each try's goats, routine and number of open gates as they were on the most days, with a `*` if you changed any of them during the season.
 

@@ -3,7 +3,7 @@ import ./grid { Side, Square }
 import ./land { Barrier, Ground, Land, has_one_change, has_one_new_run }
 import ./numbers { Numbers }
 import ./reach { Gates }
-import ./routine { Morning, Reason, has_feed }
+import ./routine { Morning, Reason, has_feed, has_rested }
 import ./season { Season, day_count }
 import ./setup { Setup }
 import ./survey { Cover, is_cover_of }
@@ -320,7 +320,9 @@ spec fn has_other_stop(farm: Farm) -> Bool {
 }
 
 spec fn is_in_ready_stop(farm: Farm, square: Square) -> Bool {
-  is_in_other_stop(farm, square) and has_feed_at(farm, square)
+  is_in_other_stop(farm, square)
+    and has_feed_at(farm, square)
+    and has_rested(farm.season, farm.numbers, reach.walk(farm.land, :as_set, square))
 }
 
 spec fn has_ready_stop(farm: Farm) -> Bool {
@@ -422,7 +424,7 @@ fn Farm.run_day(edit self) {
 
   // While there's only one stop, the goats graze exactly as they would with no routine.
   claim if not has_other_stop(old self) {
-    by_hand = Numbers { ..@numbers, days_between_moves: 0, days_of_feed: 0 }
+    by_hand = Numbers { ..@numbers, days_between_moves: 0, days_of_feed: 0, days_of_rest: 0 }
     identical(@season, (old @season).after_day(old @season.herd, @land, by_hand))
   }
 

@@ -71,8 +71,18 @@ fn plain_morning(land: Land, numbers: Numbers, season: Season, stay: Int) -> Mor
   are_days_up = numbers.days_between_moves > 0 and stay >= numbers.days_between_moves
   if feed[own] >= needed and not are_days_up { return :stayed }
 
+  var last_bitten = Map<Square, Int>()
+  for day, page in season.diary {
+    for square in page.meal.grazed { last_bitten[stop_of[square]] = day }
+  }
+
   others = stop_of.filter(stop => part_of[stop] == part_of[own] and stop != own)
-  ready = others.filter(stop => feed[stop] >= needed)
+  ready = others.filter(stop => {
+    is_too_soon =
+      last_bitten.get(stop) is some(day) and season.diary.size - day - 1 < numbers.days_of_rest
+    feed[stop] >= needed and not is_too_soon
+  })
+
   next = ready.filter(stop => stop > own).min() else ready.min() else return :waited
   :moved(next, if feed[own] < needed { :feed } else { :days })
 }
@@ -126,7 +136,13 @@ test "with one stop, a routine changes nothing, wherever she has put fences and 
   open_every_gate(edit farm)
 
   var by_hand = copy farm
-  by_hand.set_numbers(Numbers { ..farm.numbers, days_between_moves: 0, days_of_feed: 0 })
+  by_hand.set_numbers(Numbers {
+    ..farm.numbers,
+    days_between_moves: 0,
+    days_of_feed: 0,
+    days_of_rest: 0,
+  })
+
   farm.set_numbers(with_routine(farm.numbers, entered))
   by_hand.run_days(10)
   farm.run_days(10)
@@ -148,6 +164,21 @@ test "a stop with exactly the feed number isn't under it, either to leave or to 
   }
 
   expect mornings == [:stayed, :moved(4, :feed), :moved(4, :feed), :waited]
+}
+
+test "a bite in either paddock of a stop holds it up, until a gate divides them" {
+  var farm = sample.smallholding()
+  farm.set_numbers(Numbers { days_between_moves: 1, days_of_rest: 999 })
+  farm.move_herd(8)
+  farm.run_days(1)
+  farm.move_herd(26)
+  farm.run_days(1)
+
+  // C has been grazed, and B hasn't.
+  is_joined = each(true, false)
+  if is_joined { farm.swing_gate(19, :east) }
+  farm.run_days(1)
+  expect farm.mornings[2] == :moved(if is_joined { 48 } else { 4 }, :days)
 }
 
 test "a move on day 1 needs a gate" {

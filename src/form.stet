@@ -12,6 +12,7 @@ pub type Field =
   | square_side
   | routine
   | days_of_feed
+  | days_of_rest
 
 pub const fields: List<Field> = [
   :growth(:grass),
@@ -26,6 +27,7 @@ pub const fields: List<Field> = [
   :square_side,
   :routine,
   :days_of_feed,
+  :days_of_rest,
 ]
 
 pub data Wording { title: Text, unit: Text, range: Text, hint: Text }
@@ -80,6 +82,12 @@ pub fn Field.wording(self) -> Wording {
       range: "0 to 999",
       hint: "They leave a stop that has less feed, and only go to one that has this much.",
     }
+    :days_of_rest => Wording {
+      title: "Only to a stop rested",
+      unit: "days (the rest number, 0 is off)",
+      range: "0 to 999",
+      hint: "A move that's due waits for this much rest, or a stop that's not yet grazed.",
+    }
   }
 }
 
@@ -93,6 +101,7 @@ pub fn Field.value(self, numbers: Numbers) -> Size {
     :square_side => numbers.square_side
     :routine => numbers.days_between_moves
     :days_of_feed => numbers.days_of_feed
+    :days_of_rest => numbers.days_of_rest
   }
 }
 
@@ -107,6 +116,7 @@ pub fn Field.with_value(self, take numbers: Numbers, value: Int) -> Numbers? {
     :square_side => numbers.square_side = try Feet.of(value)
     :routine => numbers.days_between_moves = try Days.of(value)
     :days_of_feed => numbers.days_of_feed = try Days.of(value)
+    :days_of_rest => numbers.days_of_rest = try Days.of(value)
   }
 
   numbers

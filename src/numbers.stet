@@ -23,6 +23,8 @@ pub data Numbers {
   days_between_moves: Days = 0,
   // The feed number: the goats leave a stop that has less, and aren't put in one.
   days_of_feed: Days = 0,
+  // The rest number: they aren't put in a stop that has had less.
+  days_of_rest: Days = 0,
 }
 
 // In square inches.

@@ -12,11 +12,14 @@ import ./words { Pounds, pounds }
 pub type Few = Int where 0 <= it <= 4
 pub type Herd = Int where 1 <= it <= 120
 
-pub data Routine { days_between_moves: Few, days_of_feed: Few }
+// This can be longer than a round of the sample's six paddocks, so that moves have to wait.
+pub type Rest = Int where 0 <= it <= 12
+
+pub data Routine { days_between_moves: Few, days_of_feed: Few, days_of_rest: Rest }
 
 pub fn with_routine(numbers: Numbers, routine: Routine) -> Numbers {
-  Routine { days_between_moves, days_of_feed } = routine
-  Numbers { ..numbers, days_between_moves, days_of_feed }
+  Routine { days_between_moves, days_of_feed, days_of_rest } = routine
+  Numbers { ..numbers, days_between_moves, days_of_feed, days_of_rest }
 }
 
 pub type Action =

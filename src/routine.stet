@@ -29,8 +29,19 @@ pub fn is_low_on_feed(season: Season, numbers: Numbers, stop: [Square]) -> Bool 
     < numbers.days_of_feed * numbers.appetite()
 }
 
-pub fn is_ready(season: Season, numbers: Numbers, stop: [Square]) -> Bool {
-  claim result == has_feed(season, numbers, stop)
+// None of those squares was bitten in as many days before this morning as she asked.
+pub spec fn has_rested(season: Season, numbers: Numbers, stop: [Square]) -> Bool {
+  every at in 0..season.diary.size {
+    if season.diary.size - at <= numbers.days_of_rest {
+      every square in stop { not season.diary[at].meal.grazed.has(square) }
+    }
+  }
+}
 
+pub fn is_ready(season: Season, numbers: Numbers, stop: [Square]) -> Bool {
+  claim result == (has_feed(season, numbers, stop) and has_rested(season, numbers, stop))
+
+  // A rest count won't do here, since it would hold up a stop that has never been grazed.
   not is_low_on_feed(season, numbers, stop)
+    and not season.diary.last_items(numbers.days_of_rest).any(day => day.grazed(stop))
 }

@@ -12,8 +12,8 @@ const right = "\x1b[C"
 const left = "\x1b[D"
 
 // These go round between the first of the numbers and "Move the goats every".
-const up_to_routine = up.repeat(2)
-const down_from_routine = down.repeat(2)
+const up_to_routine = up.repeat(3)
+const down_from_routine = down.repeat(3)
 
 fn render(edit session: ui.Session, edit app: App) -> Frame {
   session.render((edit provider) => with ui.View = edit provider { show(edit app) })
@@ -644,8 +644,8 @@ test "the record scrolls to the last of a season of daily moves" {
 }
 
 // Leaves the first of the numbers selected, as it found it.
-fn with_routine(days: Int = 0, feed: Int = 0) -> Text {
-  "{back_tab}{up_to_routine}{days}{down}{feed}{down}\t"
+fn with_routine(days: Int = 0, feed: Int = 0, rest: Int = 0) -> Text {
+  "{back_tab}{up_to_routine}{days}{down}{feed}{down}{rest}{down}\t"
 }
 
 fn has_totals(lines: [Text], bales: Str, routine: Str) -> Bool {
@@ -711,4 +711,67 @@ test "a stop's paddocks are added together before any rounding" {
   listed = screen_after(keys)
   expect listed.contains("*A   0.56   0d    3d") and listed.contains(" B   0.74   0d    5d")
   expect record_after("{keys}.").has("Routine 0 moves, and 0 days of waiting")
+}
+
+// Leaves the first of the numbers selected.
+const with_18_goats = "{back_tab}{down.repeat(6)}18{up.repeat(6)}\t"
+
+test "a herd that outruns its feed takes less hay with a rest number" {
+  first = "{with_18_goats}{with_routine(feed: 1)}e"
+  expect has_totals(record_after(first), "42 bales", "48 moves, and 24 days")
+  second = "{first}n{with_routine(feed: 1, rest: 30)}e"
+  expect has_totals(record_after(second), "31 bales", "32 moves, and 23 days")
+}
+
+test "a stop with exactly the rest number is ready" {
+  lines = record_after("{with_routine(days: 5, rest: 25)}e")
+  expect has_totals(lines, "2 bales", "41 moves, and 0 days")
+  expect moves_in(lines).has("day 31 to A, for days")
+}
+
+test "with a day too little rest the move waits, and the count starts when it's made" {
+  entered = with_routine(days: 5, rest: 26)
+  on_day_31 = screen_after("{entered}\r\r\r\r...")
+  expect on_day_31.contains("*F ") and on_day_31.contains(waiting)
+
+  lines = record_after("{entered}e")
+  expect has_totals(lines, "1 bale", "40 moves, and 7 days")
+  expect moves_in(lines)[5..7] == ["day 32 to A, for days", "day 37 to B, for days"]
+}
+
+test "the routine passes over a stop that hasn't rested, though she can lead them there" {
+  keys = "{with_routine(days: 5, rest: 10)}{after_a_day_in_a}.m......"
+  expect moves_in(record_after(keys)) == ["day 8 to C, for days"]
+  expect screen_after("{keys}m").contains("*A ")
+}
+
+test "a rest number alone never makes a move due" {
+  lines = record_after("{with_routine(rest: 30)}e")
+  expect has_totals(lines, "150 bales", "0 moves, and 0 days") and lines == record_after("e")
+}
+
+test "with one stop and the largest numbers, they wait all season and eat as with no routine" {
+  keys = "123456{with_routine(feed: 999, rest: 999)}e"
+  season = app_after(keys).farm.season
+  expect has_totals(record_after(keys), "0 bales", "0 moves, and 210 days")
+  expect season == app_after("123456e").farm.season
+  expect [0, 1, 2].map(plant => season.diary.sum(day => day.meal.bites[plant]))
+    == [10_121_642, 1_611_012, 867_346]
+}
+
+test "the feed and rest numbers are whole days up to 999" {
+  (app, screen) = play(back_tab + up.repeat(each(1, 2)) + each("1000\r", "1.5\r"))
+  expect app.farm.numbers == Numbers {}
+  expect screen.contains("That needs a number from 0 to 999, in steps of 1.")
+}
+
+test "every number fits the screen, with its hint and the keys" {
+  selected = each(0..fields.size)
+  lines = screen_after(back_tab + down.repeat(selected)).lines().map(line => Text(line.trim()))
+  for field in fields {
+    wording = field.wording()
+    expect lines.any(line => line.starts_with(wording.title) and line.ends_with(wording.unit))
+  }
+
+  expect lines.has(fields[selected].wording().hint) and lines[23].ends_with("q quit")
 }
