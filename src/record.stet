@@ -171,6 +171,8 @@ fn move_list(moves: [Move], paddocks: [Paddock]) -> List<Line> {
 pub type Outcome {
   usual: Setup,
   has_varied: Bool,
+  // On any day, even if both of the usual numbers are 0.
+  has_used_feed_or_rest: Bool,
   fence: Size,
   bales: Size,
   shortfall: Pounds,
@@ -181,6 +183,8 @@ pub fn Outcome.of(farm: Farm) -> Outcome {
   require farm.season.is_over()
   claim is_usual(result.usual, farm.setups)
   claim result.has_varied == any setup in farm.setups { setup != farm.setups[0] }
+  claim result.has_used_feed_or_rest
+    == any setup in farm.setups { setup.days_of_feed != 0 or setup.days_of_rest != 0 }
 
   // A try without a star had just what's shown, on every day.
   claim result.has_varied or every day in 0..day_count { farm.setups[day] == result.usual }
@@ -196,6 +200,7 @@ pub fn Outcome.of(farm: Farm) -> Outcome {
   Outcome {
     usual,
     has_varied: farm.setups.any(setup => setup != usual),
+    has_used_feed_or_rest: farm.setups.any(setup => setup.days_of_feed + setup.days_of_rest > 0),
     fence: farm.most_fence,
     bales: farm.season.barn.bales_bought,
     shortfall: Feed.of(farm.season).ration.shortfall,
@@ -213,20 +218,30 @@ pub fn comparison(outcomes: [Outcome]) -> List<Line> {
     ])),
   ]
   for index, outcome in outcomes {
-    Setup { goats, days_between_moves, open_gates } = outcome.usual
+    Setup { goats, days_of_feed, days_of_rest, open_gates, .. } = outcome.usual
     star = if outcome.has_varied { "*" } else { " " }
-    moves: Text = if days_between_moves == 0 { "by hand" } else { "{days_between_moves}d" }
+    moves = moves_every(outcome.usual)
     var cells: List<Text> = ["{index + 1}{star}", "{goats}", moves, "{open_gates}"]
     cells += [outcome.fence.with_commas(), "{outcome.bales}", pounds(outcome.shortfall)]
     cells += outcome.cover.shares(100).map(share => "{share}%")
     rows.push(plain(columns(widths, cells)))
+    if outcome.has_used_feed_or_rest {
+      rows.push(
+        plain("{" ".repeat(widths[0] + 1)}feed number {days_of_feed}, rest number {days_of_rest}")
+      )
+    }
   }
 
   if outcomes.any(outcome => outcome.has_varied) {
     rows.push(
-      plain("* Goats, moves or open gates changed. Each is shown as it was on the most days.")
+      plain("* Goats, routine or open gates changed. Each shows as it was on the most days.")
     )
   }
 
   rows + [plain("")]
+}
+
+fn moves_every(setup: Setup) -> Text {
+  if setup.days_between_moves > 0 { return "{setup.days_between_moves}d" }
+  if setup.days_of_feed > 0 { "by feed" } else { "by hand" }
 }

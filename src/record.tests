@@ -191,12 +191,26 @@ test "the comparison agrees with a day-by-day account of her settings, whatever 
 
   goats = plain_usual(days.map(day => day.goats))
   moves = plain_usual(days.map(day => day.days_between_moves))
+  feed = plain_usual(days.map(day => day.days_of_feed))
+  rest = plain_usual(days.map(day => day.days_of_rest))
   open = plain_usual(days.map(day => day.open_gates))
   star = if days.all(day => day == days[0]) { "" } else { "*" }
-  routine: Text = if moves == 0 { "by hand" } else { "{moves}d" }
+  routine: Text = match (moves, feed) {
+    (0, 0) => "by hand"
+    (0, _) => "by feed"
+    else => "{moves}d"
+  }
+
   rows = comparison([Outcome.of(farm)]).map(row => to_text([row]).words().list().join(" "))
   expect rows.any(row => row.starts_with("1{star} {goats} {routine} {open} "))
   expect rows.any(row => row.starts_with("* ")) == (star == "*")
+
+  is_unused = days.all(day => day.days_of_feed == 0 and day.days_of_rest == 0)
+  expect if is_unused {
+    not rows.any(row => row.contains("number"))
+  } else {
+    rows[3] == "feed number {feed}, rest number {rest}"
+  }
 }
 
 // Counts each gate from both of its squares.
@@ -209,6 +223,8 @@ fn plain_settings(farm: Farm) -> Setup {
   Setup {
     goats: farm.numbers.goats,
     days_between_moves: farm.numbers.days_between_moves,
+    days_of_feed: farm.numbers.days_of_feed,
+    days_of_rest: farm.numbers.days_of_rest,
     open_gates: sides / 2,
   }
 }
@@ -225,8 +241,15 @@ test "the comparison fits the screen, whatever numbers she enters" (numbers: Num
 
 test "a row fits with the largest of every figure, after ten thousand tries" {
   outcome = Outcome {
-    usual: Setup { goats: 999, days_between_moves: each(0, 999), open_gates: 172 },
+    usual: Setup {
+      goats: 999,
+      days_between_moves: each(0, 999),
+      days_of_feed: each(0, 999),
+      days_of_rest: 999,
+      open_gates: 172,
+    },
     has_varied: true,
+    has_used_feed_or_rest: true,
     fence: 172 * 999,
     bales: 999,
     shortfall: 20_958_021,
@@ -234,7 +257,7 @@ test "a row fits with the largest of every figure, after ten thousand tries" {
   }
 
   rows = comparison(List.filled(10_000, outcome))
-  last = to_text([rows[10_001]]).words().list().join(" ")
+  last = to_text([rows[20_000]]).words().list().join(" ")
   expect fits(rows)
   expect last.starts_with("10000* 999 ") and last.contains(" 172 171,828 999 20,958,021.0 ")
 }

@@ -1,15 +1,24 @@
-// The three settings that a try is known by in the comparison.
+// The settings that a try is known by in the comparison.
 import ./land { Land }
 import ./numbers { Numbers }
 
-pub data Setup { goats: Size, days_between_moves: Size, open_gates: Size }
+pub data Setup {
+  goats: Size,
+  days_between_moves: Size,
+  days_of_feed: Size,
+  days_of_rest: Size,
+  open_gates: Size,
+}
 
 pub fn Setup.of(land: Land, numbers: Numbers) -> Setup {
   claim result.goats == numbers.goats and result.days_between_moves == numbers.days_between_moves
+  claim result.days_of_feed == numbers.days_of_feed and result.days_of_rest == numbers.days_of_rest
 
   Setup {
     goats: numbers.goats,
     days_between_moves: numbers.days_between_moves,
+    days_of_feed: numbers.days_of_feed,
+    days_of_rest: numbers.days_of_rest,
     open_gates: land.gates().count(((square, side)) => land.barrier(square, side) == :open_gate),
   }
 }
@@ -29,10 +38,12 @@ spec fn is_commonest(setting: Size, days: [Size]) -> Bool {
 pub spec fn is_usual(setup: Setup, days: [Setup]) -> Bool {
   is_commonest(setup.goats, days.map(day => day.goats))
     and is_commonest(setup.days_between_moves, days.map(day => day.days_between_moves))
+    and is_commonest(setup.days_of_feed, days.map(day => day.days_of_feed))
+    and is_commonest(setup.days_of_rest, days.map(day => day.days_of_rest))
     and is_commonest(setup.open_gates, days.map(day => day.open_gates))
 }
 
-// Each setting is taken separately, so there may be no day that had all three.
+// Each setting is taken separately, so there may be no day that had them all.
 pub fn Setup.usual(days: [Setup]) -> Setup {
   require not days.is_empty()
   claim is_usual(result, days)
@@ -40,6 +51,8 @@ pub fn Setup.usual(days: [Setup]) -> Setup {
   Setup {
     goats: commonest(days.map(day => day.goats)),
     days_between_moves: commonest(days.map(day => day.days_between_moves)),
+    days_of_feed: commonest(days.map(day => day.days_of_feed)),
+    days_of_rest: commonest(days.map(day => day.days_of_rest)),
     open_gates: commonest(days.map(day => day.open_gates)),
   }
 }

@@ -557,7 +557,7 @@ test "a try that's millions of pounds short is whole on one line" {
 }
 
 test "a star is explained, and isn't given for a move by hand, other numbers or another gate" {
-  note = "* Goats, moves or open gates changed. Each is shown as it was on the most days."
+  note = "* Goats, routine or open gates changed. Each shows as it was on the most days."
   expect screen_after(".1en\t").contains(note)
 
   keys = "1{after_a_day_in_a}12{with_herd(12, "4")}en\t"
@@ -774,4 +774,27 @@ test "every number fits the screen, with its hint and the keys" {
   }
 
   expect lines.has(fields[selected].wording().hint) and lines[23].ends_with("q quit")
+}
+
+// The lines below the comparison's headings, as they're drawn at 80 by 24.
+fn comparison_after(keys: Str) -> List<Text> {
+  screen_after(keys)
+    .lines()[4..]
+    .map(line => line.trim_suffix("┃").trim_suffix("│").words().list().join(" "))
+}
+
+test "the comparison has each try's feed and rest numbers, and a star if one changed" {
+  two = "{with_18_goats}{with_routine(feed: 1)}en{with_routine(feed: 1, rest: 30)}e"
+  lines = comparison_after("{two}n\r{with_routine(feed: 1, rest: 20)}e")
+  expect lines[0].starts_with("1 18 by feed 0 1,260 42 ")
+  expect lines[2].starts_with("2 18 by feed 0 1,260 31 ")
+  expect lines[4].starts_with("3* 18 by feed 0 1,260 ")
+  expect [lines[1], lines[3], lines[5]]
+    == [0, 30, 20].map(rest => "feed number 1, rest number {rest}")
+}
+
+test "a try that used either number for only a day still shows both" {
+  used = each(with_routine(feed: 1), with_routine(rest: 30))
+  lines = comparison_after("{used}.{with_routine()}en\t")
+  expect lines[0].starts_with("1* 12 by hand ") and lines[1] == "feed number 0, rest number 0"
 }
