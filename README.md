@@ -13,8 +13,20 @@ It opens on a sample of four acres, with six paddocks and a dozen goats.
 1. Type `123456` to open every gate, and `e` to run to the end. The goats pick out their favorites, and 91% of the farm ends up as grass.
 2. Type `n` for a new season, and `123456` to close the gates.
 3. Press Shift-Tab, ↑ three times, `5` and Tab, so that the goats move every five days. Press Space to watch, or `e`. The record compares the two seasons: this time clover keeps 27% and bramble 17%.
+4. Type `n`, then Shift-Tab, `0`, ↓, `1` and Tab, so that they move when their feed is under a day, and not by the calendar. Press `e`. They need no hay, and the record ends with the dates of their 13 moves.
 
-The comparison shows each try's goats, routine and number of open gates as they were on the most days, with a `*` if you changed any of them during the season.
+The comparison shows each try's goats, routine and number of open gates as they were on the most days, with a `*` if you changed any of them during the season. A try that used the feed or rest number has a second line with both.
+
+## The routine
+The routine leads the goats through gates from stop to stop. A stop is a paddock, or several that are joined by open gates. Its three numbers are the last on the Numbers page. Each is in days, is off at 0, and can change on any day.
+
+| Number | What it does |
+|-|-|
+| Move the goats every | A move is due after this many days |
+| Or when feed is under (the feed number) | A move is due when their stop has less feed than this, and they only go to a stop that has this much |
+| Only to a stop rested (the rest number) | They only go to a stop that hasn't been bitten for this long, or at all this season. This never makes a move due |
+
+When a move is due, they go to the next stop by letter that's ready. If there's none, they stay, and that's a day of waiting. You can still lead them anywhere that gates allow. The record counts the routine's moves and the days of waiting, and lists each move's day, paddock and reason.
 
 ## Keys
 | Where | Keys |

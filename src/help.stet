@@ -53,6 +53,10 @@ pub const guide = """
   feed      whole days that its forage would last the herd
   roots     days until the plant can be bitten again without harm
 
-  Try a season with every gate open. Then press n, set "Move the goats
-  every" to 5 days in Numbers, and try again.
+  A routine in Numbers moves them every few days, or when feed runs low,
+  to the next stop that's ready: one with the feed and rest you asked for.
+  If none is, they wait. Paddocks joined by open gates are one stop.
+
+  Try a season with every gate open. Then press n, close the gates, and
+  try moves every 5 days, or when feed is under 1 day.
   """

@@ -798,3 +798,8 @@ test "a try that used either number for only a day still shows both" {
   lines = comparison_after("{used}.{with_routine()}en\t")
   expect lines[0].starts_with("1* 12 by hand ") and lines[1] == "feed number 0, rest number 0"
 }
+
+test "README.md's first try goes as it says" {
+  lines = record_after("123456en123456{back_tab}{up}{up}{up}5\ten{back_tab}0{down}1\te")
+  expect has_totals(lines, "0 bales", "13 moves, and 0 days")
+}
