@@ -1,5 +1,5 @@
 // Types into the built program, PROGRAM, on a terminal of its own, and checks what it draws.
-// It grazes the sample for a week, and then compares two seasons of the largest herd.
+// It grazes the sample for a week, and then compares three seasons of the largest herd.
 import exec
 import net
 import settings
@@ -10,6 +10,7 @@ const up = "\x1b[A"
 const down = "\x1b[B"
 const right = "\x1b[C"
 const left = "\x1b[D"
+const end = "\x1b[F"
 
 // Plays the program's output on `screen`, which is a terminal emulator, until that shows `text`.
 fn wait_for(terminal: net.Conn, edit screen: tui.Pane, text: Str) {
@@ -55,6 +56,13 @@ fn main() {
   row = screen.frame(0).text().lines().first_where(line => line.trim().starts_with("2 "))
     else panic("the second try isn't shown")
   if not row.contains(" 20,95") or row.count("%") != 4 { panic("the row isn't whole: {row}") }
+
+  // With the largest rest number they go round once, and then every stop is tried each morning.
+  terminal.add("n\t\t\t{down.repeat(4)}999\te".bytes)
+  wait_for(terminal, edit screen, "95 moves, and 114 days of waiting")
+  wait_for(terminal, edit screen, "feed number 0, rest number 999")
+  terminal.add(end.bytes)
+  wait_for(terminal, edit screen, "day 96  to Z, for days")
 
   terminal.add("qy".bytes)
 
