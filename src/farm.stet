@@ -260,9 +260,50 @@ fn Farm.next_stop(self) -> Square? {
     any stop in stops { stop.has(square) }
   }
 
+  // Stops don't overlap, so those that are tried have just the squares of the other stops.
   in_turn = stops[current + 1..] + stops[..current]
+  prove every other in 0..stops.size { other == current or not stops[current].has(stops[other][0]) }
+  prove every stop in in_turn {
+    reach.is_enclosure(@land, :as_set, stop) and is_in_other_stop(self, stop[0])
+  }
+
+  prove every square: Square {
+    if is_in_other_stop(self, square) {
+      any stop in in_turn { stop.has(square) }
+    }
+  }
+
+  prove every stop in in_turn { is_judged_as_one(self, stop) } by {
+    a_stop_is_judged_as_one(self, stop)
+  }
+
   next = try in_turn.first_where(stop => routine.is_ready(@season, @numbers, stop))
   next[0]
+}
+
+spec fn is_judged_as_one(farm: Farm, stop: [Square]) -> Bool {
+  every square in stop {
+    has_feed_at(farm, square) == has_feed(farm.season, farm.numbers, stop)
+      and has_rested_at(farm, square) == has_rested(farm.season, farm.numbers, stop)
+  }
+}
+
+proof fn a_stop_is_judged_as_one(farm: Farm, stop: [Square]) {
+  require reach.is_enclosure(farm.land, :as_set, stop)
+  claim is_judged_as_one(farm, stop)
+
+  prove every square in stop {
+    has_feed_at(farm, square) == has_feed(farm.season, farm.numbers, stop)
+      and has_rested_at(farm, square) == has_rested(farm.season, farm.numbers, stop)
+  } by {
+    reach.a_walk_fills_its_enclosure(farm.land, :as_set, stop, square)
+    routine.order_is_ignored(
+      farm.season,
+      farm.numbers,
+      reach.walk(farm.land, :as_set, square),
+      stop,
+    )
+  }
 }
 
 // Returns none if no move is due.
@@ -304,6 +345,10 @@ spec fn has_feed_at(farm: Farm, square: Square) -> Bool {
   has_feed(farm.season, farm.numbers, reach.walk(farm.land, :as_set, square))
 }
 
+spec fn has_rested_at(farm: Farm, square: Square) -> Bool {
+  has_rested(farm.season, farm.numbers, reach.walk(farm.land, :as_set, square))
+}
+
 spec fn is_move_due(farm: Farm) -> Bool {
   days = farm.numbers.days_between_moves
   (days != 0 and farm.days_since_move >= days) or not has_feed_at(farm, farm.season.herd)
@@ -320,9 +365,7 @@ spec fn has_other_stop(farm: Farm) -> Bool {
 }
 
 spec fn is_in_ready_stop(farm: Farm, square: Square) -> Bool {
-  is_in_other_stop(farm, square)
-    and has_feed_at(farm, square)
-    and has_rested(farm.season, farm.numbers, reach.walk(farm.land, :as_set, square))
+  is_in_other_stop(farm, square) and has_feed_at(farm, square) and has_rested_at(farm, square)
 }
 
 spec fn has_ready_stop(farm: Farm) -> Bool {

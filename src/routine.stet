@@ -45,3 +45,19 @@ pub fn is_ready(season: Season, numbers: Numbers, stop: [Square]) -> Bool {
   not is_low_on_feed(season, numbers, stop)
     and not season.diary.last_items(numbers.days_of_rest).any(day => day.grazed(stop))
 }
+
+// It doesn't matter from which of its squares a stop is walked.
+pub proof fn order_is_ignored(season: Season, numbers: Numbers, a: [Square], b: [Square]) {
+  require a.all_distinct(square => square),
+    b.all_distinct(square => square),
+    every square: Square { a.has(square) == b.has(square) }
+  claim has_feed(season, numbers, a) == has_feed(season, numbers, b)
+  claim has_rested(season, numbers, a) == has_rested(season, numbers, b)
+
+  prove is_permutation(a, b)
+  prove every plant: Plant {
+    bites_on(season.patches, a, plant) == bites_on(season.patches, b, plant)
+  } by {
+    permutation_sum(a, b, square => season.patches[square].stand(plant).bites())
+  }
+}
