@@ -465,6 +465,20 @@ fn Farm.run_day(edit self) {
   )
   claim @season.barn.bales_bought <= max(old @season.barn.bales_bought, @numbers.bale_limit)
 
+  // With a feed number, they only need hay, or go short, on a day of waiting.
+  claim if @numbers.days_of_feed > 0 and @mornings.last() != some(:waited) {
+    @season.diary.last() is some(today) and today.hay == 0 and today.shortfall == 0
+  }
+
+  // On the day that the routine moves them, they bite no square that's had less rest than she
+  // asked.
+  claim if @mornings.last() is some(:moved(_, _)) {
+    @season.diary.last() is some(today)
+      and every earlier in (old @season).diary.last_items(@numbers.days_of_rest) {
+        every square in today.meal.grazed { not earlier.meal.grazed.has(square) }
+      }
+  }
+
   // While there's only one stop, the goats graze exactly as they would with no routine.
   claim if not has_other_stop(old self) {
     by_hand = Numbers { ..@numbers, days_between_moves: 0, days_of_feed: 0, days_of_rest: 0 }
