@@ -55,32 +55,36 @@ These are proved, for every call that returns.
 - Building a fence or a gate, or swinging one, changes just that side. A run changes just the sides in its line, as far as the boundary or a fence that meets it.
 - Running days never changes your fences, gates, numbers or the diary's earlier pages. It runs as many as you asked for, or as are left.
 - The herd starts each day where it slept, unless you move it or the routine does. During a season, both kinds of move go only through gates.
-- The routine moves the herd just when a move is due and gates lead to another stop, which is land that the goats can't get to by themselves. The move ends on such land, and restarts the count. Until then the count runs on, so the move stays due.
+- The routine moves the herd just when a move is due, by days or by feed, and gates lead to another stop that's ready. Another stop is land that the goats can't get to by themselves. The move ends in such a stop, with at least the feed and rest that you asked for, and restarts the count. Until then the count runs on.
+- With a feed number, the goats get no hay and don't go short except on a day of waiting. On the day of a routine's move, they bite no square that was bitten within the rest number of days.
+- Each morning is noted as it went: a move, with its square and its reason, a day of waiting, or neither. Nothing that you do by hand adds or changes one.
 - On any day with only one stop, the goats graze exactly as they would with no routine.
-- A new season starts on the square where you last put the goats before a season.
+- A new season starts on the square where you last put the goats before a season, even after a move on day 1.
 - Whatever the farm refuses changes nothing, and a finished season can only be restarted.
 
 **Paddocks and the record**
 - Each square of your land is in exactly one paddock, which is all that can be walked to from there with every gate closed. They're listed in reading order.
 - A paddock's rest count restarts on a day when any of its squares is bitten, and otherwise goes up by one.
 - The record's figures for days grazed and rested, and longest rest agree with the diary.
+- The record's moves are just those that the routine made, once each and in order, and its days of waiting are those that were noted. Their text, with each paddock's letter, is only tested.
 - In the day's ration and the record, each figure for feed or hay is less than a tenth of a pound from the true one. After that rounding, the feed adds up to the appetite, the three plants to the forage, and the record's hay eaten and left to the bales bought.
 
 **The comparison**
-- Each day's goats, routine and number of open gates are noted as it's run, and at no other time. Counting the open gates is only tested.
+- Each day's goats, number of open gates and the routine's three numbers are noted as it's run, and at no other time. Counting the open gates is only tested.
 - For each of those, a try gets the setting of the most days, and on a tie the tied one that was in force latest.
 - A try is marked as changed just if its days differ in one of them. If it isn't, it had just those settings on all 210 days.
+- A try is marked as having used the feed or rest number just if either was above 0 on some day.
 - A try's shortfall is the same figure as in its record.
 
 The proofs stop at the farm and those figures. They also take as given which square is next to which, and where the boundary is.
 
 These are only tested:
-- Against plain models, as fences move: which squares are nearest and how ties go, which of the other stops the routine picks and where in it the herd is put, the length of fence, the number of open gates, and that the map, the list of paddocks, the day's ration, the record's text and a try's settings and `*` show the right things.
+- Against plain models, as fences move: which squares are nearest and how ties go, which of the ready stops the routine picks and where in it the herd is put, the length of fence, the number of open gates, and that the map, the list of paddocks, the day's ration, the record's text and a try's settings and `*` show the right things.
 - Against a plain model, as you change recovery times: how much ground a bite costs, and how much weak roots slow a plant's growth and spread.
 - With generated numbers: that the comparison fits in 80 columns, and that a decimal may end in zeros.
-- By examples: the grid and its boundary, exactly how fast plants grow, how bare ground is shared out, the weather, the chart's earlier days, the rest of the comparison, and the keys and the rest of the screens.
+- By examples: the grid and its boundary, exactly how fast plants grow, how bare ground is shared out, the weather, the chart's earlier days, the rest of the comparison, the advice, and the keys and the rest of the screens.
 
-Arithmetic that might overflow is checked at run time, and tested with the largest numbers. That the routine finds the herd's own stop is checked at run time too.
+Arithmetic that might overflow is checked at run time, and tested with the largest numbers. That the routine finds the herd's own stop, and the record a paddock for each move, is checked at run time too.
 
 ## The code
-In src/, `grid`, `land` and `reach` have the fences, and `plants` and `pasture` what grows. `season` runs a day, with `barn` and `numbers`, and `farm` has what the smallholder can do. `tally` and `survey` add up the figures that `record` lays out, `ration` rounds feed to the tenths that are shown, and `setup` has the settings that a try is known by. `app` holds the interface's state, and `view` has its pages and keys. plain.tests has what the generated tests share.
+In src/, `grid`, `land` and `reach` have the fences, and `plants` and `pasture` what grows. `season` runs a day, with `barn` and `numbers`, `routine` judges a stop's feed and rest, and `farm` has the routine's moves and what the smallholder can do. `tally` and `survey` add up the figures that `record` lays out, `ration` rounds feed to the tenths that are shown, and `setup` has the settings that a try is known by. `app` holds the interface's state, and `view` has its pages and keys. plain.tests has what the generated tests share.
