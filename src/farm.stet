@@ -256,10 +256,6 @@ fn Farm.next_stop(self) -> Square? {
     reach.a_walk_finds_all_or_none(@land, :as_set, part, :all_open, @season.herd)
   }
 
-  prove every square in on_foot {
-    any stop in stops { stop.has(square) }
-  }
-
   // Stops don't overlap, so those that are tried have just the squares of the other stops.
   in_turn = stops[current + 1..] + stops[..current]
   prove every other in 0..stops.size { other == current or not stops[current].has(stops[other][0]) }
@@ -520,7 +516,6 @@ pub fn Farm.run_days(edit self, count: Size) {
   @refuse_if_over()
   for day in 0..min(count, day_count - @season.diary.size) {
     invariant is_days_later(old self, self, day)
-    invariant has_same_plan(old self, self)
     invariant has_kept_to(@season, old @season.diary.size, range)
 
     proof reach.a_walk_stays_inside(

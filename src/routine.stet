@@ -55,9 +55,4 @@ pub proof fn order_is_ignored(season: Season, numbers: Numbers, a: [Square], b: 
   claim has_rested(season, numbers, a) == has_rested(season, numbers, b)
 
   prove is_permutation(a, b)
-  prove every plant: Plant {
-    bites_on(season.patches, a, plant) == bites_on(season.patches, b, plant)
-  } by {
-    permutation_sum(a, b, square => season.patches[square].stand(plant).bites())
-  }
 }

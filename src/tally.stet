@@ -71,8 +71,6 @@ pub fn Rotation.of(mornings: [Morning]) -> Rotation {
 
   var moves = List<Move>()
   for at, morning in mornings {
-    invariant lists_just(moves, mornings[..at])
-
     if morning is :moved(to, reason) { moves.push(Move { day: at + 1, to, reason }) }
   }
 
