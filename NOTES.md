@@ -1,7 +1,7 @@
 # Notes
 
 ## Open questions
-None.
+- How should a season read if it bought bales of several weights? The ticket lets the weight change on any day, but its wording has only one. For now the record gives the range and then the count at each weight, and the comparison gives the range and the total. The rules are below.
 
 ## Rules that must always hold
 1. My goats never eat, sleep or wander beyond a fence or a closed gate, and they find all the land that's open to them.
@@ -19,6 +19,8 @@ None.
 13. The routine never puts my goats in a stop that has had less rest, or has less feed, than I asked for.
 14. It moves them on just the mornings when a move is due and gates lead to another stop that's ready.
 15. The record lists every move that the routine made, and no other.
+16. The weight of a bale never changes what my goats graze, or when the routine moves them.
+17. With the weight left at 50 lb, every season, record and comparison is as it was when all bales weighed that.
 
 ## Other rules
 - The land's boundary is always fenced, and so is any square that isn't pasture. Goats don't cross corners.
@@ -53,14 +55,17 @@ None.
 - A bite during recovery costs up to 8% of the plant's ground, in proportion to the recovery still to do. That ground goes bare.
 - Up to 8% of a square's bare ground is grown over each day, by the plants on it and on the four next to it, in proportion to their ground and recovery. The square itself counts as much as those four together. Fences don't stop that. A plant whose growth is 0 doesn't spread.
 - A plant can spread onto a square on the day that it's bitten there, now and then by more than the bite cost.
-- An opened bale is still fed after the limit is lowered.
-- Goats and recovery days go from 1 to 999, growth, bales and the routine's three numbers from 0 to 999, an appetite from 0.1 to 99.9 lb, and a square from 10 to 999 ft.
+- A bale weighs what was entered on the day that it's bought, which starts at 50 lb. A new weight doesn't change the bales already bought, or what's left in the barn.
+- The limit counts the season's bales, whatever each weighed. An opened bale is still fed after the limit is lowered.
+- Goats and recovery days go from 1 to 999, growth, bales and the routine's three numbers from 0 to 999, an appetite from 0.1 to 99.9 lb, a bale from 10 to 999 lb, and a square from 10 to 999 ft.
 - Zeros at the end of a decimal don't matter, in any field. A number is never rounded, so 4.55 lb and 12.5 goats are refused, as is a point with no digit after it.
 - The record uses the paddocks as they're fenced now. Its fence is the most that stood on one day, and a side with a gate counts in full.
 - The record counts the routine's moves and the days of waiting, and ends with a list of those moves, if there were any. Each has its day, from 1 to 210, the paddock that now holds the square where the herd was put, and the reason. That's "feed" if their feed was under the number, and otherwise "days". Moves by hand aren't counted or listed.
+- The record gives the weight of the bales that were bought, or the weight that's entered if there were none. If they differ it gives the lightest and heaviest, as in "3 bales of 40-800 lb", and below that the count at each weight, lightest first, as in "2 of 40 lb, 1 of 800 lb".
 - The record's Appetite line may wrap, so long as no figure is cut.
 - Percentages of cover are rounded so that they add up to 100, so each can be out by up to one.
 - For a try's goats, number of open gates and the routine's three numbers, each taken separately, the comparison shows the setting that was in force on the most days. On a tie, it's the tied one that was in force latest.
-- A try has `*` if any of those five wasn't the same on all 210 days, and then a line under the table says so. A setting with which no day was run doesn't count, nor a move by hand, nor which gates were open.
+- A try has `*` if any of those five wasn't the same on all 210 days, and then a line under the table says so. A setting with which no day was run doesn't count, nor a move by hand, nor which gates were open, nor the weight of a bale.
 - A try that had a feed or rest number above 0 on any day has a second line with both, even if each was 0 on most days. With no days between moves, it reads "by feed" if the feed number shown is above 0, and otherwise "by hand".
+- A try that bought any bale of another weight than 50 lb has "bales of 800 lb" on its second line, after any feed and rest numbers. If its bales differ, that reads "bales of 40-800 lb, 880 lb in all". A weight at which no bale was bought doesn't count.
 - Every line of the comparison fits in 80 columns, with its figures in full.
