@@ -91,7 +91,7 @@ spec fn has_same_plan(before: Farm, after: Farm) -> Bool {
 // Goes back to spring. The fences, gates and numbers stay as they are now.
 pub fn Farm.restart(edit self) {
   claim has_same_plan(old self, self)
-  claim not @season.has_begun() and @season.herd == @turnout and @season.barn.bales_bought == 0
+  claim not @season.has_begun() and @season.herd == @turnout and @season.barn.bales.size == 0
 
   self = Farm.new(@land, @numbers, @turnout)
 }
@@ -459,7 +459,7 @@ fn Farm.run_day(edit self) {
     old @season.diary.size,
     reach.walk(@land, gates_for(self), old @season.herd),
   )
-  claim @season.barn.bales_bought <= max(old @season.barn.bales_bought, @numbers.bale_limit)
+  claim @season.barn.bales.size <= max(old @season.barn.bales.size, @numbers.bale_limit)
 
   // With a feed number, they only need hay, or go short, on a day of waiting.
   claim if @numbers.days_of_feed > 0 and @mornings.last() != some(:waited) {
@@ -511,7 +511,7 @@ pub fn Farm.run_days(edit self, count: Size) {
 
   // However long she looks away, the goats don't get out, and no hay is bought past her limit.
   claim has_kept_to(@season, old @season.diary.size, range)
-  claim @season.barn.bales_bought <= max(old @season.barn.bales_bought, @numbers.bale_limit)
+  claim @season.barn.bales.size <= max(old @season.barn.bales.size, @numbers.bale_limit)
 
   @refuse_if_over()
   for day in 0..min(count, day_count - @season.diary.size) {

@@ -110,7 +110,7 @@ pub fn land_summary(farm: Farm) -> Text {
 pub fn advice(farm: Farm) -> Text {
   day = farm.season.diary.last()
     else return "Press Space to turn the goats out, Tab for other pages, or ? for help."
-  bought = "{farm.season.barn.bales_bought.with_noun("bale", "bales")} bought"
+  bought = "{farm.season.barn.bales.size.with_noun("bale", "bales")} bought"
   if farm.season.is_over() { return "The season is over, with {bought}." }
   if day.shortfall > 0 {
     return "The goats are going hungry, and hay is at its limit: {bought}."

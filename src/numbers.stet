@@ -1,4 +1,5 @@
 // The rough numbers that the smallholder enters.
+import ./barn { BaleWeight, standard_weight }
 import ./plants { Habit, bites_per_tenth, plant_count }
 import ./words { Pounds }
 
@@ -19,6 +20,7 @@ pub data Numbers {
   ],
   square_side: Feet = 45,
   bale_limit: Bales = 150,
+  bale_weight: BaleWeight = standard_weight,
   // The routine. Each of these is off at 0.
   days_between_moves: Days = 0,
   // The feed number: the goats leave a stop that has less, and aren't put in one.

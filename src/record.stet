@@ -1,6 +1,5 @@
 // The season's record, as lines that can be shown or printed.
 import extra/tui { Run }
-import ./barn { pounds_per_bale }
 import ./farm { Farm }
 import ./grid { Square }
 import ./palette
@@ -11,7 +10,7 @@ import ./reach { Paddock }
 import ./season { Day, day_count, week_count }
 import ./setup { Setup, is_usual }
 import ./survey { Cover, is_cover_of, patches_in }
-import ./tally { Feed, Move, Rest, Rotation }
+import ./tally { Feed, Move, Rest, Rotation, Weights }
 import ./words { Pounds, acres, pounds }
 
 pub type Line = List<Run>
@@ -60,21 +59,44 @@ fn totals(farm: Farm, rotation: Rotation) -> List<Line> {
   by_plant =
     Plant.all.map(plant => "{pounds(ration.by_plant[Int(plant)])} {plant.name}").join(" + ")
   (appetite, forage) = (pounds(ration.appetite), pounds(ration.forage))
-  (hay, shortfall, left) = (pounds(ration.hay), pounds(ration.shortfall), pounds(feed.left_in_barn))
+  (hay, shortfall) = (pounds(ration.hay), pounds(ration.shortfall))
   boundary = (farm.land.boundary_length() * farm.numbers.square_side).with_commas()
   moves = rotation.moves.size.with_noun("move", "moves")
   [
     heading("Record of {farm.season.diary.size} of the season's {day_count} days"),
     plain("Appetite    {appetite} lb = {forage} forage + {hay} hay + {shortfall} short"),
     plain("Forage      {by_plant}"),
-    plain(
-      "Hay bought  {feed.bales.with_noun("bale", "bales")} of {pounds_per_bale} lb, with {left} lb left in the barn"
-    ),
-    plain(
-      "Fence       {farm.most_fence.with_commas()} ft of cross fence at most, inside {boundary} ft of boundary"
-    ),
-    plain("Routine     {moves}, and {rotation.days_waited.with_noun("day", "days")} of waiting"),
   ]
+    + hay_bought(farm, feed)
+    + [
+      plain(
+        "Fence       {farm.most_fence.with_commas()} ft of cross fence at most, inside {boundary} ft of boundary"
+      ),
+      plain("Routine     {moves}, and {rotation.days_waited.with_noun("day", "days")} of waiting"),
+    ]
+}
+
+// This many fit on a line, with the largest figures.
+const weights_per_line = 4
+
+fn hay_bought(farm: Farm, feed: Feed) -> List<Line> {
+  bales = farm.season.barn.bales
+  weight =
+    Weights.of(bales).map(weights => weight_range(weights)) else "{farm.numbers.bale_weight} lb"
+  (count, left) = (feed.bales.with_noun("bale", "bales"), pounds(feed.left_in_barn))
+  var rows: List<Line> = [plain("Hay bought  {count} of {weight}, with {left} lb left in the barn")]
+
+  counts = bales.sorted().chunks_by(bale => bale).map(alike => "{alike.size} of {alike[0]} lb")
+  if counts.size > 1 {
+    for few in counts.chunks(weights_per_line) { rows.push(plain("            {few.join(", ")}")) }
+  }
+
+  rows
+}
+
+fn weight_range(weights: Weights) -> Text {
+  Weights { lightest, heaviest } = weights
+  if lightest == heaviest { "{lightest} lb" } else { "{lightest}-{heaviest} lb" }
 }
 
 fn paddock_table(farm: Farm, paddocks: [Paddock]) -> List<Line> {
@@ -189,7 +211,7 @@ pub fn Outcome.of(farm: Farm) -> Outcome {
   // A try without a star had just what's shown, on every day.
   claim result.has_varied or every day in 0..day_count { farm.setups[day] == result.usual }
 
-  claim result.bales == farm.season.barn.bales_bought and result.fence == farm.most_fence
+  claim result.bales == farm.season.barn.bales.size and result.fence == farm.most_fence
   claim is_near(result.shortfall, farm.season.diary.sum(day => day.shortfall))
   claim is_cover_of(result.cover, farm.season.patches)
 
@@ -202,7 +224,7 @@ pub fn Outcome.of(farm: Farm) -> Outcome {
     has_varied: farm.setups.any(setup => setup != usual),
     has_used_feed_or_rest: farm.setups.any(setup => setup.days_of_feed + setup.days_of_rest > 0),
     fence: farm.most_fence,
-    bales: farm.season.barn.bales_bought,
+    bales: farm.season.barn.bales.size,
     shortfall: Feed.of(farm.season).ration.shortfall,
     cover: Cover.of(farm.season.patches),
   }

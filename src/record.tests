@@ -1,3 +1,4 @@
+import ./barn
 import ./numbers { Numbers }
 import ./plain as model { Actions, Few, are_near, figures }
 import ./sample
@@ -34,6 +35,40 @@ test "the record counts hay, shortfall, and fence that has since come down" {
     "Hay bought 1 bale of 50 lb, with 0.0 lb left in the barn",
     "Fence 1,440 ft of cross fence at most, inside 1,980 ft of boundary",
   ]
+}
+
+// Runs a day at each weight, with the goats penned on one square.
+fn penned_with(weights: [barn.BaleWeight], numbers: Numbers = Numbers {}) -> Farm {
+  var farm = sample.smallholding()
+  for side in grid.Side.all { farm.cycle_barrier(farm.season.herd, side) }
+  for bale_weight in weights {
+    farm.set_numbers(Numbers { ..numbers, bale_weight })
+    farm.run_days(1)
+  }
+
+  farm
+}
+
+test "the record has the weight of the bales that were bought, and not one entered since" {
+  expect record_of(penned_with([800, 40]))[3].starts_with("Hay bought 1 bale of 800 lb, with ")
+  expect record_of(penned_with([800, 40], Numbers { bale_limit: 0 }))[3]
+    == "Hay bought 0 bales of 40 lb, with 0.0 lb left in the barn"
+}
+
+test "bales of several weights are counted at each, and add up to the hay eaten and left" {
+  record = record_of(penned_with([45, 10, 45, 800]))
+  expect record[1] == "Appetite 240.0 lb = 19.9 forage + 220.1 hay + 0.0 short"
+  expect record[3..5] == [
+    "Hay bought 10 bales of 10-800 lb, with 774.9 lb left in the barn",
+    "6 of 10 lb, 3 of 45 lb, 1 of 800 lb",
+  ]
+}
+
+test "the record fits the screen with a new weight on every day" {
+  weights = List.filled_by(day_count, day => barn.BaleWeight(100 + day))
+  farm = penned_with(weights, Numbers { goats: 160, bale_limit: 999 })
+  record = to_text(lines(farm))
+  expect fits(lines(farm)) and weights.all(weight => record.contains(" of {weight} lb"))
 }
 
 // Counts each side from both of its squares.

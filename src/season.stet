@@ -1,5 +1,5 @@
 // One grazing season, run a day at a time. Rest counts and totals are all read from its diary.
-import ./barn { Barn }
+import ./barn { Barn, has_bought_only }
 import ./grid { Square }
 import ./land { Land }
 import ./numbers { Numbers }
@@ -110,12 +110,11 @@ pub fn Season.run_day(edit self, land: Land, numbers: Numbers) {
   // They only go short when there's no hay to be had.
   claim @diary.last() is some(today)
     and if today.shortfall > 0 {
-      @barn.bites_left() == 0 and @barn.bales_bought >= numbers.bale_limit
+      @barn.bites_left() == 0 and @barn.bales.size >= numbers.bale_limit
     }
 
-  claim old @barn.bales_bought
-    <= @barn.bales_bought
-    <= max(old @barn.bales_bought, numbers.bale_limit)
+  claim old @barn.bales.size <= @barn.bales.size <= max(old @barn.bales.size, numbers.bale_limit)
+  claim has_bought_only(old @barn, @barn, numbers.bale_weight)
 
   // By dusk the pasture has lost just the diary's meal, and each bite of a recovering plant has
   // cost it ground. All that happens after that is a night's growth.
@@ -144,7 +143,7 @@ pub fn Season.run_day(edit self, land: Land, numbers: Numbers) {
     }
   }
 
-  hay = @barn.feed(hunger, numbers.bale_limit)
+  hay = @barn.feed(hunger, numbers.bale_limit, numbers.bale_weight)
   pasture.regrow(edit @patches, numbers.habits, spell_on(@diary.size).weather)
   if meal.last_bite is some(square) { @herd = square }
   @diary.push(Day { appetite, meal, hay, shortfall: hunger - hay })

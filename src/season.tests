@@ -57,7 +57,7 @@ fn plain_ration(season: Season, reachable: [Square], numbers: Numbers) -> List<I
     supplies.push(reachable.sum(square => season.patches[square].stand(plant).bites()))
   }
 
-  supplies.push(numbers.bale_limit * 50_000 - season.diary.sum(day => day.hay))
+  supplies.push(numbers.bale_limit * numbers.bale_weight * 1000 - season.diary.sum(day => day.hay))
 
   var hunger = numbers.goats * numbers.tenths_per_goat * 100
   for supply in supplies {

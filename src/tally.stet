@@ -1,5 +1,5 @@
 // The record's figures, added up from the diary.
-import ./barn { pounds_per_bale }
+import ./barn { BaleWeight }
 import ./grid { Square }
 import ./plants { plant_count }
 import ./ration { Ration, is_near }
@@ -21,22 +21,39 @@ pub fn Feed.of(season: Season) -> Feed {
 
   claim is_near(result.ration.hay, season.diary.sum(day => day.hay))
   claim is_near(result.ration.shortfall, season.diary.sum(day => day.shortfall))
-  claim result.bales == season.barn.bales_bought
+  claim result.bales == season.barn.bales.size
   claim is_near(result.left_in_barn, season.barn.bites_left())
 
   // As it's shown, all of the hay is accounted for.
-  claim result.bales * pounds_per_bale * 10 == result.ration.hay.units + result.left_in_barn.units
+  claim season.barn.bales.sum() * 10 == result.ration.hay.units + result.left_in_barn.units
 
-  (diary, bales) = (season.diary, season.barn.bales_bought)
+  (diary, bales) = (season.diary, season.barn.bales)
   ration = Ration.of(
     [eaten(diary, 0), eaten(diary, 1), eaten(diary, 2)],
     diary.sum(day => day.hay),
     diary.sum(day => day.shortfall),
   )
-  Feed { ration, bales, left_in_barn: Pounds(bales * pounds_per_bale) - ration.hay }
+  Feed { ration, bales: bales.size, left_in_barn: Pounds(bales.sum()) - ration.hay }
 }
 
 fn eaten(diary: [Day], index: Size) -> Size { diary.sum(day => day.meal.bites[index]) }
+
+// Of a season's bales, in pounds.
+pub data Weights { lightest: BaleWeight, heaviest: BaleWeight }
+
+// Returns none if no bale was bought.
+pub fn Weights.of(bales: [BaleWeight]) -> Weights? {
+  claim are_weights_of(result, bales)
+
+  Weights { lightest: try bales.min(), heaviest: try bales.max() }
+}
+
+pub spec fn are_weights_of(found: Weights?, bales: [BaleWeight]) -> Bool {
+  weights = found else return bales.is_empty()
+  bales.has(weights.lightest)
+    and bales.has(weights.heaviest)
+    and every bale in bales { weights.lightest <= bale <= weights.heaviest }
+}
 
 // Numbers of days, for one paddock.
 pub data Rest { grazed: Size, rested: Size, longest: Size }
