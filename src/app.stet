@@ -74,7 +74,8 @@ fn App.set_field(edit self, value: Int?) -> Bool {
     return @farm.numbers == numbers
   }
 
-  @notice = "That needs a number from {field.wording().range}, in steps of {field.format(1)}."
+  range = field.wording(@farm.numbers).range
+  @notice = "That needs a number from {range}, in steps of {field.format(1)}."
   false
 }
 

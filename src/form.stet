@@ -1,4 +1,5 @@
 // The list in which the numbers are entered. This is where their ranges are checked.
+import ./barn { BaleWeight }
 import ./numbers { Bales, Days, Feet, Goats, Numbers, TenthsPerGoat }
 import ./plants { GrowthRate, Plant, RecoveryDays }
 import ./words { Pounds, pounds }
@@ -9,6 +10,7 @@ pub type Field =
   | goats
   | appetite
   | bale_limit
+  | bale_weight
   | square_side
   | routine
   | days_of_feed
@@ -24,6 +26,7 @@ pub const fields: List<Field> = [
   :goats,
   :appetite,
   :bale_limit,
+  :bale_weight,
   :square_side,
   :routine,
   :days_of_feed,
@@ -32,7 +35,7 @@ pub const fields: List<Field> = [
 
 pub data Wording { title: Text, unit: Text, range: Text, hint: Text }
 
-pub fn Field.wording(self) -> Wording {
+pub fn Field.wording(self, numbers: Numbers) -> Wording {
   match self {
     :growth(plant) => Wording {
       title: "{plant.title} grows",
@@ -60,9 +63,15 @@ pub fn Field.wording(self) -> Wording {
     }
     :bale_limit => Wording {
       title: "Buy hay up to",
-      unit: "bales of 50 lb",
+      unit: "bales of {numbers.bale_weight} lb",
       range: "0 to 999",
       hint: "Bales are bought as they're needed. Past this many, the goats go short.",
+    }
+    :bale_weight => Wording {
+      title: "A bale weighs",
+      unit: "lb",
+      range: "10 to 999",
+      hint: "A new weight starts with the next bale. Those already bought keep theirs.",
     }
     :square_side => Wording {
       title: "A square of the map is",
@@ -98,6 +107,7 @@ pub fn Field.value(self, numbers: Numbers) -> Size {
     :goats => numbers.goats
     :appetite => numbers.tenths_per_goat
     :bale_limit => numbers.bale_limit
+    :bale_weight => numbers.bale_weight
     :square_side => numbers.square_side
     :routine => numbers.days_between_moves
     :days_of_feed => numbers.days_of_feed
@@ -113,6 +123,7 @@ pub fn Field.with_value(self, take numbers: Numbers, value: Int) -> Numbers? {
     :goats => numbers.goats = try Goats.of(value)
     :appetite => numbers.tenths_per_goat = try TenthsPerGoat.of(value)
     :bale_limit => numbers.bale_limit = try Bales.of(value)
+    :bale_weight => numbers.bale_weight = try BaleWeight.of(value)
     :square_side => numbers.square_side = try Feet.of(value)
     :routine => numbers.days_between_moves = try Days.of(value)
     :days_of_feed => numbers.days_of_feed = try Days.of(value)
@@ -137,7 +148,8 @@ pub fn Field.parse(self, typed: Str) -> Int? {
 
 test "each field takes just the range that it states, and changes no other" {
   field = fields[each(0..fields.size)]
-  [low, high] = field.wording().range.split_text(" to ").filter_map(end => field.parse(end))[..]
+  range = field.wording(Numbers {}).range
+  [low, high] = range.split_text(" to ").filter_map(end => field.parse(end))[..]
     else panic("a range has two ends")
   expect field.with_value(Numbers {}, each(low - 1, high + 1)) is none
 

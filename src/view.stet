@@ -124,6 +124,7 @@ fn numbers_page(edit app: App) {
   ui.column(padding: (2, 1), () => {
     for index, field in fields {
       if field is :recovery(:grass) | :goats | :square_side { ui.label("") }
+      wording = field.wording(app.farm.numbers)
       is_selected = index == app.field
       value = if is_selected and not app.typed.is_empty() {
         "{app.typed}_"
@@ -133,12 +134,12 @@ fn numbers_page(edit app: App) {
 
       ui.styled_text(
         [
-          Run { text: field.wording().title.pad_end(26) },
+          Run { text: wording.title.pad_end(26) },
           Run {
             text: "{value.pad_start(5)} ",
             style: if is_selected { palette.selected } else { palette.heading },
           },
-          Run { text: " {field.wording().unit}", style: palette.muted },
+          Run { text: " {wording.unit}", style: palette.muted },
         ],
         wraps: false,
       )
@@ -146,7 +147,7 @@ fn numbers_page(edit app: App) {
   })
 
   ui.label(gauges.land_summary(app.farm))
-  status_line(app, fields[app.field].wording().hint)
+  status_line(app, fields[app.field].wording(app.farm.numbers).hint)
   ui.spacer()
   help.show_keys([
     ("↑↓", "choose"),

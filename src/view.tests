@@ -490,7 +490,7 @@ test "a longer recovery doesn't make bramble that was just bitten grow back fast
 }
 
 fn with_herd(goats: Int, appetite: Str, square_side: Int = 45) -> Text {
-  "{back_tab}{down.repeat(6)}{goats}{down}{appetite}{down}{down}{square_side}{down}{down_from_routine}\t"
+  "{back_tab}{down.repeat(6)}{goats}{down}{appetite}{down.repeat(3)}{square_side}{down}{down_from_routine}\t"
 }
 
 test "on small squares, a goat eats all of the thin bramble before any clover" {
@@ -538,7 +538,7 @@ fn tries_after(keys: Str) -> List<Text> {
 test "a try is named by the routine of most of its days, and not of its last" {
   all_but_one_day = "\r".repeat(29) + ".".repeat(6)
   first = "{with_moves_every(5)}{all_but_one_day}{back_tab}0\t."
-  tries = tries_after("{first}n{back_tab}5{up.repeat(4)}6\t\r11e")
+  tries = tries_after("{first}n{back_tab}5{up.repeat(5)}6\t\r11e")
   expect tries[0].starts_with("1* 12 5d 0 1,260 ")
   expect tries[1].starts_with("2 6 5d 0 1,260 ")
 }
@@ -614,7 +614,7 @@ test "the advice says that a move is waiting, until it's made" {
 test "waiting comes before hay in the advice, but not before hunger or the season's end" {
   penned = "wasd{with_moves_every(1)}"
   expect screen_after("{penned}..").contains("{waiting} 3 bales bought.")
-  expect screen_after("{penned}{back_tab}{up.repeat(4)}999\t..")
+  expect screen_after("{penned}{back_tab}{up.repeat(5)}999\t..")
     .contains("The goats are going hungry")
   expect screen_after("{with_moves_every(1)}123456e{back_tab}").contains("The season is over")
 }
@@ -769,11 +769,11 @@ test "every number fits the screen, with its hint and the keys" {
   selected = each(0..fields.size)
   lines = screen_after(back_tab + down.repeat(selected)).lines().map(line => Text(line.trim()))
   for field in fields {
-    wording = field.wording()
+    wording = field.wording(Numbers {})
     expect lines.any(line => line.starts_with(wording.title) and line.ends_with(wording.unit))
   }
 
-  expect lines.has(fields[selected].wording().hint) and lines[23].ends_with("q quit")
+  expect lines.has(fields[selected].wording(Numbers {}).hint) and lines[23].ends_with("q quit")
 }
 
 // The lines below the comparison's headings, as they're drawn at 80 by 24.
@@ -802,4 +802,77 @@ test "a try that used either number for only a day still shows both" {
 test "README.md's first try goes as it says" {
   lines = record_after("123456en123456{back_tab}{up}{up}{up}5\ten{back_tab}0{down}1\te")
   expect has_totals(lines, "0 bales", "13 moves, and 0 days")
+}
+
+// Leaves the first of the numbers selected, as it found it.
+fn with_bales(weight: Int, limit: Int = 150) -> Text {
+  "{back_tab}{down.repeat(8)}{limit}{down}{weight}{up.repeat(9)}\t"
+}
+
+test "the weight of a bale is just below the limit, which speaks of it" {
+  (keys, weight) = each(("", 50), (with_bales(40), 40))
+  lines = screen_after(keys + back_tab).lines().map(line => line.words().list().join(" "))
+  at = lines.find("Buy hay up to 150 bales of {weight} lb") else panic("the limit isn't shown")
+  expect lines[at + 1] == "A bale weighs {weight} lb"
+}
+
+test "lighter bales reach the limit sooner" {
+  keys = "{with_bales(40)}e"
+  lines = record_after(keys)
+  expect lines.has("Appetite 12,600.0 lb = 792.9 forage + 6,000.0 hay + 5,807.1 short")
+  expect lines.has("Hay bought 150 bales of 40 lb, with 0.0 lb left in the barn")
+  expect app_after(keys).farm.season.diary.find_where(day => day.shortfall > 0) == 111 - 1
+}
+
+test "round bales last the season" {
+  keys = "{with_bales(800)}e"
+  lines = record_after(keys)
+  expect lines.has("Appetite 12,600.0 lb = 792.9 forage + 11,807.1 hay + 0.0 short")
+  expect lines.has("Hay bought 15 bales of 800 lb, with 192.9 lb left in the barn")
+  expect app_after(keys).farm.season.diary.all(day => day.shortfall == 0)
+}
+
+test "a pound more in a bale can save buying a second" {
+  first = "{with_routine(days: 5)}{with_bales(51)}e"
+  (keys, bought) = each(
+    (first, "2 bales of 51 lb, with 50.7"),
+    ("{first}n{with_bales(52)}e", "1 bale of 52 lb, with 0.7"),
+  )
+  lines = record_after(keys)
+  expect lines.has("Appetite 12,600.0 lb = 12,548.7 forage + 51.3 hay + 0.0 short")
+  expect lines.has("Hay bought {bought} lb left in the barn")
+  expect lines.has("Routine 41 moves, and 0 days of waiting")
+}
+
+test "a day can take several small bales, up to the limit" {
+  keys = "{with_bales(10)}....."
+  expect screen_after(keys).contains(" 24.3 grass + 35.7 hay + 0.0 short")
+  expect record_after(keys).has("Hay bought 4 bales of 10 lb, with 4.3 lb left in the barn")
+  expect screen_after("{with_bales(10, limit: 3)}.....")
+    .contains(" 24.3 grass + 30.0 hay + 5.7 short")
+}
+
+test "the weight can change during a season, and a new season keeps it" {
+  keys = ".{with_bales(60)}......"
+  lines = record_after(keys)
+  expect lines[1].ends_with(" + 139.3 hay + 0.0 short")
+  expect lines.has("Hay bought 3 bales of 60 lb, with 40.7 lb left in the barn")
+  expect app_after("{keys}ny").farm.numbers == Numbers { bale_weight: 60 }
+}
+
+test "no figure is cut with the most and heaviest bales" {
+  screen = screen_after("{with_herd(999, "99.9")}{with_bales(999, limit: 999)}e")
+  expect screen.contains(" + 998,001.0 hay + 19,959,251.9 short")
+  expect screen.contains("Hay bought  999 bales of 999 lb, with 0.0 lb left in the barn")
+}
+
+test "a bale weighs whole pounds, from 10 to 999" {
+  to_weight = down.repeat(9)
+  expect numbers_after("{to_weight}40.0\r") == Numbers { bale_weight: 40 }
+  expect numbers_after("{to_weight}10\r{left}") == Numbers { bale_weight: 10 }
+  expect numbers_after("{to_weight}{right}") == Numbers { bale_weight: 51 }
+
+  (app, screen) = play("{back_tab}{to_weight}{each("9", "1000", "40.5")}\r")
+  expect app.farm.numbers == Numbers {}
+  expect screen.contains("That needs a number from 10 to 999, in steps of 1.")
 }

@@ -46,19 +46,19 @@ fn main() {
   }
 
   // Enter the largest of each number, and move the goats every day. They use up all of the hay.
-  terminal.add(("\t" + "999{down}".repeat(7) + "99.9{down}999{down}999{down}1\te").bytes)
+  terminal.add(("\t" + "999{down}".repeat(7) + "99.9{down}999{down}{down}999{down}1\te").bytes)
   wait_for(terminal, edit screen, "Appetite    20,958,021.0 lb = ")
   wait_for(terminal, edit screen, " forage + 49,950.0 hay + ")
 
   // With no hay and the smallest squares they go as short as can be, and the row is still whole.
-  terminal.add("n\t\t\t{up}10{up}0\te".bytes)
+  terminal.add("n\t\t\t{up}10{up}{up}0\te".bytes)
   wait_for(terminal, edit screen, " forage + 0.0 hay + ")
   row = screen.frame(0).text().lines().first_where(line => line.trim().starts_with("2 "))
     else panic("the second try isn't shown")
   if not row.contains(" 20,95") or row.count("%") != 4 { panic("the row isn't whole: {row}") }
 
   // With the largest rest number they go round once, and then every stop is tried each morning.
-  terminal.add("n\t\t\t{down.repeat(4)}999\te".bytes)
+  terminal.add("n\t\t\t{down.repeat(5)}999\te".bytes)
   wait_for(terminal, edit screen, "95 moves, and 114 days of waiting")
   wait_for(terminal, edit screen, "feed number 0, rest number 999")
   terminal.add(end.bytes)
