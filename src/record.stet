@@ -1,5 +1,6 @@
 // The season's record, as lines that can be shown or printed.
 import extra/tui { Run }
+import ./barn { standard_weight }
 import ./farm { Farm }
 import ./grid { Square }
 import ./palette
@@ -10,7 +11,7 @@ import ./reach { Paddock }
 import ./season { Day, day_count, week_count }
 import ./setup { Setup, is_usual }
 import ./survey { Cover, is_cover_of, patches_in }
-import ./tally { Feed, Move, Rest, Rotation, Weights }
+import ./tally { Feed, Move, Rest, Rotation, Weights, are_weights_of }
 import ./words { Pounds, acres, pounds }
 
 pub type Line = List<Run>
@@ -95,7 +96,7 @@ fn hay_bought(farm: Farm, feed: Feed) -> List<Line> {
 }
 
 fn weight_range(weights: Weights) -> Text {
-  Weights { lightest, heaviest } = weights
+  Weights { lightest, heaviest, .. } = weights
   if lightest == heaviest { "{lightest} lb" } else { "{lightest}-{heaviest} lb" }
 }
 
@@ -197,6 +198,7 @@ pub type Outcome {
   has_used_feed_or_rest: Bool,
   fence: Size,
   bales: Size,
+  weights: Weights?,
   shortfall: Pounds,
   cover: Cover,
 }
@@ -212,6 +214,7 @@ pub fn Outcome.of(farm: Farm) -> Outcome {
   claim result.has_varied or every day in 0..day_count { farm.setups[day] == result.usual }
 
   claim result.bales == farm.season.barn.bales.size and result.fence == farm.most_fence
+  claim are_weights_of(result.weights, farm.season.barn.bales)
   claim is_near(result.shortfall, farm.season.diary.sum(day => day.shortfall))
   claim is_cover_of(result.cover, farm.season.patches)
 
@@ -225,6 +228,7 @@ pub fn Outcome.of(farm: Farm) -> Outcome {
     has_used_feed_or_rest: farm.setups.any(setup => setup.days_of_feed + setup.days_of_rest > 0),
     fence: farm.most_fence,
     bales: farm.season.barn.bales.size,
+    weights: Weights.of(farm.season.barn.bales),
     shortfall: Feed.of(farm.season).ration.shortfall,
     cover: Cover.of(farm.season.patches),
   }
@@ -240,18 +244,15 @@ pub fn comparison(outcomes: [Outcome]) -> List<Line> {
     ])),
   ]
   for index, outcome in outcomes {
-    Setup { goats, days_of_feed, days_of_rest, open_gates, .. } = outcome.usual
+    Setup { goats, open_gates, .. } = outcome.usual
     star = if outcome.has_varied { "*" } else { " " }
     moves = moves_every(outcome.usual)
     var cells: List<Text> = ["{index + 1}{star}", "{goats}", moves, "{open_gates}"]
     cells += [outcome.fence.with_commas(), "{outcome.bales}", pounds(outcome.shortfall)]
     cells += outcome.cover.shares(100).map(share => "{share}%")
     rows.push(plain(columns(widths, cells)))
-    if outcome.has_used_feed_or_rest {
-      rows.push(
-        plain("{" ".repeat(widths[0] + 1)}feed number {days_of_feed}, rest number {days_of_rest}")
-      )
-    }
+    details = second_line(outcome)
+    if not details.is_empty() { rows.push(plain(" ".repeat(widths[0] + 1) + details)) }
   }
 
   if outcomes.any(outcome => outcome.has_varied) {
@@ -261,6 +262,27 @@ pub fn comparison(outcomes: [Outcome]) -> List<Line> {
   }
 
   rows + [plain("")]
+}
+
+// This is empty if the try has none.
+fn second_line(outcome: Outcome) -> Text {
+  var parts = List<Text>()
+  if outcome.has_used_feed_or_rest {
+    Setup { days_of_feed, days_of_rest, .. } = outcome.usual
+    parts.push("feed number {days_of_feed}, rest number {days_of_rest}")
+  }
+
+  if outcome.weights is some(weights) {
+    is_mixed = weights.lightest != weights.heaviest
+    if is_mixed or weights.lightest != standard_weight {
+      parts.push("bales of {weight_range(weights)}")
+    }
+
+    // A count and a range don't say how much hay that was.
+    if is_mixed { parts.push("{weights.total.with_commas()} lb in all") }
+  }
+
+  parts.join(", ")
 }
 
 fn moves_every(setup: Setup) -> Text {

@@ -287,6 +287,7 @@ test "a row fits with the largest of every figure, after ten thousand tries" {
     has_used_feed_or_rest: true,
     fence: 172 * 999,
     bales: 999,
+    weights: Weights { lightest: 998, heaviest: 999, total: 998_000 },
     shortfall: 20_958_021,
     cover: Cover { grounds: each([1, 0, 0, 0], [0, 0, 0, 1]) },
   }
@@ -295,4 +296,5 @@ test "a row fits with the largest of every figure, after ten thousand tries" {
   last = to_text([rows[20_000]]).words().list().join(" ")
   expect fits(rows)
   expect last.starts_with("10000* 999 ") and last.contains(" 172 171,828 999 20,958,021.0 ")
+  expect to_text([rows[20_001]]).ends_with(" 999, bales of 998-999 lb, 998,000 lb in all")
 }

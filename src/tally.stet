@@ -39,13 +39,13 @@ pub fn Feed.of(season: Season) -> Feed {
 fn eaten(diary: [Day], index: Size) -> Size { diary.sum(day => day.meal.bites[index]) }
 
 // Of a season's bales, in pounds.
-pub data Weights { lightest: BaleWeight, heaviest: BaleWeight }
+pub data Weights { lightest: BaleWeight, heaviest: BaleWeight, total: Size }
 
 // Returns none if no bale was bought.
 pub fn Weights.of(bales: [BaleWeight]) -> Weights? {
   claim are_weights_of(result, bales)
 
-  Weights { lightest: try bales.min(), heaviest: try bales.max() }
+  Weights { lightest: try bales.min(), heaviest: try bales.max(), total: bales.sum() }
 }
 
 pub spec fn are_weights_of(found: Weights?, bales: [BaleWeight]) -> Bool {
@@ -53,6 +53,7 @@ pub spec fn are_weights_of(found: Weights?, bales: [BaleWeight]) -> Bool {
   bales.has(weights.lightest)
     and bales.has(weights.heaviest)
     and every bale in bales { weights.lightest <= bale <= weights.heaviest }
+    and weights.total == bales.sum()
 }
 
 // Numbers of days, for one paddock.

@@ -876,3 +876,39 @@ test "a bale weighs whole pounds, from 10 to 999" {
   expect app.farm.numbers == Numbers {}
   expect screen.contains("That needs a number from 10 to 999, in steps of 1.")
 }
+
+test "the comparison gives the weight of bales that aren't 50 lb, after the feed and rest" {
+  var keys = "{with_18_goats}{with_routine(feed: 1)}"
+  for weight in [50, 40, 800] {
+    keys += "n{with_bales(weight)}e"
+    record = record_after(keys)
+    expect record.has("Routine 48 moves, and 24 days of waiting")
+    expect record.any(line => line.ends_with(" + 2,069.1 hay + 0.0 short"))
+  }
+
+  lines = comparison_after(keys)
+  for index, bales in [42, 52, 3] {
+    expect lines[2 * index].starts_with("{index + 1} 18 by feed 0 1,260 {bales} ")
+  }
+
+  expect [lines[1], lines[3], lines[5], lines[6]] == [
+    "feed number 1, rest number 0",
+    "feed number 1, rest number 0, bales of 40 lb",
+    "feed number 1, rest number 0, bales of 800 lb",
+    "",
+  ]
+}
+
+test "a try's second line has just the weights that it bought, and they give no star" {
+  (keys, second_line) = each(
+    ("{with_bales(800)}e", "bales of 800 lb"),
+    ("{with_bales(40)}.{with_bales(800)}e", "bales of 800 lb"),
+    ("{with_bales(800, limit: 1)}\r{with_bales(50, limit: 1)}e", "bales of 800 lb"),
+    (".....{with_bales(800, limit: 3)}e", "bales of 50-800 lb, 1,650 lb in all"),
+    (".....{with_bales(40, limit: 3)}e", "bales of 40-50 lb, 130 lb in all"),
+    (".....{with_bales(800, limit: 1)}e", ""),
+    ("123456{with_bales(800)}e", ""),
+  )
+  lines = comparison_after("{keys}n\t")
+  expect lines[0].starts_with("1 12 by hand ") and lines[1] == second_line
+}
