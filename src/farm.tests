@@ -1,3 +1,4 @@
+import ./barn
 import ./plain { Actions, Few, Routine, with_routine }
 import ./plants { Plant, RecoveryDays }
 import ./sample
@@ -292,4 +293,24 @@ test "recoveries that she enters in the morning don't change what the day costs 
   changed.run_days(1)
   farm.run_days(1)
   expect ground_and_leaf(changed) == ground_and_leaf(farm)
+}
+
+test "the weight of a bale changes neither the grazing nor the moves, whatever she does" (
+  entered: Routine,
+  actions: Actions,
+  weights: [barn.BaleWeight; 3],
+) {
+  var farm = sample.smallholding()
+  farm.set_numbers(with_routine(Numbers { goats: 60, bale_limit: 4 }, entered))
+  var other = copy farm
+  for at, action in actions {
+    _ = plain.act(edit farm, action)
+    _ = plain.act(edit other, action)
+    other.set_numbers(Numbers { ..other.numbers, bale_weight: weights[at % weights.size] })
+    farm.run_days(1)
+    other.run_days(1)
+  }
+
+  expect other.mornings == farm.mornings and other.season.patches == farm.season.patches
+  expect other.season.diary.map(day => day.meal) == farm.season.diary.map(day => day.meal)
 }

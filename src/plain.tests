@@ -1,5 +1,6 @@
 // What the generated tests share: the things that a smallholder can do, a slow way to find her
 // paddocks that doesn't use `reach`, and a way to read back the pounds that she's shown.
+import ./barn { BaleWeight }
 import ./farm { Farm }
 import ./grid { Side, Square, neighbor, square_count }
 import ./land { Barrier, Land }
@@ -28,6 +29,7 @@ pub type Action =
   | swing_gate(Square)
   | move_herd(Square)
   | set_numbers(goats: Herd, bale_limit: Few, routine: Routine)
+  | set_bale_weight(BaleWeight)
   | run_days(Few)
 
 pub type Actions = List<Action> where it.size <= 24
@@ -47,6 +49,7 @@ pub fn act(edit farm: Farm, action: Action) -> Bool {
       :move_herd(square) => farm.move_herd(square)
       :set_numbers(goats, bale_limit, routine) =>
         farm.set_numbers(with_routine(Numbers { goats, bale_limit }, routine))
+      :set_bale_weight(bale_weight) => farm.set_numbers(Numbers { ..farm.numbers, bale_weight })
       :run_days(count) => farm.run_days(count)
     }
   } catch _ {

@@ -109,19 +109,22 @@ test "the record's text agrees with a day-by-day account, whatever she does" (
   days_between_moves: Few,
   actions: Actions,
 ) {
-  var farm = sample.smallholding(), most_fence = 0
+  var farm = sample.smallholding(), most_fence = 0, bales = List<Int>()
   farm.set_numbers(Numbers { goats: 40, bale_limit: 3, days_between_moves })
   spring = copy farm.season.patches
   for action in [model.Action.run_days(0)] + actions {
     _ = model.act(edit farm, action)
     farm.run_days(1)
     most_fence = max(most_fence, plain_fence(farm))
+    while bales.sum() * 1000 < farm.season.diary.sum(day => day.hay) {
+      bales.push(farm.numbers.bale_weight)
+    }
   }
 
-  (diary, record) = (farm.season.diary, record_of(farm))
+  diary = farm.season.diary
+  var record = record_of(farm)
   (hay, short) = (diary.sum(day => day.hay), diary.sum(day => day.shortfall))
   eaten = Plant.all.map(plant => diary.sum(day => day.meal.bites[Int(plant)]))
-  bales = hay.ceil_div(50_000)
   expect record[0] == "Record of {diary.size} of the season's 210 days"
 
   feed = figures(record[1], "Appetite # lb = # forage + # hay + # short") else panic("no appetite")
@@ -131,9 +134,25 @@ test "the record's text agrees with a day-by-day account, whatever she does" (
   forage = figures(record[2], "Forage # grass + # clover + # bramble") else panic("no forage")
   expect are_near(forage, eaten) and forage.sum() == feed[1]
 
-  bought = "Hay bought {bales.with_noun("bale", "bales")} of 50 lb, with # lb left in the barn"
+  weights = Set.of(bales).keys().sorted()
+  weight = match weights[..] {
+    [] => "{farm.numbers.bale_weight}"
+    [only] => "{only}"
+    else => "{weights[0]}-{weights[weights.size - 1]}"
+  }
+
+  count = bales.size.with_noun("bale", "bales")
+  bought = "Hay bought {count} of {weight} lb, with # lb left in the barn"
   left = figures(record[3], bought) else panic("no hay")
-  expect are_near(left, [bales * 50_000 - hay]) and feed[2] + left[0] == bales * 50_000
+  expect are_near(left, [bales.sum() * 1000 - hay]) and feed[2] + left[0] == bales.sum() * 1000
+
+  // Only a season with several weights has these lines, so they're taken out once they're read.
+  if weights.size > 1 {
+    for few in weights.chunks(4) {
+      expect record.remove(4)
+        == few.map(lb => "{bales.count(it => it == lb)} of {lb} lb").join(", ")
+    }
+  }
 
   expect record[4]
     == "Fence {most_fence.with_commas()} ft of cross fence at most, inside 1,980 ft of boundary"
@@ -241,11 +260,21 @@ test "the comparison agrees with a day-by-day account of her settings, whatever 
   expect rows.any(row => row.starts_with("* ")) == (star == "*")
 
   is_unused = days.all(day => day.days_of_feed == 0 and day.days_of_rest == 0)
-  expect if is_unused {
-    not rows.any(row => row.contains("number"))
+  var parts = plain_weights(farm.season.barn.bales)
+  if not is_unused { parts.insert(0, "feed number {feed}, rest number {rest}") }
+  second_lines = rows[3..].filter(row => not row.is_empty() and not row.starts_with("* "))
+  expect if parts.is_empty() {
+    second_lines.is_empty()
   } else {
-    rows[3] == "feed number {feed}, rest number {rest}"
+    second_lines.size == 1 and rows[3] == parts.join(", ")
   }
+}
+
+fn plain_weights(bales: [barn.BaleWeight]) -> List<Text> {
+  if bales.all(bale => bale == 50) { return [] }
+  if bales.all(bale => bale == bales[0]) { return ["bales of {bales[0]} lb"] }
+  in_order = bales.sorted()
+  ["bales of {in_order[0]}-{in_order[bales.size - 1]} lb", "{bales.sum().with_commas()} lb in all"]
 }
 
 // Counts each gate from both of its squares.

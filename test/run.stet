@@ -1,5 +1,5 @@
 // Types into the built program, PROGRAM, on a terminal of its own, and checks what it draws.
-// It grazes the sample for a week, and then compares three seasons of the largest herd.
+// It grazes the sample for a week, and then compares four seasons of the largest herd.
 import exec
 import net
 import settings
@@ -10,6 +10,7 @@ const up = "\x1b[A"
 const down = "\x1b[B"
 const right = "\x1b[C"
 const left = "\x1b[D"
+const home = "\x1b[H"
 const end = "\x1b[F"
 
 // Plays the program's output on `screen`, which is a terminal emulator, until that shows `text`.
@@ -63,6 +64,11 @@ fn main() {
   wait_for(terminal, edit screen, "feed number 0, rest number 999")
   terminal.add(end.bytes)
   wait_for(terminal, edit screen, "day 96  to Z, for days")
+
+  // The most hay that can be bought is 999 bales of 999 lb.
+  terminal.add("n\t\t\t{up.repeat(4)}999{up}999\te{home}".bytes)
+  wait_for(terminal, edit screen, "rest number 999, bales of 999 lb")
+  wait_for(terminal, edit screen, "999 bales of 999 lb, with 0.0 lb left in the barn")
 
   terminal.add("qy".bytes)
 
