@@ -35,6 +35,11 @@ pub fn Barn.feed(edit self, hunger: Size, bale_limit: Size, weight: BaleWeight) 
 
   var on_hand = @bites_left()
   while on_hand < hunger and @bales.size < bale_limit {
+    invariant on_hand == @bales.sum() * bites_per_pound - @bites_fed
+    invariant if @bales.last() is some(opened) {
+      on_hand - opened * bites_per_pound < min(hunger, on_hand)
+    }
+
     @bales.push(weight)
     on_hand += weight * bites_per_pound
   }

@@ -159,6 +159,32 @@ pub fn Season.after_day(take self, start: Square, land: Land, numbers: Numbers) 
   self
 }
 
+// The two differ only in their hay, and so in how short the goats went.
+pub spec fn has_grazed_alike(a: Season, b: Season) -> Bool {
+  a.patches == b.patches
+    and a.herd == b.herd
+    and a.diary.size == b.diary.size
+    and every at in 0..a.diary.size { a.diary[at].meal == b.diary[at].meal }
+}
+
+// Neither the weight of a bale nor the hay so far changes what the goats graze.
+pub proof fn grazing_ignores_weight(
+  a: Season,
+  b: Season,
+  start: Square,
+  land: Land,
+  numbers: Numbers,
+  reweighed: Numbers,
+) {
+  require not a.is_over(),
+    has_grazed_alike(a, b),
+    reweighed == Numbers { ..numbers, bale_weight: reweighed.bale_weight }
+  claim if a.after_day(start, land, numbers) returns next_a
+      and b.after_day(start, land, reweighed) returns next_b {
+    has_grazed_alike(next_a, next_b)
+  }
+}
+
 // Leads the herd there, through any gates, and leaves each gate as it was. Returns false if there's
 // no such way.
 pub fn Season.lead_herd(edit self, land: Land, to: Square) -> Bool {
