@@ -15,7 +15,10 @@ It opens on a sample of four acres, with six paddocks and a dozen goats.
 3. Press Shift-Tab, ↑ three times, `5` and Tab, so that the goats move every five days. Press Space to watch, or `e`. The record compares the two seasons: this time clover keeps 27% and bramble 17%.
 4. Type `n`, then Shift-Tab, `0`, ↓, `1` and Tab, so that they move when their feed is under a day, and not by the calendar. Press `e`. They need no hay, and the record ends with the dates of their 13 moves.
 
-The comparison shows each try's goats, routine and number of open gates as they were on the most days, with a `*` if you changed any of them during the season. A try that used the feed or rest number has a second line with both.
+The comparison shows each try's goats, routine and number of open gates as they were on the most days, with a `*` if you changed any of them during the season. A try that used the feed or rest number has a second line with both. One that bought bales of another weight than 50 lb gives their weight there too.
+
+## Hay
+Hay is bought a whole bale at a time, as it's needed. On the Numbers page, "Buy hay up to" is the most bales for a season, and "A bale weighs" is from 10 to 999 lb. Both can change on any day. A new weight starts with the next bale, and those already bought keep theirs. If a season's bales differ, the record counts them at each weight, and the comparison gives their range and total, as in "bales of 50-800 lb, 1,650 lb in all".
 
 ## The routine
 The routine leads the goats through gates from stop to stop. A stop is a paddock, or several that are joined by open gates. Its three numbers are the last on the Numbers page. Each is in days, is off at 0, and can change on any day.
@@ -48,7 +51,8 @@ These are proved, for every call that returns.
 - That meal is exactly the leaf that the pasture lost to grazing. The night's growth takes none away, and adds no more than your rates allow.
 - They sleep on the square of the day's last bite of forage, or stay put if they took none.
 - The appetite is exactly forage plus hay plus shortfall, and they go short only when there's no hay to be had.
-- All hay bought is eaten or in the barn, and no bale is bought early or past your limit.
+- All hay bought is eaten or in the barn, and no bale is bought early or past your limit. Each bale has the weight that was entered on the day that it was bought, and keeps it.
+- The weight of a bale never changes what the goats graze, where they sleep, or when and where the routine moves them. Two farms that differ only in that weight and in their hay so far still do after any run of days. That this also holds across your own changes to fences and numbers, and moves by hand, is only tested.
 - A bite restarts the plant's recovery, which then counts down a day at a time. A plant loses ground if it's bitten while it's recovering, and at no other time. It can win some back that night, but only from its own kind next door, where that wasn't bitten the same day. A square's area never changes, and its plants and bare ground add up to it.
 
 **Your fences and your routine**
@@ -74,12 +78,13 @@ These are proved, for every call that returns.
 - For each of those, a try gets the setting of the most days, and on a tie the tied one that was in force latest.
 - A try is marked as changed just if its days differ in one of them. If it isn't, it had just those settings on all 210 days.
 - A try is marked as having used the feed or rest number just if either was above 0 on some day.
+- A try's lightest and heaviest bale, and the total, are those of the bales that it bought. When and how its second line gives them is only tested.
 - A try's shortfall is the same figure as in its record.
 
 The proofs stop at the farm and those figures. They also take as given which square is next to which, and where the boundary is.
 
 These are only tested:
-- Against plain models, as fences move: which squares are nearest and how ties go, which of the ready stops the routine picks and where in it the herd is put, the length of fence, the number of open gates, and that the map, the list of paddocks, the day's ration, the record's text and a try's settings and `*` show the right things.
+- Against plain models, as fences move: which squares are nearest and how ties go, which of the ready stops the routine picks and where in it the herd is put, the length of fence, the number of open gates, and that the map, the list of paddocks, the day's ration, the record's text with its count at each weight of bale, and a try's settings, second line and `*` show the right things.
 - Against a plain model, as you change recovery times: how much ground a bite costs, and how much weak roots slow a plant's growth and spread.
 - With generated numbers: that the comparison fits in 80 columns, and that a decimal may end in zeros.
 - By examples: the grid and its boundary, exactly how fast plants grow, how bare ground is shared out, the weather, the chart's earlier days, the rest of the comparison, the advice, and the keys and the rest of the screens.
