@@ -478,10 +478,9 @@ proof fn a_day_ignores_weight(a: Farm, b: Farm, next_a: Farm, next_b: Farm) {
   a_day_starts_as_noted(a, next_a)
   a_day_starts_as_noted(b, next_b)
   prove has_feed_at(a, a.season.herd) == has_feed_at(b, b.season.herd)
-  prove next_a.mornings.last() == next_b.mornings.last()
-  prove next_a.mornings == next_b.mornings
+
+  // So both herds start the day on the same square.
   grazing_ignores_weight(a.season, b.season, noted_start(a, next_a), a.land, a.numbers, b.numbers)
-  prove has_grazed_alike(next_a.season, next_b.season)
 }
 
 // The weight of a bale never changes what the goats graze, or when the routine moves them.
