@@ -43,23 +43,24 @@ When a move is due, they go to the next stop by letter that's ready. If there's 
 The plants follow a rough model, which NOTES.md describes. It's for comparing routines, and hasn't been checked against real pasture. Goats can't take less than a thousandth of a pound of a plant from a square. So they may pass over a favorite that's tall enough to bite, where it covers about a square foot or less.
 
 ## What's proved, and what's tested
-These are proved, for every call that returns.
+These are proved. That the program never stops with an error is only tested.
 
 **Each day, however many are run at once**
 - Goats eat and sleep only where there's a path from the morning's square with no fence or closed gate on it, and every such square is within their reach. They're never off your land.
-- The meal in the diary is as much bramble as they can reach and eat, then clover, then grass. They get no hay, and don't go short, until they've eaten every bite in reach. A plant counts if it has 40 lb to the acre, and a thousandth of a pound on its square.
-- That meal is exactly the leaf that the pasture lost to grazing. The night's growth takes none away, and adds no more than your rates allow.
+- They eat as much bramble as they can reach and have room for, then clover, then grass. They get no hay, and don't go short, until they've eaten every bite in reach. A plant can be bitten if it has 40 lb to the acre, and a thousandth of a pound on its square.
+- The diary, from which the record is added up, has exactly the leaf that the pasture lost to grazing. The night's growth takes none away, and adds no more than your rates allow.
 - They sleep on the square of the day's last bite of forage, or stay put if they took none.
 - The appetite is exactly forage plus hay plus shortfall, and they go short only when there's no hay to be had.
 - All hay bought is eaten or in the barn, and no bale is bought early or past your limit. Each bale has the weight that was entered on the day that it was bought, and keeps it.
-- The weight of a bale never changes what the goats graze, where they sleep, or when and where the routine moves them. Two farms that differ only in that weight and in their hay so far still do after any run of days. That this also holds across your own changes to fences and numbers, and moves by hand, is only tested.
+- The weight of a bale never changes what the goats graze, where they sleep, or when and where the routine moves them. That's proved for any run of days. That it holds when you change fences or other numbers between days, or move the goats by hand, is only tested.
 - A bite restarts the plant's recovery, which then counts down a day at a time. A plant loses ground if it's bitten while it's recovering, and at no other time. It can win some back that night, but only from its own kind next door, where that wasn't bitten the same day. A square's area never changes, and its plants and bare ground add up to it.
 
 **Your fences and your routine**
 - Building a fence or a gate, or swinging one, changes just that side. A run changes just the sides in its line, as far as the boundary or a fence that meets it.
 - Running days never changes your fences, gates, numbers or the diary's earlier pages. It runs as many as you asked for, or as are left.
 - The herd starts each day where it slept, unless you move it or the routine does. During a season, both kinds of move go only through gates.
-- The routine moves the herd just when a move is due, by days or by feed, and gates lead to another stop that's ready. Another stop is land that the goats can't get to by themselves. The move ends in such a stop, with at least the feed and rest that you asked for, and restarts the count. Until then the count runs on.
+- The routine moves the herd just when a move is due, by days or by feed, and gates lead to another stop that's ready. Another stop is land that the goats can't get to by themselves. The move ends in such a stop, with at least the feed and rest that you asked for.
+- The count of days between moves restarts at any move, the routine's or yours, even one within the same paddock. Otherwise it goes up by one a day.
 - With a feed number, the goats get no hay and don't go short except on a day of waiting. On the day of a routine's move, they bite no square that was bitten within the rest number of days.
 - Each morning is noted as it went: a move, with its square and its reason, a day of waiting, or neither. Nothing that you do by hand adds or changes one.
 - On any day with only one stop, the goats graze exactly as they would with no routine.
@@ -69,19 +70,19 @@ These are proved, for every call that returns.
 **Paddocks and the record**
 - Each square of your land is in exactly one paddock, which is all that can be walked to from there with every gate closed. They're listed in reading order.
 - A paddock's rest count restarts on a day when any of its squares is bitten, and otherwise goes up by one.
-- The record's figures for days grazed and rested, and longest rest agree with the diary.
+- The record's days grazed, days rested and longest rest agree with the diary. They're for the paddocks as they're fenced now, and a day with no bite is rest even if the goats were there.
 - The record's moves are just those that the routine made, once each and in order, and its days of waiting are those that were noted. Their text, with each paddock's letter, is only tested.
 - In the day's ration and the record, each figure for feed or hay is less than a tenth of a pound from the true one. After that rounding, the feed adds up to the appetite, the three plants to the forage, and the record's hay eaten and left to the bales bought.
 
 **The comparison**
-- Each day's goats, number of open gates and the routine's three numbers are noted as it's run, and at no other time. Counting the open gates is only tested.
-- For each of those, a try gets the setting of the most days, and on a tie the tied one that was in force latest.
-- A try is marked as changed just if its days differ in one of them. If it isn't, it had just those settings on all 210 days.
-- A try is marked as having used the feed or rest number just if either was above 0 on some day.
-- A try's lightest and heaviest bale, and the total, are those of the bales that it bought. When and how its second line gives them is only tested.
+- Five settings are noted as each day is run, and at no other time: the number of goats, the number of open gates and the routine's three numbers. Counting the open gates is only tested.
+- For each of the five, a try gets the setting of the most days, and on a tie the tied one that was in force latest.
+- A try counts as changed, for its `*`, just if one of the five wasn't the same on all 210 days. Other things may differ with no `*`, such as the appetite, the growth rates and which gates were open.
+- A try counts as having used the feed or rest number just if either was above 0 on some day.
+- A try's lightest and heaviest bale, and the total weight, come from just the bales that it bought.
 - A try's shortfall is the same figure as in its record.
 
-The proofs stop at the farm and those figures. They also take as given which square is next to which, and where the boundary is.
+The proofs stop at the farm and those figures, and don't cover the keys, or what's drawn or printed. They also take as given which square is next to which, and where the boundary is.
 
 These are only tested:
 - Against plain models, as fences move: which squares are nearest and how ties go, which of the ready stops the routine picks and where in it the herd is put, the length of fence, the number of open gates, and that the map, the list of paddocks, the day's ration, the record's text with its count at each weight of bale, and a try's settings, second line and `*` show the right things.
