@@ -912,3 +912,44 @@ test "a try's second line has just the weights that it bought, and they give no 
   lines = comparison_after("{keys}n\t")
   expect lines[0].starts_with("1 12 by hand ") and lines[1] == second_line
 }
+
+// Clears the sketch, and fences it down the middle with one closed gate.
+const two_halves = "\t\tzy{right}{right}{right}Dd\t\t"
+
+// The whole farm's grass, clover, bramble and bare ground, from the chart's last day.
+fn final_percents(lines: [Text]) -> List<Text> {
+  line = lines.first_where(line => line.starts_with("day 210 ") and line.ends_with("%"))
+    else panic("the season isn't over")
+  line.words().list().last_items(4).map(word => Text(word))
+}
+
+test "frequent moves between two halves take no hay, and leave the ground covered" {
+  keys = "{two_halves}{with_routine(days: 3)}e"
+  (diary, lines) = (app_after(keys).farm.season.diary, record_after(keys))
+  expect has_totals(lines, "0 bales", "69 moves, and 0 days") and final_percents(lines)[3] == "2%"
+  expect [0, 1, 2].map(plant => diary.sum(day => day.meal.bites[plant]))
+    == [10_150_902, 1_735_828, 713_270]
+
+  daily = record_after("{two_halves}{with_routine(days: 1)}e")
+  expect has_totals(daily, "0 bales", "209 moves, and 0 days") and final_percents(daily)[3] == "1%"
+}
+
+test "daily moves round the sample take no hay" {
+  expect has_totals(record_after("{with_routine(days: 1)}e"), "0 bales", "209 moves, and 0 days")
+}
+
+test "a thousandth of a pound decides where the goats are put, and a tie goes by reading order" {
+  spring = App.new().farm
+  feeds = reach.paddocks(spring.land)[1].squares
+    .map(square => spring.season.patches[square].stands.sum(stand => stand.bites()))
+  expect feeds.sorted() == List.filled(9, 19_871) + List.filled(7, 19_872)
+
+  // Square 17 is in column 6, row 2.
+  (app, screen) = play("{with_routine(feed: 4)}.")
+  expect app.farm.mornings == [:moved(17, :feed)] and herd_on(screen) == (7, 2)
+}
+
+test "in a stop of two paddocks, the goats can be put in the second" {
+  // Square 30 is in column 7, row 3.
+  expect app_after("15{with_routine(feed: 1)}e").farm.mornings[82 - 1] == :moved(30, :feed)
+}
