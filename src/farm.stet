@@ -3,7 +3,7 @@ import ./grid { Side, Square }
 import ./land { Barrier, Ground, Land, has_one_change, has_one_new_run }
 import ./numbers { Numbers }
 import ./reach { Gates }
-import ./routine { Morning, Reason, has_feed, has_rested }
+import ./routine { Morning, Reason, has_feed, has_rested, is_richest }
 import ./season { Season, day_count, grazing_ignores_weight, has_grazed_alike }
 import ./setup { Setup }
 import ./survey { Cover, is_cover_of }
@@ -241,7 +241,9 @@ pub fn Farm.move_herd(edit self, to: Square) {
 // Where the routine takes the herd next, or none if gates lead to no other stop that's ready.
 fn Farm.next_stop(self) -> Square? {
   claim (result is not none) == has_ready_stop(self)
-  claim if result is some(square) { is_in_ready_stop(self, square) }
+  claim if result is some(square) {
+    is_in_ready_stop(self, square) and has_most_feed(self, square)
+  }
 
   on_foot = reach.walk(@land, :all_open, @season.herd)
   parts = reach.enclosures(@land, :as_set)
@@ -345,6 +347,10 @@ spec fn has_rested_at(farm: Farm, square: Square) -> Bool {
   has_rested(farm.season, farm.numbers, reach.walk(farm.land, :as_set, square))
 }
 
+spec fn has_most_feed(farm: Farm, square: Square) -> Bool {
+  is_richest(farm.season.patches, reach.walk(farm.land, :as_set, square), square)
+}
+
 spec fn is_move_due(farm: Farm) -> Bool {
   days = farm.numbers.days_between_moves
   (days != 0 and farm.days_since_move >= days) or not has_feed_at(farm, farm.season.herd)
@@ -372,10 +378,13 @@ spec fn has_ready_stop(farm: Farm) -> Bool {
 spec fn is_moving_day(farm: Farm) -> Bool { is_move_due(farm) and has_ready_stop(farm) }
 
 // The herd starts where it slept, except on a moving day. Then it's led through gates to the next
-// stop that's ready, which is never its own.
+// stop that's ready, which is never its own, and put where that has the most feed.
 spec fn starts_on(farm: Farm, start: Square) -> Bool {
   if not is_moving_day(farm) { return start == farm.season.herd }
-  farm.next_stop() returns _ and farm.next_stop() == some(start) and is_in_ready_stop(farm, start)
+  farm.next_stop() returns _
+    and farm.next_stop() == some(start)
+    and is_in_ready_stop(farm, start)
+    and has_most_feed(farm, start)
 }
 
 // It's noted as a move just on a moving day, and then with the square that the day starts on.
@@ -549,6 +558,9 @@ fn Farm.run_day(edit self) {
         every square in today.meal.grazed { not earlier.meal.grazed.has(square) }
       }
   }
+
+  // It never puts them on ground that's eaten down while their new stop has better.
+  claim if @mornings.last() is some(:moved(to, _)) { has_most_feed(old self, to) }
 
   // While there's only one stop, the goats graze exactly as they would with no routine.
   claim if not has_other_stop(old self) {

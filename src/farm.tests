@@ -58,7 +58,8 @@ test "a routine that has nowhere else to go leaves the herd where it slept" {
 }
 
 // NOTES.md's routine. Each stop is known by its first square. It tries those that gates lead to in
-// reading order, from after the herd's own and then from the first again.
+// reading order, from after the herd's own and then from the first again. The herd is put on the
+// first of the squares that have the most feed.
 fn plain_morning(land: Land, numbers: Numbers, season: Season, stay: Int) -> Morning {
   stop_of = plain.first_squares(land, [:clear, :open_gate])
   part_of = plain.first_squares(land, [:clear, :open_gate, :closed_gate])
@@ -85,7 +86,10 @@ fn plain_morning(land: Land, numbers: Numbers, season: Season, stay: Int) -> Mor
   })
 
   next = ready.filter(stop => stop > own).min() else ready.min() else return :waited
-  :moved(next, if feed[own] < needed { :feed } else { :days })
+  squares = List.filled_by(grid.square_count, at => Square(at)).filter(at => stop_of[at] == next)
+  feeds = squares.map(square => season.patches[square].stands.sum(stand => stand.bites()))
+  most = feeds.find_where(bites => feeds.all(other => other <= bites)) else panic("it's empty")
+  :moved(squares[most], if feed[own] < needed { :feed } else { :days })
 }
 
 fn open_every_gate(edit farm: Farm) {

@@ -2,7 +2,7 @@
 // between them are one stop.
 import ./grid { Square }
 import ./numbers { Numbers }
-import ./pasture { bites_on }
+import ./pasture { Patches, bites_on }
 import ./plants { Plant, bites_per_tenth }
 import ./season { Season }
 import ./survey
@@ -44,6 +44,20 @@ pub fn is_ready(season: Season, numbers: Numbers, stop: [Square]) -> Bool {
   // A rest count won't do here, since it would hold up a stop that has never been grazed.
   not is_low_on_feed(season, numbers, stop)
     and not season.diary.last_items(numbers.days_of_rest).any(day => day.grazed(stop))
+}
+
+// All that could be bitten on a square, in thousandths of a pound.
+spec fn feed_on(patches: Patches, square: Square) -> Int {
+  patch = patches[square]
+  patch.stand(:grass).bites() + patch.stand(:clover).bites() + patch.stand(:bramble).bites()
+}
+
+// No square of the stop has more feed, and none that comes before it in reading order has as much.
+pub spec fn is_richest(patches: Patches, stop: [Square], chosen: Square) -> Bool {
+  every square in stop {
+    feed_on(patches, square) <= feed_on(patches, chosen)
+      and (square >= chosen or feed_on(patches, square) < feed_on(patches, chosen))
+  }
 }
 
 // It doesn't matter from which of its squares a stop is walked.
