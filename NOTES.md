@@ -20,7 +20,8 @@
 14. It moves them on just the mornings when a move is due and gates lead to another stop that's ready.
 15. The record lists every move that the routine made, and no other.
 16. The weight of a bale never changes what my goats graze, or when the routine moves them.
-17. With the weight left at 50 lb, every season, record and comparison is as it was when all bales weighed that.
+17. With the weight left at 50 lb, every season, record and comparison is as it would be if all bales had to weigh that.
+18. The routine puts my goats on a square with at least as much feed as any other in that stop.
 
 ## Other rules
 - The land's boundary is always fenced, and so is any square that isn't pasture. Goats don't cross corners.
@@ -36,7 +37,7 @@
 - Paddocks joined by an open gate are one stop. Its feed is all the forage that could be bitten in it that morning, against that day's appetite, with no rounding.
 - A move is due in the morning if the days between moves are up, or if the herd's stop has fewer days of feed than the feed number. The rest number alone never makes one due.
 - A stop is ready if its feed isn't under the feed number, and none of its squares was bitten in as many days before this morning as the rest number. So one that hasn't been grazed this season has rested enough, whatever rest the list shows.
-- The routine tries the other stops that gates lead to, in reading order from the herd's own and round again. It puts the herd on the first square of the first that's ready, once a day at most.
+- The routine tries the other stops that gates lead to, in reading order from the herd's own and round again. It takes the herd to the first that's ready, once a day at most. README.md says where in that stop it's put.
 - Any move restarts the count of days, whether it's the routine's or by hand. Wandering through an open gate doesn't. A move by hand can go to a stop that isn't ready.
 - The routine can move the herd on day 1. That too needs gates, and doesn't change where the next season starts.
 - If a move is due and no other stop is ready, the goats stay, and that's a day of waiting. So is one with no other stop at all, even with the feed and rest numbers at 0. Each morning is judged afresh.

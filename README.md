@@ -31,6 +31,8 @@ The routine leads the goats through gates from stop to stop. A stop is a paddock
 
 When a move is due, they go to the next stop by letter that's ready. If there's none, they stay, and that's a day of waiting. You can still lead them anywhere that gates allow. The record counts the routine's moves and the days of waiting, and lists each move's day, paddock and reason.
 
+The routine puts the herd on the square of that stop that has the most feed that morning, or the first in reading order if several tie. A square's feed is all that could be bitten on it, of the three plants together, in thousandths of a pound. Goats eat the nearest squares first, so where the herd is put can change a season's result. If you keep leading them to the same corner by hand, they can wear it bare while the rest goes uneaten.
+
 ## Keys
 | Where | Keys |
 |-|-|
@@ -60,6 +62,7 @@ These are proved. That the program never stops with an error is only tested.
 - Running days never changes your fences, gates, numbers or the diary's earlier pages. It runs as many as you asked for, or as are left.
 - The herd starts each day where it slept, unless you move it or the routine does. During a season, both kinds of move go only through gates.
 - The routine moves the herd just when a move is due, by days or by feed, and gates lead to another stop that's ready. Another stop is land that the goats can't get to by themselves. The move ends in such a stop, with at least the feed and rest that you asked for.
+- It puts the herd on a square with at least as much feed that morning as any other in that stop, and on a tie the first in reading order.
 - The count of days between moves restarts at any move, the routine's or yours, even one within the same paddock. Otherwise it goes up by one a day.
 - With a feed number, the goats get no hay and don't go short except on a day of waiting. On the day of a routine's move, they bite no square that was bitten within the rest number of days.
 - Each morning is noted as it went: a move, with its square and its reason, a day of waiting, or neither. Nothing that you do by hand adds or changes one.
@@ -85,7 +88,7 @@ These are proved. That the program never stops with an error is only tested.
 The proofs stop at the farm and those figures, and don't cover the keys, or what's drawn or printed. They also take as given which square is next to which, and where the boundary is.
 
 These are only tested:
-- Against plain models, as fences move: which squares are nearest and how ties go, which of the ready stops the routine picks and where in it the herd is put, the length of fence, the number of open gates, and that the map, the list of paddocks, the day's ration, the record's text with its count at each weight of bale, and a try's settings, second line and `*` show the right things.
+- Against plain models, as fences move: which squares are nearest and how ties go, which of the ready stops the routine picks, the length of fence, the number of open gates, and that the map, the list of paddocks, the day's ration, the record's text with its count at each weight of bale, and a try's settings, second line and `*` show the right things.
 - Against a plain model, as you change recovery times: how much ground a bite costs, and how much weak roots slow a plant's growth and spread.
 - With generated numbers: that the comparison fits in 80 columns, and that a decimal may end in zeros.
 - By examples: the grid and its boundary, exactly how fast plants grow, how bare ground is shared out, the weather, the chart's earlier days, the rest of the comparison, the advice, and the keys and the rest of the screens.

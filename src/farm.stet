@@ -276,7 +276,14 @@ fn Farm.next_stop(self) -> Square? {
   }
 
   next = try in_turn.first_where(stop => routine.is_ready(@season, @numbers, stop))
-  next[0]
+  richest = routine.richest_square(@season.patches, next)
+  proof a_stop_has_one_richest(self, next, richest)
+  prove is_in_other_stop(self, richest) by {
+    reach.a_walk_finds_all_or_none(@land, :as_set, next, :all_open, @season.herd)
+    reach.a_walk_finds_all_or_none(@land, :as_set, next, :as_set, @season.herd)
+  }
+
+  richest
 }
 
 spec fn is_judged_as_one(farm: Farm, stop: [Square]) -> Bool {
@@ -302,6 +309,13 @@ proof fn a_stop_is_judged_as_one(farm: Farm, stop: [Square]) {
       stop,
     )
   }
+}
+
+proof fn a_stop_has_one_richest(farm: Farm, stop: [Square], square: Square) {
+  require reach.is_enclosure(farm.land, :as_set, stop), stop.has(square)
+  claim has_most_feed(farm, square) == is_richest(farm.season.patches, stop, square)
+
+  reach.a_walk_fills_its_enclosure(farm.land, :as_set, stop, square)
 }
 
 // Returns none if no move is due.

@@ -183,7 +183,7 @@ test "a bite in either paddock of a stop holds it up, until a gate divides them"
   is_joined = each(true, false)
   if is_joined { farm.swing_gate(19, :east) }
   farm.run_days(1)
-  expect farm.mornings[2] == :moved(if is_joined { 48 } else { 4 }, :days)
+  expect farm.mornings[2] == :moved(if is_joined { 60 } else { 16 }, :days)
 }
 
 test "a move on day 1 needs a gate" {
@@ -261,9 +261,9 @@ test "with every gate open, grass takes over from the favorites" {
   expect final_cover(farm) == [91, 3, 2]
 }
 
-test "a steady rotation keeps the mix, and a hurried one bares the ground" {
+test "a steady rotation keeps the mix, and a hurried one loses the favorites to grass" {
   expect final_cover(moved_every(5)) == [54, 26, 17]
-  expect final_cover(moved_every(1)) == [52, 9, 5]
+  expect final_cover(moved_every(1)) == [89, 6, 3]
 }
 
 // A plant may spread onto a square on the day that it's bitten there.

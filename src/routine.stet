@@ -48,8 +48,9 @@ pub fn is_ready(season: Season, numbers: Numbers, stop: [Square]) -> Bool {
 
 // All that could be bitten on a square, in thousandths of a pound.
 spec fn feed_on(patches: Patches, square: Square) -> Int {
-  patch = patches[square]
-  patch.stand(:grass).bites() + patch.stand(:clover).bites() + patch.stand(:bramble).bites()
+  bites_on(patches, [square], :grass)
+    + bites_on(patches, [square], :clover)
+    + bites_on(patches, [square], :bramble)
 }
 
 // No square of the stop has more feed, and none that comes before it in reading order has as much.
@@ -58,6 +59,15 @@ pub spec fn is_richest(patches: Patches, stop: [Square], chosen: Square) -> Bool
     feed_on(patches, square) <= feed_on(patches, chosen)
       and (square >= chosen or feed_on(patches, square) < feed_on(patches, chosen))
   }
+}
+
+// A stop's squares come in the order that they're walked, so the key has to settle a tie.
+pub fn richest_square(patches: Patches, stop: [Square]) -> Square {
+  require not stop.is_empty()
+  claim stop.has(result) and is_richest(patches, stop, result)
+
+  stop.max_by(square => (patches[square].stands.sum(stand => stand.bites()), -square))
+    else panic("the stop has a square")
 }
 
 // It doesn't matter from which of its squares a stop is walked.

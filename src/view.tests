@@ -237,7 +237,7 @@ test "finished seasons are compared, once each" {
   lines = screen.lines().map(line => line.words().list().join(" "))
   expect app.outcomes.size == 2
   expect lines[4].starts_with("1 12 by hand 6 1,260 0 0.0 91% ")
-  expect lines[5].starts_with("2 12 5d 0 1,260 2 0.0 55% 27% 17% ")
+  expect lines[5].starts_with("2 12 5d 0 1,260 1 0.0 55% 27% 17% ")
 }
 
 test "there's a record to print once a day has run, even after a new season is started" {
@@ -389,9 +389,15 @@ fn record_after(keys: Str) -> List<Text> {
   app_after(keys).record_lines().map(line => record.to_text([line]).words().list().join(" "))
 }
 
-// The whole farm's shares of grass and of bare ground, from the last line of a record.
+// The whole farm's grass, clover, bramble and bare ground, from the chart's last day.
+fn final_percents(lines: [Text]) -> List<Text> {
+  line = lines.first_where(line => line.starts_with("day 210 ") and line.ends_with("%"))
+    else panic("the season isn't over")
+  line.words().list().last_items(4).map(word => Text(word))
+}
+
 fn grass_and_bare(lines: [Text]) -> (Text, Text) {
-  shares = lines[lines.size - 1].words().list().last_items(4)
+  shares = final_percents(lines)
   (shares[0], shares[3])
 }
 
@@ -461,7 +467,7 @@ test "a move that had to wait is made when the gates close, and the count starts
 
 test "two stops are enough for the routine to move the goats" {
   lines = record_after("{with_moves_every(5)}1235e")
-  expect lines.has("Appetite 12,600.0 lb = 7,750.4 forage + 4,849.6 hay + 0.0 short")
+  expect lines.has("Appetite 12,600.0 lb = 7,750.9 forage + 4,849.1 hay + 0.0 short")
   expect lines.any(line => line.starts_with("Hay bought 97 bales "))
 }
 
@@ -519,11 +525,11 @@ test "the season's forage is kept in thousandths, and adds up as it's shown" {
 
 test "hay is kept in thousandths, and adds up to the bales as it's shown" {
   barn = app_after("{with_moves_every(5)}e").farm.season.barn
-  expect (barn.bites_fed, barn.bites_left()) == (51_264, 48_736)
+  expect (barn.bites_fed, barn.bites_left()) == (38_043, 11_957)
 
   lines = record_after("{with_moves_every(5)}e")
-  expect lines.has("Appetite 12,600.0 lb = 12,548.7 forage + 51.3 hay + 0.0 short")
-  expect lines.has("Hay bought 2 bales of 50 lb, with 48.7 lb left in the barn")
+  expect lines.has("Appetite 12,600.0 lb = 12,562.0 forage + 38.0 hay + 0.0 short")
+  expect lines.has("Hay bought 1 bale of 50 lb, with 12.0 lb left in the barn")
   expect lines.any(line => line.starts_with("day 210 ") and line.ends_with(" 55% 27% 17% 1%"))
 }
 
@@ -682,7 +688,7 @@ test "with gates 1 and 5 open, moving by feed takes no hay where weekly moves ta
 
   lines = record_after("15{with_routine(feed: 1)}e")
   expect has_totals(lines, "0 bales", "8 moves, and 0 days")
-  expect moves_in(lines)[..4] == for_feed([(14, "C"), (25, "D"), (64, "F"), (82, "A")])
+  expect moves_in(lines)[..4] == for_feed([(14, "C"), (25, "D"), (64, "F"), (82, "B")])
 }
 
 test "a move for feed restarts the count, and feed is the reason when the days are up too" {
@@ -718,14 +724,14 @@ const with_18_goats = "{back_tab}{down.repeat(6)}18{up.repeat(6)}\t"
 
 test "a herd that outruns its feed takes less hay with a rest number" {
   first = "{with_18_goats}{with_routine(feed: 1)}e"
-  expect has_totals(record_after(first), "42 bales", "48 moves, and 24 days")
+  expect has_totals(record_after(first), "40 bales", "47 moves, and 23 days")
   second = "{first}n{with_routine(feed: 1, rest: 30)}e"
-  expect has_totals(record_after(second), "31 bales", "32 moves, and 23 days")
+  expect has_totals(record_after(second), "34 bales", "31 moves, and 24 days")
 }
 
 test "a stop with exactly the rest number is ready" {
   lines = record_after("{with_routine(days: 5, rest: 25)}e")
-  expect has_totals(lines, "2 bales", "41 moves, and 0 days")
+  expect has_totals(lines, "1 bale", "41 moves, and 0 days")
   expect moves_in(lines).has("day 31 to A, for days")
 }
 
@@ -735,7 +741,7 @@ test "with a day too little rest the move waits, and the count starts when it's 
   expect on_day_31.contains("*F ") and on_day_31.contains(waiting)
 
   lines = record_after("{entered}e")
-  expect has_totals(lines, "1 bale", "40 moves, and 7 days")
+  expect has_totals(lines, "3 bales", "40 moves, and 7 days")
   expect moves_in(lines)[5..7] == ["day 32 to A, for days", "day 37 to B, for days"]
 }
 
@@ -786,8 +792,8 @@ fn comparison_after(keys: Str) -> List<Text> {
 test "the comparison has each try's feed and rest numbers, and a star if one changed" {
   two = "{with_18_goats}{with_routine(feed: 1)}en{with_routine(feed: 1, rest: 30)}e"
   lines = comparison_after("{two}n\r{with_routine(feed: 1, rest: 20)}e")
-  expect lines[0].starts_with("1 18 by feed 0 1,260 42 ")
-  expect lines[2].starts_with("2 18 by feed 0 1,260 31 ")
+  expect lines[0].starts_with("1 18 by feed 0 1,260 40 ")
+  expect lines[2].starts_with("2 18 by feed 0 1,260 34 ")
   expect lines[4].starts_with("3* 18 by feed 0 1,260 ")
   expect [lines[1], lines[3], lines[5]]
     == [0, 30, 20].map(rest => "feed number 1, rest number {rest}")
@@ -833,13 +839,13 @@ test "round bales last the season" {
 }
 
 test "a pound more in a bale can save buying a second" {
-  first = "{with_routine(days: 5)}{with_bales(51)}e"
+  first = "{with_routine(days: 5)}{with_bales(38)}e"
   (keys, bought) = each(
-    (first, "2 bales of 51 lb, with 50.7"),
-    ("{first}n{with_bales(52)}e", "1 bale of 52 lb, with 0.7"),
+    (first, "2 bales of 38 lb, with 38.0"),
+    ("{first}n{with_bales(39)}e", "1 bale of 39 lb, with 1.0"),
   )
   lines = record_after(keys)
-  expect lines.has("Appetite 12,600.0 lb = 12,548.7 forage + 51.3 hay + 0.0 short")
+  expect lines.has("Appetite 12,600.0 lb = 12,562.0 forage + 38.0 hay + 0.0 short")
   expect lines.has("Hay bought {bought} lb left in the barn")
   expect lines.has("Routine 41 moves, and 0 days of waiting")
 }
@@ -882,12 +888,12 @@ test "the comparison gives the weight of bales that aren't 50 lb, after the feed
   for weight in [50, 40, 800] {
     keys += "n{with_bales(weight)}e"
     record = record_after(keys)
-    expect record.has("Routine 48 moves, and 24 days of waiting")
-    expect record.any(line => line.ends_with(" + 2,069.1 hay + 0.0 short"))
+    expect record.has("Routine 47 moves, and 23 days of waiting")
+    expect record.any(line => line.ends_with(" + 1,998.4 hay + 0.0 short"))
   }
 
   lines = comparison_after(keys)
-  for index, bales in [42, 52, 3] {
+  for index, bales in [40, 50, 3] {
     expect lines[2 * index].starts_with("{index + 1} 18 by feed 0 1,260 {bales} ")
   }
 
@@ -916,13 +922,6 @@ test "a try's second line has just the weights that it bought, and they give no 
 // Clears the sketch, and fences it down the middle with one closed gate.
 const two_halves = "\t\tzy{right}{right}{right}Dd\t\t"
 
-// The whole farm's grass, clover, bramble and bare ground, from the chart's last day.
-fn final_percents(lines: [Text]) -> List<Text> {
-  line = lines.first_where(line => line.starts_with("day 210 ") and line.ends_with("%"))
-    else panic("the season isn't over")
-  line.words().list().last_items(4).map(word => Text(word))
-}
-
 test "frequent moves between two halves take no hay, and leave the ground covered" {
   keys = "{two_halves}{with_routine(days: 3)}e"
   (diary, lines) = (app_after(keys).farm.season.diary, record_after(keys))
@@ -935,7 +934,9 @@ test "frequent moves between two halves take no hay, and leave the ground covere
 }
 
 test "daily moves round the sample take no hay" {
-  expect has_totals(record_after("{with_routine(days: 1)}e"), "0 bales", "209 moves, and 0 days")
+  lines = record_after("{with_routine(days: 1)}e")
+  expect has_totals(lines, "0 bales", "209 moves, and 0 days")
+  expect final_percents(lines) == ["89%", "6%", "4%", "1%"]
 }
 
 test "a thousandth of a pound decides where the goats are put, and a tie goes by reading order" {
