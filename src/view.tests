@@ -954,3 +954,23 @@ test "in a stop of two paddocks, the goats can be put in the second" {
   // Square 30 is in column 7, row 3.
   expect app_after("15{with_routine(feed: 1)}e").farm.mornings[82 - 1] == :moved(30, :feed)
 }
+
+test "a comma shows as it's typed, and the appetite is refused" {
+  typed = "{back_tab}{down.repeat(7)}4,5"
+  expect screen_after(typed).contains(" 4,5_ ")
+
+  (app, screen) = play("{typed}\r")
+  expect app.farm.numbers == Numbers {}
+  expect screen.contains("That needs a number from 0.1 to 99.9, in steps of 0.1.")
+}
+
+test "a weight or a limit with a minus or a comma is refused, even if it's zero" {
+  (field, typed) = each((9, "-40"), (9, "40-"), (8, "-0"), (8, "1,0"))
+  (app, screen) = play("{back_tab}{down.repeat(field)}{typed}\r")
+  expect app.farm.numbers == Numbers {} and screen.contains("That needs a number from")
+}
+
+test "a comma or a minus can be rubbed out like a digit" {
+  expect numbers_after("{down.repeat(7)}4{each(",", "-")}\x7f.5\r")
+    == Numbers { tenths_per_goat: 45 }
+}
