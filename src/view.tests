@@ -974,3 +974,51 @@ test "a comma or a minus can be rubbed out like a digit" {
   expect numbers_after("{down.repeat(7)}4{each(",", "-")}\x7f.5\r")
     == Numbers { tenths_per_goat: 45 }
 }
+
+// What that text says, in units of so many decimal places. It's none for anything but a plain
+// decimal that needs no rounding.
+fn plain_number(typed: Str, places: Size) -> Int? {
+  (whole, after_point) = typed.cut('.')
+  fraction = after_point else "0"
+  if fraction.is_empty() { return none }
+  tenths = fraction.first_bytes(places)
+  if fraction[tenths.size..].chars.any(char => char != '0') { return none }
+  "0{whole}{tenths}".parse_digits(10)
+}
+
+// How a number can begin, and then what else people write in one, as in 1/2, 1e2 or 1 000.
+const first_marks = "0123456789.,-−"
+const later_marks = "0123456789001122..,-−/e+ '%x½"
+
+type Picks = List<u8> where it.size <= 4
+
+test "in any field, a number shows as it's typed, and is taken just so or refused" (
+  row: u8,
+  first: u8,
+  later: Picks,
+) {
+  (starts, marks) = (first_marks.char_list(), later_marks.char_list())
+  var typed = "{starts[first % starts.size]}"
+  for pick in later { typed.push_char(marks[pick % marks.size]) }
+
+  field = fields[row % fields.size]
+  keys = "{back_tab}{down.repeat(row % fields.size)}{typed}"
+  expect screen_after(keys).contains(" {typed}_ ")
+
+  (app, screen) = play(keys + each("\r", "\t", down))
+  if plain_number(typed, if field is :appetite { 1 } else { 0 }) is some(value)
+      and field.with_value(Numbers {}, value) is some(entered) {
+    expect app.farm.numbers == entered and app.notice.is_empty()
+  } else {
+    expect app.farm.numbers == Numbers {} and screen.contains("That needs a number from")
+  }
+}
+
+test "no mark between two digits is passed over, or read as part of a number" {
+  mark = Char(u8(each(Int(' ')..=Int('~'))))
+
+  // These three are commands on every page.
+  if mark.is_digit() or mark is 'n' | 'q' | '?' { return }
+  (app, screen) = play("{back_tab}1{mark}2\r")
+  expect app.farm.numbers == Numbers {} and screen.contains("That needs a number from")
+}
