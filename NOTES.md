@@ -22,6 +22,7 @@
 16. The weight of a bale never changes what my goats graze, or when the routine moves them.
 17. With the weight left at 50 lb, every season, record and comparison is as it would be if all bales had to weigh that.
 18. The routine puts my goats on a square with at least as much feed as any other in that stop.
+19. A number is taken just as I typed it, or refused. A comma or a minus is never passed over.
 
 ## Other rules
 - The land's boundary is always fenced, and so is any square that isn't pasture. Goats don't cross corners.
@@ -60,6 +61,7 @@
 - The limit counts the season's bales, whatever each weighed. An opened bale is still fed after the limit is lowered.
 - Goats and recovery days go from 1 to 999, growth, bales and the routine's three numbers from 0 to 999, an appetite from 0.1 to 99.9 lb, a bale from 10 to 999 lb, and a square from 10 to 999 ft.
 - Zeros at the end of a decimal don't matter, in any field. A number is never rounded, so 4.55 lb and 12.5 goats are refused, as is a point with no digit after it.
+- A digit, a point, a comma or a minus begins an entry. After that, every character but the commands `n`, `q` and `?` shows in it and can be rubbed out. An entry with anything but digits and one point is refused, so `4,5`, `-0`, `1/2` and `1e2` all are.
 - The record uses the paddocks as they're fenced now. Its fence is the most that stood on one day, and a side with a gate counts in full.
 - The record counts the routine's moves and the days of waiting, and ends with a list of those moves, if there were any. Each has its day, from 1 to 210, the paddock that now holds the square where the herd was put, and the reason. That's "feed" if their feed was under the number, and otherwise "days". Moves by hand aren't counted or listed.
 - The record gives the weight of the bales that were bought, or the weight that's entered if there were none. If they differ it gives the lightest and heaviest, as in "3 bales of 40-800 lb", and below that the count at each weight, lightest first, as in "2 of 40 lb, 1 of 800 lb".

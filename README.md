@@ -39,7 +39,7 @@ The routine puts the herd on the square of that stop that has the most feed that
 | Anywhere | Tab and Shift-Tab turn the page, `n` starts a new season, `?` helps, `q` quits |
 | On the map | Arrows move the cursor. `w` `a` `s` `d` turn that side of the square into fence, a gate or a gap, and capitals put up or take down a whole run. `1` to `9` swing a gate, and `o` those at the cursor. `m` leads the goats there |
 | Sketch | `g` `c` `b` `v` paint grassy, clovery, brambly or varied ground, and capitals a whole paddock. `x` marks what isn't pasture, and `z` clears the sketch |
-| Numbers | ↑ and ↓ choose. Type a number, or nudge it with ← and → |
+| Numbers | ↑ and ↓ choose. Type a number, or nudge it with ← and →. One with a comma, a minus or any other mark but a point is refused |
 | Graze | Space runs or pauses. `.` runs a day, Enter a week, and `e` the rest |
 
 The plants follow a rough model, which NOTES.md describes. It's for comparing routines, and hasn't been checked against real pasture. Goats can't take less than a thousandth of a pound of a plant from a square. So they may pass over a favorite that's tall enough to bite, where it covers about a square foot or less.
@@ -90,7 +90,7 @@ The proofs stop at the farm and those figures, and don't cover the keys, or what
 These are only tested:
 - Against plain models, as fences move: which squares are nearest and how ties go, which of the ready stops the routine picks, the length of fence, the number of open gates, and that the map, the list of paddocks, the day's ration, the record's text with its count at each weight of bale, and a try's settings, second line and `*` show the right things.
 - Against a plain model, as you change recovery times: how much ground a bite costs, and how much weak roots slow a plant's growth and spread.
-- With generated numbers: that the comparison fits in 80 columns, and that a decimal may end in zeros.
+- With generated numbers: that the comparison fits in 80 columns, that a decimal may end in zeros, and that a number is taken just as it was typed or refused.
 - By examples: the grid and its boundary, exactly how fast plants grow, how bare ground is shared out, the weather, the chart's earlier days, the rest of the comparison, the advice, and the keys and the rest of the screens.
 
 Arithmetic that might overflow is checked at run time, and tested with the largest numbers. That the routine finds the herd's own stop, and the record a paddock for each move, is checked at run time too.

@@ -142,7 +142,8 @@ type Whole = Decimal(0)
 // An appetite is typed in pounds and kept in tenths, and the rest are whole numbers. Any further
 // decimal places have to be zeros.
 pub fn Field.parse(self, typed: Str) -> Int? {
-  if typed.ends_with(".") { return none }
+  // `read` by itself would take -0, 1e2 and a point with no digit after it.
+  if typed.ends_with(".") or typed.bytes.any(byte => byte is not '0'..='9' | '.') { return none }
   if self is :appetite { Pounds.read(typed)?.units } else { Whole.read(typed)?.units }
 }
 

@@ -42,7 +42,18 @@ pub fn show(edit app: App) {
   if ui.is_pressed(:char('n')) { app.ask_to_restart() }
   if ui.is_pressed(:char('?')) { app.open(:help) }
   if ui.is_pressed(:char('q')) { app.open(:quit) }
+  if not app.typed.is_empty() { type_other_keys(edit app) }
   if app.dialog is some(dialog) { show_dialog(edit app, dialog) }
+}
+
+// Once a number is begun, any character that isn't a command is part of it. If one were passed
+// over, 1/2 would be taken as 12.
+fn type_other_keys(edit app: App) {
+  ui.on_event(event => {
+    :key(:char(char), :plain) = event else return false
+    app.typed.push_char(char)
+    true
+  })
 }
 
 fn show_dialog(edit app: App, dialog: Dialog) {
@@ -161,7 +172,7 @@ fn numbers_page(edit app: App) {
   if ui.is_pressed(:down) { app.select_field(1) }
   if ui.is_pressed(:left) { app.nudge_field(-1) }
   if ui.is_pressed(:right) { app.nudge_field(1) }
-  for char in "0123456789.".chars {
+  for char in "0123456789.,-−".chars {
     if ui.is_pressed(:char(char)) { app.typed.push_char(char) }
   }
 

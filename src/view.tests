@@ -1022,3 +1022,10 @@ test "no mark between two digits is passed over, or read as part of a number" {
   (app, screen) = play("{back_tab}1{mark}2\r")
   expect app.farm.numbers == Numbers {} and screen.contains("That needs a number from")
 }
+
+test "a stray key doesn't begin a number, and a command or its answer isn't typed into one" {
+  expect app_after("{back_tab}e ").typed.is_empty()
+
+  app = app_after(".{back_tab}4{each("nx,y", "qx,n", "?x,?")}")
+  expect app.typed == "4" and app.dialog is none
+}
