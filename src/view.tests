@@ -1029,3 +1029,18 @@ test "a stray key doesn't begin a number, and a command or its answer isn't type
   app = app_after(".{back_tab}4{each("nx,y", "qx,n", "?x,?")}")
   expect app.typed == "4" and app.dialog is none
 }
+
+// The first of a paddock's lines is its row of the table.
+fn row_of(lines: [Text], paddock: Str) -> Text {
+  lines.first_where(line => line.starts_with("{paddock} ")) else panic("there's no such paddock")
+}
+
+test "after a day, the paddocks that weren't grazed show no loss" {
+  lines = record_after(".")
+  expect row_of(lines, each("C", "E")).ends_with(" 42 → 42 18 → 18 36 → 36 5 → 5")
+  expect row_of(lines, "D").ends_with(" 66 → 67 19 → 19 9 → 9 5 → 5")
+}
+
+test "clover that neither grows nor is grazed ends the season with the same percentage" {
+  expect row_of(record_after("{back_tab}{down}0\te"), "D").contains(" 19 → 19 ")
+}
