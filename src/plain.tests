@@ -1,11 +1,11 @@
 // What the generated tests share: the things that a smallholder can do, a slow way to find her
-// paddocks that doesn't use `reach`, and a way to read back the pounds that she's shown.
+// paddocks that doesn't use `reach`, and ways to check the figures that she's shown.
 import ./barn { BaleWeight }
 import ./farm { Farm }
 import ./grid { Side, Square, neighbor, square_count }
 import ./land { Barrier, Land }
 import ./numbers { Numbers }
-import ./plants { bites_per_tenth }
+import ./plants { Patch, Plant, bites_per_tenth }
 import ./words { Pounds, pounds }
 
 // These are small, so that moves fall due and hay runs out within a short test, and so that
@@ -83,6 +83,15 @@ pub fn paddocks(land: Land) -> List<List<Square>> {
   owned
     .filter(square => firsts[square] == square)
     .map(first => owned.filter(square => firsts[square] == first))
+}
+
+// The percentages of grass, clover, bramble and bare ground. Each is rounded by itself, and goes up
+// if half or more is left over.
+pub fn percents(patches: [Patch]) -> List<Int> {
+  area = patches.sum(patch => patch.area)
+  var grounds = Plant.all.map(plant => patches.sum(patch => patch.stand(plant).ground))
+  grounds.push(area - grounds.sum())
+  grounds.map(ground => ground * 100 / area + if ground * 100 % area * 2 >= area { 1 } else { 0 })
 }
 
 // Reads a line that has the pattern's words, with pounds to one decimal place for each #. Returns

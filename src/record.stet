@@ -114,10 +114,10 @@ fn paddock_table(farm: Farm, paddocks: [Paddock]) -> List<Line> {
   for paddock in paddocks {
     rest = Rest.of(farm.season.diary, paddock.squares)
     before = Cover.of(patches_in(spring, paddock.squares))
-    after = Cover.of(patches_in(farm.season.patches, paddock.squares)).shares(100)
+    after = Cover.of(patches_in(farm.season.patches, paddock.squares)).percents()
     var cells: List<Text> = [paddock.name, acres(before.area())]
     cells += ["{rest.grazed}", "{rest.rested}", "{rest.longest}"]
-    for index, share in before.shares(100) {
+    for index, share in before.percents() {
       cells.push("{share} →" + "{after[index]}".pad_start(3))
     }
 
@@ -167,7 +167,7 @@ fn cover_chart(farm: Farm) -> List<Line> {
   ]
   for day, cover in farm.covers {
     if day % (7 * weeks_per_mark) != 0 and day != farm.season.diary.size { continue }
-    percents = columns([6, 7, 8, 6], cover.shares(100).map(share => "{share}%"))
+    percents = columns([6, 7, 8, 6], cover.percents().map(share => "{share}%"))
     rows.push(
       plain("day {day}".pad_end(label_width)) + palette.cover_bar(cover, 44) + plain(percents)
     )
@@ -249,7 +249,7 @@ pub fn comparison(outcomes: [Outcome]) -> List<Line> {
     moves = moves_every(outcome.usual)
     var cells: List<Text> = ["{index + 1}{star}", "{goats}", moves, "{open_gates}"]
     cells += [outcome.fence.with_commas(), "{outcome.bales}", pounds(outcome.shortfall)]
-    cells += outcome.cover.shares(100).map(share => "{share}%")
+    cells += outcome.cover.percents().map(share => "{share}%")
     rows.push(plain(columns(widths, cells)))
     details = second_line(outcome)
     if not details.is_empty() { rows.push(plain(" ".repeat(widths[0] + 1) + details)) }

@@ -83,19 +83,12 @@ fn plain_fence(farm: Farm) -> Int {
   sides / 2 * 45
 }
 
-fn plain_percents(patches: [plants.Patch]) -> List<Size> {
-  [grass, clover, bramble] = Plant.all.map(
-    plant => patches.sum(patch => patch.stand(plant).ground)
-  )[..] else panic("there are three plants")
-  Cover { grounds: [grass, clover, bramble, patches.sum(patch => patch.bare)] }.shares(100)
-}
-
 // A paddock's row of the table, from whether it was grazed on each day.
 fn plain_row(grazed: [Bool], spring: [plants.Patch], now: [plants.Patch]) -> Text {
   longest = grazed.split_where(was => was).map(days => days.size).max() else 0
   var row = "{acres(now.size * 45 * 45 * 144)} {grazed.count(was => was)} {grazed.count(was => not was)} {longest}"
-  for index, share in plain_percents(spring) {
-    row += " {share} →" + "{plain_percents(now)[index]}".pad_start(3)
+  for index, share in model.percents(spring) {
+    row += " {share} →" + "{model.percents(now)[index]}".pad_start(3)
   }
 
   row.words().list().join(" ")
@@ -191,7 +184,7 @@ fn plain_moves(farm: Farm) -> List<Text> {
 }
 
 fn is_charted(record: [Text], day: Int, patches: [plants.Patch]) -> Bool {
-  percents = plain_percents(patches).map(share => "{share}%").join(" ")
+  percents = model.percents(patches).map(share => "{share}%").join(" ")
   record.any(line => line.starts_with("day {day} ") and line.ends_with(" {percents}"))
 }
 
@@ -257,6 +250,7 @@ test "the comparison agrees with a day-by-day account of her settings, whatever 
 
   rows = comparison([Outcome.of(farm)]).map(row => to_text([row]).words().list().join(" "))
   expect rows.any(row => row.starts_with("1{star} {goats} {routine} {open} "))
+  expect rows[2].ends_with(model.percents(farm.season.patches).map(share => " {share}%").join(""))
   expect rows.any(row => row.starts_with("* ")) == (star == "*")
 
   is_unused = days.all(day => day.days_of_feed == 0 and day.days_of_rest == 0)

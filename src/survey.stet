@@ -39,6 +39,27 @@ pub fn Cover.shares(self, whole: Size) -> List<Size> {
   shares
 }
 
+// The figures that are shown for each plant, and then for the bare ground.
+pub fn Cover.percents(self) -> List<Size> {
+  require @area() > 0
+  claim result.size == @grounds.size
+
+  // Each is the nearest whole number, and a half goes up.
+  claim every index in 0..@grounds.size {
+    (2 * result[index] - 1) * @area() <= 200 * @grounds[index] < (2 * result[index] + 1) * @area()
+  }
+
+  @shares(100)
+}
+
+// A plant that has kept its ground is never shown with less, whatever the others have done.
+pub proof fn no_loss_is_shown(spring: Cover, now: Cover, plant: Plant) {
+  require spring.area() > 0,
+    now.area() == spring.area(),
+    now.grounds[Int(plant)] >= spring.grounds[Int(plant)]
+  claim now.percents()[Int(plant)] >= spring.percents()[Int(plant)]
+}
+
 pub fn patches_in(patches: Patches, squares: [Square]) -> List<Patch> {
   squares.map(square => patches[square])
 }

@@ -1044,3 +1044,18 @@ test "after a day, the paddocks that weren't grazed show no loss" {
 test "clover that neither grows nor is grazed ends the season with the same percentage" {
   expect row_of(record_after("{back_tab}{down}0\te"), "D").contains(" 19 → 19 ")
 }
+
+test "the paddock at the cursor shows each percentage rounded by itself, whatever she does" (
+  actions: Actions,
+  cursor: grid.Square,
+) {
+  var app = App.new(), session = ui.Session.new((80, 24))
+  for action in actions { _ = plain.act(edit app.farm, action) }
+  app.cursor = cursor
+  screen = render(edit session, edit app).text()
+  shown = screen.words().filter(word => word.ends_with("%")).map(word => Text(word))
+  expected = plain.paddocks(app.farm.land)
+    .filter(squares => squares.has(cursor))
+    .flat_map(squares => plain.percents(squares.map(square => app.farm.season.patches[square])))
+  expect shown == expected.map(percent => "{percent}%")
+}
