@@ -6,7 +6,7 @@
 ## Rules that must always hold
 1. My goats never eat, sleep or wander beyond a fence or a closed gate, and they find all the land that's open to them.
 2. They never eat a plant while they can reach a thousandth of a pound, on one square and tall enough to bite, of one that they like better. They like bramble best, then clover, then grass, and hay last.
-3. Each day's appetite is exactly forage plus hay plus shortfall, and the figures that I'm shown add up too. They get no hay while there's forage, and don't go short while there's hay.
+3. Each day's appetite is exactly forage plus hay plus shortfall, and the pounds that I'm shown add up too. They get no hay while there's forage, and don't go short while there's hay.
 4. A paddock's rest count restarts on any day it's grazed, and otherwise goes up by one.
 5. A plant loses ground when it's bitten again before its roots recover, and at no other time. Ground is never made or lost.
 6. All the hay that I buy is eaten or still in the barn, and no bale is bought early or past my limit.
@@ -23,6 +23,7 @@
 17. With the weight left at 50 lb, every season, record and comparison is as it would be if all bales had to weigh that.
 18. The routine puts my goats on a square with at least as much feed as any other in that stop.
 19. A number is taken just as I typed it, or refused. A comma or a minus is never passed over.
+20. A plant that has as much ground as it had in spring is never shown with a smaller percentage.
 
 ## Other rules
 - The land's boundary is always fenced, and so is any square that isn't pasture. Goats don't cross corners.
@@ -66,7 +67,7 @@
 - The record counts the routine's moves and the days of waiting, and ends with a list of those moves, if there were any. Each has its day, from 1 to 210, the paddock that now holds the square where the herd was put, and the reason. That's "feed" if their feed was under the number, and otherwise "days". Moves by hand aren't counted or listed.
 - The record gives the weight of the bales that were bought, or the weight that's entered if there were none. If they differ it gives the lightest and heaviest, as in "3 bales of 40-800 lb", and below that the count at each weight, lightest first, as in "2 of 40 lb, 1 of 800 lb".
 - The record's Appetite line may wrap, so long as no figure is cut.
-- Percentages of cover are rounded so that they add up to 100, so each can be out by up to one.
+- A bar of cover always fills its width, so each part of it can be out by up to one mark. README.md says how percentages are rounded.
 - For a try's goats, number of open gates and the routine's three numbers, each taken separately, the comparison shows the setting that was in force on the most days. On a tie, it's the tied one that was in force latest.
 - A try has `*` if any of those five wasn't the same on all 210 days, and then a line under the table says so. A setting with which no day was run doesn't count, nor a move by hand, nor which gates were open, nor the weight of a bale.
 - A try that had a feed or rest number above 0 on any day has a second line with both, even if each was 0 on most days. With no days between moves, it reads "by feed" if the feed number shown is above 0, and otherwise "by hand".

@@ -17,6 +17,8 @@ It opens on a sample of four acres, with six paddocks and a dozen goats.
 
 The comparison shows each try's goats, routine and number of open gates as they were on the most days, with a `*` if you changed any of them during the season. A try that used the feed or rest number has a second line with both. One that bought bales of another weight than 50 lb gives their weight there too.
 
+Each percentage of cover is rounded by itself to the nearest whole number, with a half going up. So the four may not add up to 100.
+
 ## Hay
 Hay is bought a whole bale at a time, as it's needed. On the Numbers page, "Buy hay up to" is the most bales for a season, and "A bale weighs" is from 10 to 999 lb. Both can change on any day. A new weight starts with the next bale, and those already bought keep theirs. If a season's bales differ, the record counts them at each weight, and the comparison gives their range and total, as in "bales of 50-800 lb, 1,650 lb in all".
 
@@ -76,6 +78,7 @@ These are proved. That the program never stops with an error is only tested.
 - The record's days grazed, days rested and longest rest agree with the diary. They're for the paddocks as they're fenced now, and a day with no bite is rest even if the goats were there.
 - The record's moves are just those that the routine made, once each and in order, and its days of waiting are those that were noted. Their text, with each paddock's letter, is only tested.
 - In the day's ration and the record, each figure for feed or hay is less than a tenth of a pound from the true one. After that rounding, the feed adds up to the appetite, the three plants to the forage, and the record's hay eaten and left to the bales bought.
+- A percentage of cover is the nearest whole number, with a half going up. So on the same area, a plant with as much ground as before never gets a smaller one. That the screens and the record show those figures, for the right squares, is only tested.
 
 **The comparison**
 - Five settings are noted as each day is run, and at no other time: the number of goats, the number of open gates and the routine's three numbers. Counting the open gates is only tested.

@@ -26,7 +26,8 @@ pub fn Cover.of(patches: [Patch]) -> Cover {
 
 pub fn Cover.area(self) -> Size { @grounds.sum() }
 
-// Divides `whole` in the same proportions. Rounding the running total makes the shares add up.
+// Divides the width of a bar in the same proportions. Rounding the running total makes the shares
+// add up, but lets one plant's gain shrink another's share, so figures come from `percents`.
 pub fn Cover.shares(self, whole: Size) -> List<Size> {
   require @area() > 0
 
@@ -39,7 +40,8 @@ pub fn Cover.shares(self, whole: Size) -> List<Size> {
   shares
 }
 
-// The figures that are shown for each plant, and then for the bare ground.
+// The figures that are shown for each plant, and then for the bare ground. They needn't add up to
+// 100.
 pub fn Cover.percents(self) -> List<Size> {
   require @area() > 0
   claim result.size == @grounds.size
@@ -49,7 +51,8 @@ pub fn Cover.percents(self) -> List<Size> {
     (2 * result[index] - 1) * @area() <= 200 * @grounds[index] < (2 * result[index] + 1) * @area()
   }
 
-  @shares(100)
+  area = @area()
+  @grounds.map(ground => (200 * ground + area) / (2 * area))
 }
 
 // A plant that has kept its ground is never shown with less, whatever the others have done.
@@ -57,7 +60,9 @@ pub proof fn no_loss_is_shown(spring: Cover, now: Cover, plant: Plant) {
   require spring.area() > 0,
     now.area() == spring.area(),
     now.grounds[Int(plant)] >= spring.grounds[Int(plant)]
-  claim now.percents()[Int(plant)] >= spring.percents()[Int(plant)]
+  claim if spring.percents() returns before and now.percents() returns after {
+    after[Int(plant)] >= before[Int(plant)]
+  }
 }
 
 pub fn patches_in(patches: Patches, squares: [Square]) -> List<Patch> {
@@ -73,10 +78,13 @@ pub fn days_to_recover(patches: [Patch], plant: Plant) -> Size {
   patches.map(patch => patch.stand(plant).days_to_recover).max() else 0
 }
 
-test "percentages add up to 100, and each is within one of the truth" (a: u32, b: u32, c: u32) {
+test "a bar's shares fill it, and each is within one of the truth" (a: u32, b: u32, c: u32) {
+  width = each(9, 44, 100)
   cover = Cover { grounds: [Size(a), Size(b), Size(c), 1] }
-  expect cover.shares(100).sum() == 100
-  for index, share in cover.shares(100) {
-    expect (share * cover.area() - cover.grounds[index] * 100).abs() < cover.area()
+  expect cover.shares(width).sum() == width
+  for index, share in cover.shares(width) {
+    expect (share * cover.area() - cover.grounds[index] * width).abs() < cover.area()
   }
 }
+
+expect Cover { grounds: [1, 3, 5, 191] }.percents() == [1, 2, 3, 96]
