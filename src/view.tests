@@ -1059,3 +1059,19 @@ test "the paddock at the cursor shows each percentage rounded by itself, whateve
     .flat_map(squares => plain.percents(squares.map(square => app.farm.season.patches[square])))
   expect shown == expected.map(percent => "{percent}%")
 }
+
+test "the advice says that hay is at its limit only while it is" {
+  raised = "{with_bales(50, limit: 1)}\r{with_bales(50, limit: 100)}"
+  expect screen_after(raised)
+    .contains("The goats went hungry, but more hay can now be bought. 1 bale bought.")
+  expect screen_after("{raised}{with_bales(50, limit: 1)}")
+    .contains("The goats are going hungry, and hay is at its limit: 1 bale bought.")
+}
+
+test "the advice says to open a gate only while one leads to another stop" {
+  open = "{with_goats(24)}123456{"\r".repeat(10)}"
+  expect screen_after(open)
+    .contains("They needed hay, and gates lead to no other stop. 63 bales bought.")
+  expect screen_after("{open}13")
+    .contains("Eaten out! Open a gate or move the goats. 63 bales bought.")
+}
