@@ -1075,3 +1075,39 @@ test "the advice says to open a gate only while one leads to another stop" {
   expect screen_after("{open}13")
     .contains("Eaten out! Open a gate or move the goats. 63 bales bought.")
 }
+
+// Says whether she could lead the goats to land that they can't get to by themselves.
+fn can_be_led_elsewhere(app: App) -> Bool {
+  stop_of = plain.first_squares(app.farm.land, [:clear, :open_gate])
+  part_of = plain.first_squares(app.farm.land, [:clear, :open_gate, :closed_gate])
+  herd = app.farm.season.herd
+  stop_of.any(stop => stop != stop_of[herd] and part_of[stop] == part_of[herd])
+}
+
+// Tries to feed a bite more than is in the barn.
+fn can_buy_hay(app: App) -> Bool {
+  var barn = copy app.farm.season.barn
+  on_hand = barn.bites_left()
+  barn.feed(on_hand + 1, app.farm.numbers.bale_limit, app.farm.numbers.bale_weight) > on_hand
+}
+
+test "the advice is true of the farm as it is now, whatever she has changed since the day" (
+  actions: Actions,
+) {
+  // She starts with six stops, two, one or a pen. This many goats need hay within a week in each.
+  var app = app_after(each("", "1235", "123456", "wasd") + with_goats(120))
+  app.farm.set_numbers(Numbers { ..app.farm.numbers, bale_limit: each(1, 999) })
+  app.run_days(7)
+  for action in [plain.Action.run_days(0)] + actions {
+    _ = plain.act(edit app.farm, action)
+    advice = gauges.advice(app.farm)
+    day = app.farm.season.diary.last() else panic("a week has run")
+    went_short = day.shortfall > 0
+    needed_hay = day.hay > 0 and not went_short and app.farm.mornings.last() != some(:waited)
+
+    expect advice.contains("hay is at its limit") == (went_short and not can_buy_hay(app))
+    expect advice.contains("more hay can now be bought") == (went_short and can_buy_hay(app))
+    expect advice.contains("Open a gate") == (needed_hay and can_be_led_elsewhere(app))
+    expect advice.contains("no other stop") == (needed_hay and not can_be_led_elsewhere(app))
+  }
+}
