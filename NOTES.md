@@ -44,6 +44,7 @@
 - The routine can move the herd on day 1. That too needs gates, and doesn't change where the next season starts.
 - If a move is due and no other stop is ready, the goats stay, and that's a day of waiting. So is one with no other stop at all, even with the feed and rest numbers at 0. Each morning is judged afresh.
 - After a day of waiting the advice says so, unless the goats went short or the season is over.
+- The advice is about the last day, but judges the hay limit and the gates as they are now. After a shortfall it says that hay is at its limit, or that more can now be bought if the limit allows another bale. After hay it says to open a gate or move the goats, or else that gates lead to no other stop.
 - A day starts from where the herd slept, unless it's been moved. For each plant, goats eat down the nearest squares first, counting steps from that start, around fences and through open gates.
 - Among equally near squares, the shortest ways to them are compared a step at a time: north comes first, then east, south and west. So on open ground, the squares two steps away go N-N, N-E, N-W, E-E, E-S, S-S, S-W, W-W.
 - After fences move, a paddock's rest is the days since any square now in it was bitten. A day when the goats find nothing to eat in it counts as rest.

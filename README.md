@@ -91,10 +91,10 @@ These are proved. That the program never stops with an error is only tested.
 The proofs stop at the farm and those figures, and don't cover the keys, or what's drawn or printed. They also take as given which square is next to which, and where the boundary is.
 
 These are only tested:
-- Against plain models, as fences move: which squares are nearest and how ties go, which of the ready stops the routine picks, the length of fence, the number of open gates, and that the map, the list of paddocks, the day's ration, the record's text with its count at each weight of bale, and a try's settings, second line and `*` show the right things.
+- Against plain models, as fences move: which squares are nearest and how ties go, which of the ready stops the routine picks, the length of fence, the number of open gates, the advice about the hay limit and the gates, and that the map, the list of paddocks, the day's ration, the record's text with its count at each weight of bale, and a try's settings, second line and `*` show the right things.
 - Against a plain model, as you change recovery times: how much ground a bite costs, and how much weak roots slow a plant's growth and spread.
 - With generated numbers: that the comparison fits in 80 columns, that a decimal may end in zeros, and that a number is taken just as it was typed or refused.
-- By examples: the grid and its boundary, exactly how fast plants grow, how bare ground is shared out, the weather, the chart's earlier days, the rest of the comparison, the advice, and the keys and the rest of the screens.
+- By examples: the grid and its boundary, exactly how fast plants grow, how bare ground is shared out, the weather, the chart's earlier days, the rest of the comparison and of the advice, and the keys and the rest of the screens.
 
 Arithmetic that might overflow is checked at run time, and tested with the largest numbers. That the routine finds the herd's own stop, and the record a paddock for each move, is checked at run time too.
 

@@ -238,6 +238,14 @@ pub fn Farm.move_herd(edit self, to: Square) {
   }
 }
 
+// Says whether opening gates, or leading the goats through them, could get them to other land.
+pub fn Farm.gates_lead_elsewhere(self) -> Bool {
+  claim result == has_other_stop(self)
+
+  own = reach.walk(@land, :as_set, @season.herd)
+  reach.walk(@land, :all_open, @season.herd).any(square => not own.has(square))
+}
+
 // Where the routine takes the herd next, or none if gates lead to no other stop that's ready.
 fn Farm.next_stop(self) -> Square? {
   claim (result is not none) == has_ready_stop(self)

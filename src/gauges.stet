@@ -106,13 +106,18 @@ pub fn land_summary(farm: Farm) -> Text {
   "{area} acres in squares of {side} ft, with {fence} ft of cross fence."
 }
 
-// The one thing about the last day that most needs attention.
+// The one thing about the last day that most needs attention. What she can do about it is judged by
+// the farm as it is now.
 pub fn advice(farm: Farm) -> Text {
   day = farm.season.diary.last()
     else return "Press Space to turn the goats out, Tab for other pages, or ? for help."
   bought = "{farm.season.barn.bales.size.with_noun("bale", "bales")} bought"
   if farm.season.is_over() { return "The season is over, with {bought}." }
   if day.shortfall > 0 {
+    if farm.season.barn.bales.size < farm.numbers.bale_limit {
+      return "The goats went hungry, but more hay can now be bought. {bought}."
+    }
+
     return "The goats are going hungry, and hay is at its limit: {bought}."
   }
 
@@ -120,6 +125,10 @@ pub fn advice(farm: Farm) -> Text {
     return "The move is waiting for a stop to be ready. {bought}."
   }
 
-  if day.hay > 0 { return "Eaten out! Open a gate or move the goats. {bought}." }
+  if day.hay > 0 {
+    if farm.gates_lead_elsewhere() { return "Eaten out! Open a gate or move the goats. {bought}." }
+    return "They needed hay, and gates lead to no other stop. {bought}."
+  }
+
   "The goats are full on forage. {bought}."
 }

@@ -113,7 +113,7 @@ test "the day's appetite is shown as a sum" {
     .contains("60.0 lb = 37.6 bramble + 22.4 clover + 0.0 grass + 0.0 hay + 0.0 short")
   penned = screen_after("wasd.")
   expect penned.contains("60.0 lb = 3.2 bramble + 5.2 clover + 11.5 grass + 40.1 hay + 0.0 short")
-  expect penned.contains("Eaten out! Open a gate or move the goats. 1 bale bought.")
+  expect penned.contains("They needed hay, and gates lead to no other stop. 1 bale bought.")
 }
 
 test "the list shows each paddock's rest, and the roots of the one at the cursor" {
