@@ -44,7 +44,7 @@ The routine puts the herd on the square of that stop that has the most feed that
 | Numbers | ↑ and ↓ choose. Type a number, or nudge it with ← and →. One with a comma, a minus or any other mark but a point is refused |
 | Graze | Space runs or pauses. `.` runs a day, Enter a week, and `e` the rest |
 
-The plants follow a rough model, which NOTES.md describes. It's for comparing routines, and hasn't been checked against real pasture. Goats can't take less than a thousandth of a pound of a plant from a square. So they may pass over a favorite that's tall enough to bite, where it covers about a square foot or less.
+The plants follow a rough model, which NOTES.md describes. It's for comparing routines, and hasn't been checked against real pasture. Growth sets how much feed a plant makes, and not how fast it spreads, though at 0 it doesn't spread at all. So a faster one may be bitten more often and lose more ground. With the sample's gates open, bramble ends with 28% at a growth of 1, and 0% at 60. Goats can't take less than a thousandth of a pound of a plant from a square. So they may pass over a favorite that's tall enough to bite, where it covers about a square foot or less.
 
 ## What's proved, and what's tested
 These are proved. That the program never stops with an error is only tested.

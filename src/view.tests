@@ -805,6 +805,11 @@ test "a try that used either number for only a day still shows both" {
   expect lines[0].starts_with("1* 12 by hand ") and lines[1] == "feed number 0, rest number 0"
 }
 
+test "slower bramble ends with more ground, as README.md warns" {
+  (growth, bramble) = each((1, "28%"), (60, "0%"))
+  expect final_percents(record_after("{back_tab}{down}{down}{growth}\t123456e"))[2] == bramble
+}
+
 test "README.md's first try goes as it says" {
   lines = record_after("123456en123456{back_tab}{up}{up}{up}5\ten{back_tab}0{down}1\te")
   expect has_totals(lines, "0 bales", "13 moves, and 0 days")
