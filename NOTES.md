@@ -1,7 +1,7 @@
 # Notes
 
 ## Open questions
-- How should a season read if it bought bales of several weights? The ticket lets the weight change on any day, but its wording has only one. For now the record gives the range and then the count at each weight, and the comparison gives the range and the total. The rules are below.
+None.
 
 ## Rules that must always hold
 1. My goats never eat, sleep or wander beyond a fence or a closed gate, and they find all the land that's open to them.

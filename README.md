@@ -5,7 +5,7 @@ Try a grazing routine before you buy fence. Sketch your land, enter rough growth
     stet build
     tmp/main
 
-It needs a terminal of at least 80 by 24. Nothing is saved, but the record is printed when you quit.
+It needs a terminal of at least 80 by 24. Nothing is saved, but the record is printed when you quit with `q`. Ctrl-C quits at once, with no record.
 
 ## A first try
 It opens on a sample of four acres, with six paddocks and a dozen goats.

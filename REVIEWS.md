@@ -1,4 +1,5 @@
 # Reviews
+The owner has answered all eleven questions below. The program has changed for 5, 7, 9 and 11, README.md gives the limit in 8, and the rest are settled as the program stands.
 
 ## 2027-01-06, of 9cc97e9
 **No bug found.**

@@ -20,10 +20,11 @@ test "quitting puts the terminal back, and prints the record" {
   expect Stdout.out.contains("Record of 1 of the season's 210 days")
 }
 
-test "Ctrl-C isn't a success" {
+test "Ctrl-C isn't a success, and prints no record" {
   run_as_written()
-  Stdin.after(1s, "\x03")
-  expect main() == 130
+  Stdin.after(1s, ".")
+  Stdin.after(2s, "\x03")
+  expect main() == 130 and not Stdout.out.contains("Record of")
 }
 
 test "the terminal is put back after SIGTERM" {

@@ -811,7 +811,13 @@ test "slower bramble ends with more ground, as README.md warns" {
 }
 
 test "README.md's first try goes as it says" {
-  lines = record_after("123456en123456{back_tab}{up}{up}{up}5\ten{back_tab}0{down}1\te")
+  first = "123456e"
+  expect final_percents(record_after(first))[0] == "91%"
+
+  second = "{first}n123456{back_tab}{up}{up}{up}5\te"
+  expect final_percents(record_after(second))[1..3] == ["27%", "17%"]
+
+  lines = record_after("{second}n{back_tab}0{down}1\te")
   expect has_totals(lines, "0 bales", "13 moves, and 0 days")
 }
 
