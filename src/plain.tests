@@ -1,4 +1,4 @@
-// What the generated tests share: the things that a smallholder can do, a slow way to find her
+// What the tests share: the things that a smallholder can do, a slow way to find her
 // paddocks that doesn't use `reach`, and ways to check the figures that she's shown.
 import ./barn { BaleWeight }
 import ./farm { Farm }
@@ -93,6 +93,11 @@ pub fn percents(patches: [Patch]) -> List<Int> {
   grounds.push(area - grounds.sum())
   grounds.map(ground => ground * 100 / area + if ground * 100 % area * 2 >= area { 1 } else { 0 })
 }
+
+// The line with single spaces between its words, so that a test needn't count them.
+pub fn squeezed(line: Str) -> Text { line.words().list().join(" ") }
+
+pub fn squeezed_lines(text: Str) -> List<Text> { text.lines().map(line => squeezed(line)) }
 
 // Reads a line that has the pattern's words, with pounds to one decimal place for each #. Returns
 // those figures in bites, or none if the line is anything else.

@@ -1,12 +1,10 @@
 import ./barn
 import ./numbers { Numbers }
-import ./plain as model { Actions, Few, are_near, figures }
+import ./plain as model { Actions, Few, are_near, figures, squeezed, squeezed_lines }
 import ./sample
 
 // Returns the record's lines, with single spaces between words.
-fn record_of(farm: Farm) -> List<Text> {
-  to_text(lines(farm)).lines().map(line => line.words().list().join(" "))
-}
+fn record_of(farm: Farm) -> List<Text> { squeezed_lines(to_text(lines(farm))) }
 
 test "a rotation's rest days are counted for each paddock" {
   var farm = sample.smallholding()
@@ -91,7 +89,7 @@ fn plain_row(grazed: [Bool], spring: [plants.Patch], now: [plants.Patch]) -> Tex
     row += " {share} →" + "{model.percents(now)[index]}".pad_start(3)
   }
 
-  row.words().list().join(" ")
+  squeezed(row)
 }
 
 fn plain_weeks(days: [Bool]) -> Text {
@@ -205,7 +203,7 @@ test "the comparison has the season's own fence, hay and shortfall" {
   shown = figures(short, "#") else panic("the record has no shortfall")
   expect are_near(shown, [farm.season.diary.sum(day => day.shortfall)])
 
-  row = to_text(comparison([Outcome.of(farm)])).lines()[2].words().list().join(" ")
+  row = squeezed(to_text(comparison([Outcome.of(farm)])).lines()[2])
   expect short != "0.0" and row.starts_with("1 99 9d 1 1,260 7 {short} ")
 }
 
@@ -248,7 +246,7 @@ test "the comparison agrees with a day-by-day account of her settings, whatever 
     else => "{moves}d"
   }
 
-  rows = comparison([Outcome.of(farm)]).map(row => to_text([row]).words().list().join(" "))
+  rows = comparison([Outcome.of(farm)]).map(row => squeezed(to_text([row])))
   expect rows.any(row => row.starts_with("1{star} {goats} {routine} {open} "))
   expect rows[2].ends_with(model.percents(farm.season.patches).map(share => " {share}%").join(""))
   expect rows.any(row => row.starts_with("* ")) == (star == "*")
@@ -316,7 +314,7 @@ test "a row fits with the largest of every figure, after ten thousand tries" {
   }
 
   rows = comparison(List.filled(10_000, outcome))
-  last = to_text([rows[20_000]]).words().list().join(" ")
+  last = squeezed(to_text([rows[20_000]]))
   expect fits(rows)
   expect last.starts_with("10000* 999 ") and last.contains(" 172 171,828 999 20,958,021.0 ")
   expect to_text([rows[20_001]]).ends_with(" 999, bales of 998-999 lb, 998,000 lb in all")

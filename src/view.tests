@@ -1,7 +1,7 @@
 // A Session runs the view with no terminal.
 import extra/tui { Frame }
 import ./numbers { Numbers }
-import ./plain { Actions, Few }
+import ./plain { Actions, Few, squeezed, squeezed_lines }
 import ./reach
 import ./record
 import ./words
@@ -132,7 +132,7 @@ test "the screen shows the diary's last page and each paddock's rest, whatever s
   for action in actions { _ = plain.act(edit app.farm, action) }
   app.run_days(1)
   app.cursor = 2  // This is in paddock A, so the list starts there.
-  screen = render(edit session, edit app).text().lines().map(line => line.words().list().join(" "))
+  screen = squeezed_lines(render(edit session, edit app).text())
 
   season = app.farm.season
   day = season.diary[season.diary.size - 1]
@@ -234,7 +234,7 @@ test "the season ends with its record, which scrolls" {
 test "finished seasons are compared, once each" {
   expect not screen_after("e").contains("Try")
   (app, screen) = play("123456e{back_tab}en123456{back_tab}{up_to_routine}5\te")
-  lines = screen.lines().map(line => line.words().list().join(" "))
+  lines = squeezed_lines(screen)
   expect app.outcomes.size == 2
   expect lines[4].starts_with("1 12 by hand 6 1,260 0 0.0 91% ")
   expect lines[5].starts_with("2 12 5d 0 1,260 1 0.0 55% 27% 17% ")
@@ -362,7 +362,7 @@ test "no straggler is drawn beyond a gate that has been closed" {
 }
 
 test "the paddock at the cursor shows its cover, its forage and its slowest roots" {
-  screen = screen_after("1.{right.repeat(3)}").lines().map(line => line.words().list().join(" "))
+  screen = squeezed_lines(screen_after("1.{right.repeat(3)}"))
   expect screen.any(line => line.ends_with("Paddock B"))
   expect screen.any(line => line.contains("Bramble") and line.ends_with(" 49d"))
 
@@ -386,7 +386,7 @@ fn with_moves_every(days: Int) -> Text { "{back_tab}{up_to_routine}{days}\t" }
 
 // The lines of the record, with single spaces between words.
 fn record_after(keys: Str) -> List<Text> {
-  app_after(keys).record_lines().map(line => record.to_text([line]).words().list().join(" "))
+  app_after(keys).record_lines().map(line => squeezed(record.to_text([line])))
 }
 
 // The whole farm's grass, clover, bramble and bare ground, from the chart's last day.
@@ -537,7 +537,7 @@ test "hay is kept in thousandths, and adds up to the bales as it's shown" {
 fn tries_after(keys: Str) -> List<Text> {
   screen_after(keys)
     .lines()
-    .map(line => line.trim_suffix("┃").trim_suffix("│").words().list().join(" "))
+    .map(line => squeezed(line.trim_suffix("┃").trim_suffix("│")))
     .filter(line => line.get(0) is some(first) and first.is_digit())
 }
 
@@ -784,9 +784,7 @@ test "every number fits the screen, with its hint and the keys" {
 
 // The lines below the comparison's headings, as they're drawn at 80 by 24.
 fn comparison_after(keys: Str) -> List<Text> {
-  screen_after(keys)
-    .lines()[4..]
-    .map(line => line.trim_suffix("┃").trim_suffix("│").words().list().join(" "))
+  screen_after(keys).lines()[4..].map(line => squeezed(line.trim_suffix("┃").trim_suffix("│")))
 }
 
 test "the comparison has each try's feed and rest numbers, and a star if one changed" {
@@ -828,7 +826,7 @@ fn with_bales(weight: Int, limit: Int = 150) -> Text {
 
 test "the weight of a bale is just below the limit, which speaks of it" {
   (keys, weight) = each(("", 50), (with_bales(40), 40))
-  lines = screen_after(keys + back_tab).lines().map(line => line.words().list().join(" "))
+  lines = squeezed_lines(screen_after(keys + back_tab))
   at = lines.find("Buy hay up to 150 bales of {weight} lb") else panic("the limit isn't shown")
   expect lines[at + 1] == "A bale weighs {weight} lb"
 }
