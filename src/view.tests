@@ -1,7 +1,9 @@
 // A Session runs the view with no terminal.
 import extra/tui { Frame }
+import ./form { Field }
 import ./numbers { Numbers }
 import ./plain { Actions, Few, squeezed, squeezed_lines }
+import ./plants { Plant }
 import ./reach
 import ./record
 import ./words
@@ -10,10 +12,30 @@ const up = "\x1b[A"
 const down = "\x1b[B"
 const right = "\x1b[C"
 const left = "\x1b[D"
+const back_tab = "\x1b[Z"
 
-// These go round between the first of the numbers and "Move the goats every".
-const up_to_routine = up.repeat(3)
-const down_from_routine = down.repeat(3)
+fn row_of_field(field: Field) -> Size { fields.find(field) else panic("it isn't on the page") }
+
+// On the Numbers page, these keys go from the first field to that one.
+fn down_to(field: Field) -> Text { down.repeat(row_of_field(field)) }
+
+// From the Graze page, these keys enter a number and come back. They leave the first field
+// selected, as it is when the program opens, so they mean the same wherever they're used.
+fn with_number<T: Shown>(field: Field, value: T) -> Text {
+  "{back_tab}{down_to(field)}{value}{up.repeat(row_of_field(field))}\t"
+}
+
+fn with_herd(goats: Int, appetite: Str) -> Text {
+  with_number(:goats, goats) + with_number(:appetite, appetite)
+}
+
+fn with_routine(days: Int = 0, feed: Int = 0, rest: Int = 0) -> Text {
+  with_number(:routine, days) + with_number(:days_of_feed, feed) + with_number(:days_of_rest, rest)
+}
+
+fn with_bales(weight: Int, limit: Int = 150) -> Text {
+  with_number(:bale_limit, limit) + with_number(:bale_weight, weight)
+}
 
 fn render(edit session: ui.Session, edit app: App) -> Frame {
   session.render((edit provider) => with ui.View = edit provider { show(edit app) })
@@ -152,8 +174,6 @@ test "the screen shows the diary's last page and each paddock's rest, whatever s
   }
 }
 
-const back_tab = "\x1b[Z"
-
 fn sketch(keys: Str) -> (App, Text) { play(back_tab.repeat(Int(Page.graze)) + keys) }
 
 test "a square or a whole paddock can be painted" {
@@ -203,8 +223,8 @@ test "a number is entered by Enter, by an arrow or by leaving the page" {
   expect numbers_after(
     each("25\r", "25{down}", "25\t", "26{left}", "24{right}", "29\x7f5\r")
   ).habits[0].growth == 25
-  expect numbers_after("{up_to_routine}5\r") == Numbers { days_between_moves: 5 }
-  expect screen_after("{back_tab}{down.repeat(7)}3.5\t.").contains("42.0 lb = ")
+  expect numbers_after("{down_to(:routine)}5\r") == Numbers { days_between_moves: 5 }
+  expect screen_after("{with_number(:appetite, "3.5")}.").contains("42.0 lb = ")
 }
 
 test "Esc drops what was typed" {
@@ -221,8 +241,9 @@ test "a bad number is refused where it was typed" {
 }
 
 test "the size of a square sets the acreage, until the season begins" {
-  expect screen_after("{back_tab}{up_to_routine}{up}90\r").contains("16.92 acres")
-  expect screen_after(".{back_tab}{up_to_routine}{up}90\r").contains("only change before a season")
+  expect screen_after("{back_tab}{down_to(:square_side)}90\r").contains("16.92 acres")
+  expect screen_after(".{back_tab}{down_to(:square_side)}90\r")
+    .contains("only change before a season")
 }
 
 test "the season ends with its record, which scrolls" {
@@ -233,7 +254,7 @@ test "the season ends with its record, which scrolls" {
 
 test "finished seasons are compared, once each" {
   expect not screen_after("e").contains("Try")
-  (app, screen) = play("123456e{back_tab}en123456{back_tab}{up_to_routine}5\te")
+  (app, screen) = play("123456e{back_tab}en123456{with_routine(days: 5)}e")
   lines = squeezed_lines(screen)
   expect app.outcomes.size == 2
   expect lines[4].starts_with("1 12 by hand 6 1,260 0 0.0 91% ")
@@ -251,7 +272,7 @@ test "the ration is shown plant by plant up to 999.9 lb" {
 }
 
 test "a huge herd's shortfall stays on the screen" {
-  screen = screen_after("wasd{back_tab}{down.repeat(6)}999{down}99.9\t.")
+  screen = screen_after("wasd{with_herd(999, "99.9")}.")
   expect screen.contains("99,800.1 lb = 19.9 forage + 7,500.0 hay + 92,280.2 short")
 }
 
@@ -269,8 +290,6 @@ fn herd_on(screen: Str) -> (Int, Int)? {
   none
 }
 
-fn with_goats(count: Int) -> Text { "{back_tab}{down.repeat(6)}{count}\t" }
-
 test "the herd sleeps where it ate its last clover, though it had eaten bramble there earlier" {
   screen = screen_after(".")
   expect screen.contains("37.6 bramble + 22.4 clover + 0.0 grass + 0.0 hay")
@@ -278,19 +297,19 @@ test "the herd sleeps where it ate its last clover, though it had eaten bramble 
 }
 
 test "the herd comes back through a gate for clover, and sleeps on this side" {
-  screen = screen_after("{with_goats(20)}1.")
+  screen = screen_after("{with_number(:goats, 20)}1.")
   expect screen.contains("65.9 bramble + 34.1 clover + 0.0 grass + 0.0 hay")
   expect herd_on(screen) == (4, 2) and screen.contains("*A ")
 }
 
 test "a gate that's closed in the evening keeps the herd in the paddock where it last ate" {
-  screen = screen_after("{with_goats(20)}1.1.")
+  screen = screen_after("{with_number(:goats, 20)}1.1.")
   expect screen.contains("0.0 bramble + 30.1 clover + 69.9 grass + 0.0 hay")
   expect screen.contains("*A   0.56   0d") and screen.contains(" B   0.74   1d")
 }
 
 test "a herd that gets down to grass sleeps where it ate the last of that" {
-  screen = screen_after("{with_goats(30)}.")
+  screen = screen_after("{with_number(:goats, 30)}.")
   expect screen.contains("37.6 bramble + 62.8 clover + 49.6 grass + 0.0 hay")
   expect herd_on(screen) == (2, 3)
 }
@@ -302,7 +321,7 @@ test "a herd that fills up on bramble beyond a gate sleeps there" {
 }
 
 test "a herd that finds no forage stays where it is" {
-  keys = "{back_tab}{"0{down}".repeat(3)}{down.repeat(3)}60\t"
+  keys = Plant.all.map(plant => with_number(:growth(plant), 0)).join("") + with_number(:goats, 60)
   (first, second) = (screen_after("{keys}."), screen_after("{keys}.."))
   expect first.contains(" + 61.5 hay + 0.0 short") and herd_on(first) == (1, 4)
   expect second.contains("0.0 bramble + 0.0 clover + 0.0 grass + 300.0 hay + 0.0 short")
@@ -313,7 +332,8 @@ test "the map never shows more goats than the herd has" {
   goats = each(3..=12)
 
   // The cursor is taken out of the way, since its brackets would hide two of them.
-  screen = screen_after(with_goats(goats) + each(".", "1.", "..", ".{right}m") + down.repeat(7))
+  screen =
+    screen_after(with_number(:goats, goats) + each(".", "1.", "..", ".{right}m") + down.repeat(7))
   expect map_on(screen).sum(line => line.count(mark => mark is 'g' | 'G')) <= goats
 }
 
@@ -379,10 +399,8 @@ test "the list scrolls to the cursor's paddock, if there are more than fit" {
 }
 
 test "the advice says when the goats go hungry" {
-  expect screen_after("{with_goats(999)}..").contains("The goats are going hungry")
+  expect screen_after("{with_number(:goats, 999)}..").contains("The goats are going hungry")
 }
-
-fn with_moves_every(days: Int) -> Text { "{back_tab}{up_to_routine}{days}\t" }
 
 // The lines of the record, with single spaces between words.
 fn record_after(keys: Str) -> List<Text> {
@@ -414,7 +432,7 @@ fn differences(lines: [Text], others: [Text]) -> List<Text> {
 }
 
 test "with every gate open, a season with a routine is the same as one without" {
-  lines = record_after("{with_moves_every(5)}123456e")
+  lines = record_after("{with_routine(days: 5)}123456e")
   expect lines.has("Forage 10,121.6 grass + 1,611.1 clover + 867.3 bramble")
   expect lines.any(line => line.starts_with("Hay bought 0 bales "))
   expect grass_and_bare(lines) == ("91%", "3%")
@@ -423,7 +441,7 @@ test "with every gate open, a season with a routine is the same as one without" 
 
 test "with no cross fence, a season with a routine is the same as one without" {
   cleared = "{back_tab}{back_tab}zy\t\t"
-  lines = record_after("{cleared}{with_moves_every(5)}e")
+  lines = record_after("{cleared}{with_routine(days: 5)}e")
   expect lines.has("Forage 10,342.3 grass + 1,569.6 clover + 688.1 bramble")
   expect lines.any(line => line.starts_with("Hay bought 0 bales "))
   expect grass_and_bare(lines) == ("93%", "2%")
@@ -439,18 +457,18 @@ fn rests_on(screen: Str) -> List<Text> {
 }
 
 test "with every gate open, the goats start the day where they slept though a move is due" {
-  screen = screen_after("{with_moves_every(1)}123456..")
+  screen = screen_after("{with_routine(days: 1)}123456..")
   expect herd_on(screen) == (5, 8) and screen.contains("*E ")
   expect rests_on(screen) == ["1d", "1d", "2d", "0d", "0d", "2d"]
 }
 
 test "in a paddock with no gate out, the goats start the day where they slept" {
   fenced_in = "{up}{right}dd{down}{down}{left}{left}ss"
-  expect herd_on(screen_after("{fenced_in}{with_moves_every(1)}..")) == (3, 3)
+  expect herd_on(screen_after("{fenced_in}{with_routine(days: 1)}..")) == (3, 3)
 }
 
 test "a move that had to wait is made when the gates close, and the count starts from then" {
-  week = "{with_moves_every(5)}123456\r"
+  week = "{with_routine(days: 5)}123456\r"
   expect herd_on(screen_after(week)) == (12, 8) and screen_after(week).contains("*F ")
 
   screen = screen_after("{week}123456.")
@@ -466,12 +484,10 @@ test "a move that had to wait is made when the gates close, and the count starts
 }
 
 test "two stops are enough for the routine to move the goats" {
-  lines = record_after("{with_moves_every(5)}1235e")
+  lines = record_after("{with_routine(days: 5)}1235e")
   expect lines.has("Appetite 12,600.0 lb = 7,750.9 forage + 4,849.1 hay + 0.0 short")
   expect lines.any(line => line.starts_with("Hay bought 97 bales "))
 }
-
-fn with_bramble_recovery(days: Int) -> Text { "{back_tab}{down.repeat(5)}{days}\t" }
 
 // The cover, forage and roots of the bramble in the paddock at the cursor.
 fn bramble_after(keys: Str) -> Text {
@@ -487,27 +503,23 @@ test "a shorter recovery doesn't make a bite cost more, for bramble that was alr
   rested = "{after_a_day_in_a}\r\r\r\r"
   expect bramble_after(rested) == "15% 24 21d"
   expect bramble_after("{rested}m.") == "15% 0 49d"
-  expect bramble_after("{rested}{with_bramble_recovery(20)}m.") == "15% 0 19d"
+  expect bramble_after("{rested}{with_number(:recovery(:bramble), 20)}m.") == "15% 0 19d"
 }
 
 test "a longer recovery doesn't make bramble that was just bitten grow back faster" {
   expect bramble_after("{after_a_day_in_a}\r") == "15% 4 42d"
-  expect bramble_after("{after_a_day_in_a}{with_bramble_recovery(500)}\r") == "15% 4 42d"
-}
-
-fn with_herd(goats: Int, appetite: Str, square_side: Int = 45) -> Text {
-  "{back_tab}{down.repeat(6)}{goats}{down}{appetite}{down.repeat(3)}{square_side}{down}{down_from_routine}\t"
+  expect bramble_after("{after_a_day_in_a}{with_number(:recovery(:bramble), 500)}\r") == "15% 4 42d"
 }
 
 test "on small squares, a goat eats all of the thin bramble before any clover" {
-  (app, screen) = play("{with_herd(1, "3.0", 10)}.")
+  (app, screen) = play("{with_herd(1, "3.0")}{with_number(:square_side, 10)}.")
   expect app.farm.season.diary[0].meal.bites == [0, 1152, 1848]
   expect screen.contains("3.0 lb = 1.8 bramble + 1.2 clover + 0.0 grass + 0.0 hay + 0.0 short")
 }
 
 test "with every gate open, grass takes over a small farm as it does a large one" {
-  (herd, grass) = each((with_herd(1, "3.0", 10), "93%"), (with_herd(2, "4.8", 18), "92%"))
-  lines = record_after("{herd}123456e")
+  (herd, side, grass) = each((with_herd(1, "3.0"), 10, "93%"), (with_herd(2, "4.8"), 18, "92%"))
+  lines = record_after("{herd}{with_number(:square_side, side)}123456e")
   expect grass_and_bare(lines).0 == grass
   expect lines.any(line => line.starts_with("Hay bought 0 bales "))
 }
@@ -524,10 +536,10 @@ test "the season's forage is kept in thousandths, and adds up as it's shown" {
 }
 
 test "hay is kept in thousandths, and adds up to the bales as it's shown" {
-  barn = app_after("{with_moves_every(5)}e").farm.season.barn
+  barn = app_after("{with_routine(days: 5)}e").farm.season.barn
   expect (barn.bites_fed, barn.bites_left()) == (38_043, 11_957)
 
-  lines = record_after("{with_moves_every(5)}e")
+  lines = record_after("{with_routine(days: 5)}e")
   expect lines.has("Appetite 12,600.0 lb = 12,562.0 forage + 38.0 hay + 0.0 short")
   expect lines.has("Hay bought 1 bale of 50 lb, with 12.0 lb left in the barn")
   expect lines.any(line => line.starts_with("day 210 ") and line.ends_with(" 55% 27% 17% 1%"))
@@ -543,19 +555,19 @@ fn tries_after(keys: Str) -> List<Text> {
 
 test "a try is named by the routine of most of its days, and not of its last" {
   all_but_one_day = "\r".repeat(29) + ".".repeat(6)
-  first = "{with_moves_every(5)}{all_but_one_day}{back_tab}0\t."
-  tries = tries_after("{first}n{back_tab}5{up.repeat(5)}6\t\r11e")
+  first = "{with_routine(days: 5)}{all_but_one_day}{with_routine(days: 0)}."
+  tries = tries_after("{first}n{with_routine(days: 5)}{with_number(:goats, 6)}\r11e")
   expect tries[0].starts_with("1* 12 5d 0 1,260 ")
   expect tries[1].starts_with("2 6 5d 0 1,260 ")
 }
 
 test "each setting is taken separately, and a tie goes to the later one" {
-  tries = tries_after("{"\r".repeat(15)}{with_goats(6)}\r12en\t")
+  tries = tries_after("{"\r".repeat(15)}{with_number(:goats, 6)}\r12en\t")
   expect tries[0].starts_with("1* 6 by hand 0 1,260 ")
 }
 
 test "a try that's millions of pounds short is whole on one line" {
-  keys = "en{with_herd(999, "99.9")}{with_moves_every(5)}e"
+  keys = "en{with_herd(999, "99.9")}{with_routine(days: 5)}e"
   expect app_after(keys).farm.season.diary.sum(day => day.shortfall) == 20_934_943_819
   expect record_after(keys).any(line => line.ends_with(" + 20,934,943.8 short"))
   row = tries_after(keys)[1]
@@ -572,10 +584,10 @@ test "a star is explained, and isn't given for a move by hand, other numbers or 
 }
 
 test "zeros at the end of a decimal don't matter, but other digits do" {
-  expect numbers_after("{down.repeat(7)}4.50\r") == Numbers { tenths_per_goat: 45 }
-  expect numbers_after("{down.repeat(6)}6\r12.0\r") == Numbers { goats: 12 }
+  expect numbers_after("{down_to(:appetite)}4.50\r") == Numbers { tenths_per_goat: 45 }
+  expect numbers_after("{down_to(:goats)}6\r12.0\r") == Numbers { goats: 12 }
 
-  (app, screen) = play(back_tab + each("{down.repeat(7)}4.55\r", "{down.repeat(6)}12.5\r"))
+  (app, screen) = play(back_tab + each("{down_to(:appetite)}4.55\r", "{down_to(:goats)}12.5\r"))
   expect app.farm.numbers == Numbers {} and screen.contains("That needs a number from")
 }
 
@@ -604,25 +616,24 @@ test "no key asks a question whose yes is then refused, on any page at any stage
 }
 
 test "each recovery's hint says that a new number waits for the next bite" {
-  expect screen_after(back_tab + down.repeat(each(3, 4, 5)))
+  expect screen_after(back_tab + down_to(:recovery(each(Plant.all))))
     .contains("Bitten again sooner, it loses ground. A new number waits for its next bite.")
 }
 
 const waiting = "The move is waiting for a stop to be ready."
 
 test "the advice says that a move is waiting, until it's made" {
-  five_days = "{with_moves_every(5)}123456....."
+  five_days = "{with_routine(days: 5)}123456....."
   expect ["", ".", ".123456", ".123456."].map(
     keys => screen_after(five_days + keys).contains(waiting)
   ) == [false, true, true, false]
 }
 
 test "waiting comes before hay in the advice, but not before hunger or the season's end" {
-  penned = "wasd{with_moves_every(1)}"
+  penned = "wasd{with_routine(days: 1)}"
   expect screen_after("{penned}..").contains("{waiting} 3 bales bought.")
-  expect screen_after("{penned}{back_tab}{up.repeat(5)}999\t..")
-    .contains("The goats are going hungry")
-  expect screen_after("{with_moves_every(1)}123456e{back_tab}").contains("The season is over")
+  expect screen_after("{penned}{with_number(:goats, 999)}..").contains("The goats are going hungry")
+  expect screen_after("{with_routine(days: 1)}123456e{back_tab}").contains("The season is over")
 }
 
 // The list that the record ends with.
@@ -632,26 +643,21 @@ fn moves_in(lines: [Text]) -> List<Text> {
 }
 
 test "a move is listed under the paddock that now holds its square" {
-  two_weeks = "{with_moves_every(5)}\r\r"
+  two_weeks = "{with_routine(days: 5)}\r\r"
   expect moves_in(record_after(two_weeks)) == ["day 6 to B, for days", "day 11 to C, for days"]
   expect moves_in(record_after("{two_weeks}{right}D"))
     == ["day 6 to A, for days", "day 11 to B, for days"]
 }
 
 test "a move by hand isn't counted or listed, and a new season starts a new list" {
-  lines = record_after("{with_moves_every(5)}{each("", "\r\rny")}{after_a_day_in_a}......")
+  lines = record_after("{with_routine(days: 5)}{each("", "\r\rny")}{after_a_day_in_a}......")
   expect lines.has("Routine 1 move, and 0 days of waiting")
   expect moves_in(lines) == ["day 7 to C, for days"]
 }
 
 test "the record scrolls to the last of a season of daily moves" {
   end = "\x1b[F"
-  expect screen_after("{with_moves_every(1)}e{end}").contains("day 210 to F, for days")
-}
-
-// Leaves the first of the numbers selected, as it found it.
-fn with_routine(days: Int = 0, feed: Int = 0, rest: Int = 0) -> Text {
-  "{back_tab}{up_to_routine}{days}{down}{feed}{down}{rest}{down}\t"
+  expect screen_after("{with_routine(days: 1)}e{end}").contains("day 210 to F, for days")
 }
 
 fn has_totals(lines: [Text], bales: Str, routine: Str) -> Bool {
@@ -719,11 +725,8 @@ test "a stop's paddocks are added together before any rounding" {
   expect record_after("{keys}.").has("Routine 0 moves, and 0 days of waiting")
 }
 
-// Leaves the first of the numbers selected.
-const with_18_goats = "{back_tab}{down.repeat(6)}18{up.repeat(6)}\t"
-
 test "a herd that outruns its feed takes less hay with a rest number" {
-  first = "{with_18_goats}{with_routine(feed: 1)}e"
+  first = "{with_number(:goats, 18)}{with_routine(feed: 1)}e"
   expect has_totals(record_after(first), "40 bales", "47 moves, and 23 days")
   second = "{first}n{with_routine(feed: 1, rest: 30)}e"
   expect has_totals(record_after(second), "34 bales", "31 moves, and 24 days")
@@ -766,20 +769,21 @@ test "with one stop and the largest numbers, they wait all season and eat as wit
 }
 
 test "the feed and rest numbers are whole days up to 999" {
-  (app, screen) = play(back_tab + up.repeat(each(1, 2)) + each("1000\r", "1.5\r"))
+  (app, screen) =
+    play(back_tab + down_to(each(Field.days_of_feed, Field.days_of_rest)) + each("1000\r", "1.5\r"))
   expect app.farm.numbers == Numbers {}
   expect screen.contains("That needs a number from 0 to 999, in steps of 1.")
 }
 
 test "every number fits the screen, with its hint and the keys" {
-  selected = each(0..fields.size)
-  lines = screen_after(back_tab + down.repeat(selected)).lines().map(line => Text(line.trim()))
+  selected = fields[each(0..fields.size)]
+  lines = screen_after(back_tab + down_to(selected)).lines().map(line => Text(line.trim()))
   for field in fields {
     wording = field.wording(Numbers {})
     expect lines.any(line => line.starts_with(wording.title) and line.ends_with(wording.unit))
   }
 
-  expect lines.has(fields[selected].wording(Numbers {}).hint) and lines[23].ends_with("q quit")
+  expect lines.has(selected.wording(Numbers {}).hint) and lines[23].ends_with("q quit")
 }
 
 // The lines below the comparison's headings, as they're drawn at 80 by 24.
@@ -788,7 +792,7 @@ fn comparison_after(keys: Str) -> List<Text> {
 }
 
 test "the comparison has each try's feed and rest numbers, and a star if one changed" {
-  two = "{with_18_goats}{with_routine(feed: 1)}en{with_routine(feed: 1, rest: 30)}e"
+  two = "{with_number(:goats, 18)}{with_routine(feed: 1)}en{with_routine(feed: 1, rest: 30)}e"
   lines = comparison_after("{two}n\r{with_routine(feed: 1, rest: 20)}e")
   expect lines[0].starts_with("1 18 by feed 0 1,260 40 ")
   expect lines[2].starts_with("2 18 by feed 0 1,260 34 ")
@@ -805,7 +809,8 @@ test "a try that used either number for only a day still shows both" {
 
 test "slower bramble ends with more ground, as README.md warns" {
   (growth, bramble) = each((1, "28%"), (60, "0%"))
-  expect final_percents(record_after("{back_tab}{down}{down}{growth}\t123456e"))[2] == bramble
+  expect final_percents(record_after("{with_number(:growth(:bramble), growth)}123456e"))[2]
+    == bramble
 }
 
 test "README.md's first try goes as it says" {
@@ -817,11 +822,6 @@ test "README.md's first try goes as it says" {
 
   lines = record_after("{second}n{back_tab}0{down}1\te")
   expect has_totals(lines, "0 bales", "13 moves, and 0 days")
-}
-
-// Leaves the first of the numbers selected, as it found it.
-fn with_bales(weight: Int, limit: Int = 150) -> Text {
-  "{back_tab}{down.repeat(8)}{limit}{down}{weight}{up.repeat(9)}\t"
 }
 
 test "the weight of a bale is just below the limit, which speaks of it" {
@@ -882,7 +882,7 @@ test "no figure is cut with the most and heaviest bales" {
 }
 
 test "a bale weighs whole pounds, from 10 to 999" {
-  to_weight = down.repeat(9)
+  to_weight = down_to(:bale_weight)
   expect numbers_after("{to_weight}40.0\r") == Numbers { bale_weight: 40 }
   expect numbers_after("{to_weight}10\r{left}") == Numbers { bale_weight: 10 }
   expect numbers_after("{to_weight}{right}") == Numbers { bale_weight: 51 }
@@ -893,7 +893,7 @@ test "a bale weighs whole pounds, from 10 to 999" {
 }
 
 test "the comparison gives the weight of bales that aren't 50 lb, after the feed and rest" {
-  var keys = "{with_18_goats}{with_routine(feed: 1)}"
+  var keys = "{with_number(:goats, 18)}{with_routine(feed: 1)}"
   for weight in [50, 40, 800] {
     keys += "n{with_bales(weight)}e"
     record = record_after(keys)
@@ -965,7 +965,7 @@ test "in a stop of two paddocks, the goats can be put in the second" {
 }
 
 test "a comma shows as it's typed, and the appetite is refused" {
-  typed = "{back_tab}{down.repeat(7)}4,5"
+  typed = "{back_tab}{down_to(:appetite)}4,5"
   expect screen_after(typed).contains(" 4,5_ ")
 
   (app, screen) = play("{typed}\r")
@@ -974,13 +974,18 @@ test "a comma shows as it's typed, and the appetite is refused" {
 }
 
 test "a weight or a limit with a minus or a comma is refused, even if it's zero" {
-  (field, typed) = each((9, "-40"), (9, "40-"), (8, "-0"), (8, "1,0"))
-  (app, screen) = play("{back_tab}{down.repeat(field)}{typed}\r")
+  (field, typed) = each(
+    (Field.bale_weight, "-40"),
+    (Field.bale_weight, "40-"),
+    (Field.bale_limit, "-0"),
+    (Field.bale_limit, "1,0"),
+  )
+  (app, screen) = play("{back_tab}{down_to(field)}{typed}\r")
   expect app.farm.numbers == Numbers {} and screen.contains("That needs a number from")
 }
 
 test "a comma or a minus can be rubbed out like a digit" {
-  expect numbers_after("{down.repeat(7)}4{each(",", "-")}\x7f.5\r")
+  expect numbers_after("{down_to(:appetite)}4{each(",", "-")}\x7f.5\r")
     == Numbers { tenths_per_goat: 45 }
 }
 
@@ -1011,7 +1016,7 @@ test "in any field, a number shows as it's typed, and is taken just so or refuse
   for pick in later { typed.push_char(marks[pick % marks.size]) }
 
   field = fields[row % fields.size]
-  keys = "{back_tab}{down.repeat(row % fields.size)}{typed}"
+  keys = "{back_tab}{down_to(field)}{typed}"
   expect screen_after(keys).contains(" {typed}_ ")
 
   (app, screen) = play(keys + each("\r", "\t", down))
@@ -1051,7 +1056,7 @@ test "after a day, the paddocks that weren't grazed show no loss" {
 }
 
 test "clover that neither grows nor is grazed ends the season with the same percentage" {
-  expect row_of(record_after("{back_tab}{down}0\te"), "D").contains(" 19 → 19 ")
+  expect row_of(record_after("{with_number(:growth(:clover), 0)}e"), "D").contains(" 19 → 19 ")
 }
 
 test "the paddock at the cursor shows each percentage rounded by itself, whatever she does" (
@@ -1078,7 +1083,7 @@ test "the advice says that hay is at its limit only while it is" {
 }
 
 test "the advice says to open a gate only while one leads to another stop" {
-  open = "{with_goats(24)}123456{"\r".repeat(10)}"
+  open = "{with_number(:goats, 24)}123456{"\r".repeat(10)}"
   expect screen_after(open)
     .contains("They needed hay, and gates lead to no other stop. 63 bales bought.")
   expect screen_after("{open}13")
@@ -1104,7 +1109,7 @@ test "the advice is true of the farm as it is now, whatever she has changed sinc
   actions: Actions,
 ) {
   // She starts with six stops, two, one or a pen. This many goats need hay within a week in each.
-  var app = app_after(each("", "1235", "123456", "wasd") + with_goats(120))
+  var app = app_after(each("", "1235", "123456", "wasd") + with_number(:goats, 120))
   app.farm.set_numbers(Numbers { ..app.farm.numbers, bale_limit: each(1, 999) })
   app.run_days(7)
   for action in [plain.Action.run_days(0)] + actions {
