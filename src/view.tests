@@ -414,11 +414,6 @@ fn final_percents(lines: [Text]) -> List<Text> {
   line.words().list().last_items(4).map(word => Text(word))
 }
 
-fn grass_and_bare(lines: [Text]) -> (Text, Text) {
-  shares = final_percents(lines)
-  (shares[0], shares[3])
-}
-
 // The lines that aren't the same in the other record.
 fn differences(lines: [Text], others: [Text]) -> List<Text> {
   require lines.size == others.size
@@ -435,7 +430,7 @@ test "with every gate open, a season with a routine is the same as one without" 
   lines = record_after("{with_routine(days: 5)}123456e")
   expect lines.has("Forage 10,121.6 grass + 1,611.1 clover + 867.3 bramble")
   expect lines.any(line => line.starts_with("Hay bought 0 bales "))
-  expect grass_and_bare(lines) == ("91%", "3%")
+  expect final_percents(lines)[0] == "91%" and final_percents(lines)[3] == "3%"
   expect differences(lines, record_after("123456e")) == ["Routine 0 moves, and 205 days of waiting"]
 }
 
@@ -444,7 +439,7 @@ test "with no cross fence, a season with a routine is the same as one without" {
   lines = record_after("{cleared}{with_routine(days: 5)}e")
   expect lines.has("Forage 10,342.3 grass + 1,569.6 clover + 688.1 bramble")
   expect lines.any(line => line.starts_with("Hay bought 0 bales "))
-  expect grass_and_bare(lines) == ("93%", "2%")
+  expect final_percents(lines)[0] == "93%" and final_percents(lines)[3] == "2%"
   expect differences(lines, record_after("{cleared}e"))
     == ["Routine 0 moves, and 205 days of waiting"]
 }
@@ -520,7 +515,7 @@ test "on small squares, a goat eats all of the thin bramble before any clover" {
 test "with every gate open, grass takes over a small farm as it does a large one" {
   (herd, side, grass) = each((with_herd(1, "3.0"), 10, "93%"), (with_herd(2, "4.8"), 18, "92%"))
   lines = record_after("{herd}{with_number(:square_side, side)}123456e")
-  expect grass_and_bare(lines).0 == grass
+  expect final_percents(lines)[0] == grass
   expect lines.any(line => line.starts_with("Hay bought 0 bales "))
 }
 
@@ -532,7 +527,7 @@ test "the season's forage is kept in thousandths, and adds up as it's shown" {
   lines = record_after("123456e")
   expect lines.has("Appetite 12,600.0 lb = 12,600.0 forage + 0.0 hay + 0.0 short")
   expect lines.has("Forage 10,121.6 grass + 1,611.1 clover + 867.3 bramble")
-  expect grass_and_bare(lines).0 == "91%"
+  expect final_percents(lines)[0] == "91%"
 }
 
 test "hay is kept in thousandths, and adds up to the bales as it's shown" {
@@ -545,24 +540,16 @@ test "hay is kept in thousandths, and adds up to the bales as it's shown" {
   expect lines.any(line => line.starts_with("day 210 ") and line.ends_with(" 55% 27% 17% 1%"))
 }
 
-// The comparison's rows as they're drawn at 80 by 24, with single spaces between words.
-fn tries_after(keys: Str) -> List<Text> {
-  screen_after(keys)
-    .lines()
-    .map(line => squeezed(line.trim_suffix("┃").trim_suffix("│")))
-    .filter(line => line.get(0) is some(first) and first.is_digit())
-}
-
 test "a try is named by the routine of most of its days, and not of its last" {
   all_but_one_day = "\r".repeat(29) + ".".repeat(6)
   first = "{with_routine(days: 5)}{all_but_one_day}{with_routine(days: 0)}."
-  tries = tries_after("{first}n{with_routine(days: 5)}{with_number(:goats, 6)}\r11e")
+  tries = comparison_after("{first}n{with_routine(days: 5)}{with_number(:goats, 6)}\r11e")
   expect tries[0].starts_with("1* 12 5d 0 1,260 ")
   expect tries[1].starts_with("2 6 5d 0 1,260 ")
 }
 
 test "each setting is taken separately, and a tie goes to the later one" {
-  tries = tries_after("{"\r".repeat(15)}{with_number(:goats, 6)}\r12en\t")
+  tries = comparison_after("{"\r".repeat(15)}{with_number(:goats, 6)}\r12en\t")
   expect tries[0].starts_with("1* 6 by hand 0 1,260 ")
 }
 
@@ -570,7 +557,7 @@ test "a try that's millions of pounds short is whole on one line" {
   keys = "en{with_herd(999, "99.9")}{with_routine(days: 5)}e"
   expect app_after(keys).farm.season.diary.sum(day => day.shortfall) == 20_934_943_819
   expect record_after(keys).any(line => line.ends_with(" + 20,934,943.8 short"))
-  row = tries_after(keys)[1]
+  row = comparison_after(keys)[1]
   expect row.contains(" 1,260 150 20,934,943.8 ") and row.count("%") == 4
 }
 
@@ -579,7 +566,7 @@ test "a star is explained, and isn't given for a move by hand, other numbers or 
   expect screen_after(".1en\t").contains(note)
 
   keys = "1{after_a_day_in_a}12{with_herd(12, "4")}en\t"
-  expect tries_after(keys)[0].starts_with("1 12 by hand 1 ")
+  expect comparison_after(keys)[0].starts_with("1 12 by hand 1 ")
   expect not screen_after(keys).contains("*")
 }
 
