@@ -1,56 +1,14 @@
-// A Session runs the view with no terminal.
-import extra/tui { Frame }
 import ./form { Field }
 import ./numbers { Numbers }
 import ./plain { Actions, Few, squeezed, squeezed_lines }
 import ./plants { Plant }
 import ./reach
-import ./record
 import ./words
-
-const up = "\x1b[A"
-const down = "\x1b[B"
-const right = "\x1b[C"
-const left = "\x1b[D"
-const back_tab = "\x1b[Z"
-
-fn row_of_field(field: Field) -> Size { fields.find(field) else panic("it isn't on the page") }
-
-// On the Numbers page, these keys go from the first field to that one.
-fn down_to(field: Field) -> Text { down.repeat(row_of_field(field)) }
-
-// From the Graze page, these keys enter a number and come back. They leave the first field
-// selected, as it is when the program opens, so they mean the same wherever they're used.
-fn with_number<T: Shown>(field: Field, value: T) -> Text {
-  "{back_tab}{down_to(field)}{value}{up.repeat(row_of_field(field))}\t"
+import ./screens/driver {
+  after_a_day_in_a, app_after, back_tab, down, down_to, final_percents, has_totals, herd_on, left,
+  map_on, play, record_after, render, rests_on, right, screen_after, up, waiting, with_bales,
+  with_herd, with_number, with_routine,
 }
-
-fn with_herd(goats: Int, appetite: Str) -> Text {
-  with_number(:goats, goats) + with_number(:appetite, appetite)
-}
-
-fn with_routine(days: Int = 0, feed: Int = 0, rest: Int = 0) -> Text {
-  with_number(:routine, days) + with_number(:days_of_feed, feed) + with_number(:days_of_rest, rest)
-}
-
-fn with_bales(weight: Int, limit: Int = 150) -> Text {
-  with_number(:bale_limit, limit) + with_number(:bale_weight, weight)
-}
-
-fn render(edit session: ui.Session, edit app: App) -> Frame {
-  session.render((edit provider) => with ui.View = edit provider { show(edit app) })
-}
-
-fn play(keys: Str) -> (App, Text) {
-  var app = App.new(), session = ui.Session.new((80, 24))
-  session.send_keys(keys, uses_alt: false)
-  screen = render(edit session, edit app).text()
-  (app, screen)
-}
-
-fn app_after(keys: Str) -> App { play(keys).0 }
-
-fn screen_after(keys: Str) -> Text { play(keys).1 }
 
 test "the map shows fences, names, gates and goats" {
   screen = screen_after(down)
@@ -276,20 +234,6 @@ test "a huge herd's shortfall stays on the screen" {
   expect screen.contains("99,800.1 lb = 19.9 forage + 7,500.0 hay + 92,280.2 short")
 }
 
-// The lines of the screen that have the map, without the lists beside it.
-fn map_on(screen: Str) -> List<List<Char>> {
-  screen.lines()[1..=map.height].map(line => copy line.char_list().first_items(map.width))
-}
-
-// The column and row in which the map shows the herd, counted from 1 at the top left.
-fn herd_on(screen: Str) -> (Int, Int)? {
-  for y, line in map_on(screen) {
-    if line.find('G') is some(x) { return (x / 4 + 1, y / 2 + 1) }
-  }
-
-  none
-}
-
 test "the herd sleeps where it ate its last clover, though it had eaten bramble there earlier" {
   screen = screen_after(".")
   expect screen.contains("37.6 bramble + 22.4 clover + 0.0 grass + 0.0 hay")
@@ -402,18 +346,6 @@ test "the advice says when the goats go hungry" {
   expect screen_after("{with_number(:goats, 999)}..").contains("The goats are going hungry")
 }
 
-// The lines of the record, with single spaces between words.
-fn record_after(keys: Str) -> List<Text> {
-  app_after(keys).record_lines().map(line => squeezed(record.to_text([line])))
-}
-
-// The whole farm's grass, clover, bramble and bare ground, from the chart's last day.
-fn final_percents(lines: [Text]) -> List<Text> {
-  line = lines.first_where(line => line.starts_with("day 210 ") and line.ends_with("%"))
-    else panic("the season isn't over")
-  line.words().list().last_items(4).map(word => Text(word))
-}
-
 // The lines that aren't the same in the other record.
 fn differences(lines: [Text], others: [Text]) -> List<Text> {
   require lines.size == others.size
@@ -442,13 +374,6 @@ test "with no cross fence, a season with a routine is the same as one without" {
   expect final_percents(lines)[0] == "93%" and final_percents(lines)[3] == "2%"
   expect differences(lines, record_after("{cleared}e"))
     == ["Routine 0 moves, and 205 days of waiting"]
-}
-
-// The list's rest for each of the sample's six paddocks.
-fn rests_on(screen: Str) -> List<Text> {
-  screen.lines()[2..8].map(line => {
-    Text(line.words().first_where(word => word.ends_with("d")) else panic("it has no rest"))
-  })
 }
 
 test "with every gate open, the goats start the day where they slept though a move is due" {
@@ -490,9 +415,6 @@ fn bramble_after(keys: Str) -> Text {
     else panic("the cursor is off the land")
   line.words().list().last_items(3).join(" ")
 }
-
-// The goats graze A for a day and are led to B. The cursor goes back to A.
-const after_a_day_in_a = ".{right}{right}m{left}{left}"
 
 test "a shorter recovery doesn't make a bite cost more, for bramble that was already resting" {
   rested = "{after_a_day_in_a}\r\r\r\r"
@@ -607,8 +529,6 @@ test "each recovery's hint says that a new number waits for the next bite" {
     .contains("Bitten again sooner, it loses ground. A new number waits for its next bite.")
 }
 
-const waiting = "The move is waiting for a stop to be ready."
-
 test "the advice says that a move is waiting, until it's made" {
   five_days = "{with_routine(days: 5)}123456....."
   expect ["", ".", ".123456", ".123456."].map(
@@ -645,11 +565,6 @@ test "a move by hand isn't counted or listed, and a new season starts a new list
 test "the record scrolls to the last of a season of daily moves" {
   end = "\x1b[F"
   expect screen_after("{with_routine(days: 1)}e{end}").contains("day 210 to F, for days")
-}
-
-fn has_totals(lines: [Text], bales: Str, routine: Str) -> Bool {
-  lines.any(line => line.starts_with("Hay bought {bales} of "))
-    and lines.has("Routine {routine} of waiting")
 }
 
 fn for_feed(moves: [(Int, Str)]) -> List<Text> {
