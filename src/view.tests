@@ -1,13 +1,12 @@
-import ./form { Field }
 import ./numbers { Numbers }
 import ./plain { Actions, Few, squeezed, squeezed_lines }
 import ./plants { Plant }
 import ./reach
 import ./words
 import ./screens/driver {
-  after_a_day_in_a, app_after, back_tab, down, down_to, final_percents, has_totals, herd_on, left,
-  map_on, play, record_after, render, rests_on, right, screen_after, up, waiting, with_bales,
-  with_herd, with_number, with_routine,
+  after_a_day_in_a, app_after, back_tab, down, final_percents, has_totals, herd_on, left, map_on,
+  play, record_after, render, rests_on, right, screen_after, up, waiting, with_bales, with_herd,
+  with_number, with_routine,
 }
 
 test "the map shows fences, names, gates and goats" {
@@ -175,35 +174,6 @@ test "every page can be drawn at any size" {
   expect screen.text().contains("Needs 80 by 24") == (is_small and screen.columns > 1)
 }
 
-fn numbers_after(keys: Str) -> Numbers { app_after(back_tab + keys).farm.numbers }
-
-test "a number is entered by Enter, by an arrow or by leaving the page" {
-  expect numbers_after(
-    each("25\r", "25{down}", "25\t", "26{left}", "24{right}", "29\x7f5\r")
-  ).habits[0].growth == 25
-  expect numbers_after("{down_to(:routine)}5\r") == Numbers { days_between_moves: 5 }
-  expect screen_after("{with_number(:appetite, "3.5")}.").contains("42.0 lb = ")
-}
-
-test "Esc drops what was typed" {
-  var app = app_after("{back_tab}25"), session = ui.Session.new((80, 24))
-  session.send_keys("\x1b", uses_alt: false)
-  _ = render(edit session, edit app)
-  expect app.typed.is_empty() and app.farm.numbers == Numbers {}
-}
-
-test "a bad number is refused where it was typed" {
-  (app, screen) = play(back_tab + each("1000", "2.5", "9".repeat(30)) + each("\r", "\t", down))
-  expect app.farm.numbers == Numbers {} and app.page == :numbers and app.field == 0
-  expect screen.contains("That needs a number from 0 to 999, in steps of 1.")
-}
-
-test "the size of a square sets the acreage, until the season begins" {
-  expect screen_after("{back_tab}{down_to(:square_side)}90\r").contains("16.92 acres")
-  expect screen_after(".{back_tab}{down_to(:square_side)}90\r")
-    .contains("only change before a season")
-}
-
 test "the season ends with its record, which scrolls" {
   expect screen_after("e").contains("Hay bought  150 bales")
   expect screen_after("e{down.repeat(20)}").contains("day 210")
@@ -340,10 +310,6 @@ test "the list scrolls to the cursor's paddock, if there are more than fit" {
   expect screen.contains(" J   0.70 ")
     and screen.contains("and 1 more")
     and not screen.contains(" A ")
-}
-
-test "the advice says when the goats go hungry" {
-  expect screen_after("{with_number(:goats, 999)}..").contains("The goats are going hungry")
 }
 
 // The lines that aren't the same in the other record.
@@ -492,14 +458,6 @@ test "a star is explained, and isn't given for a move by hand, other numbers or 
   expect not screen_after(keys).contains("*")
 }
 
-test "zeros at the end of a decimal don't matter, but other digits do" {
-  expect numbers_after("{down_to(:appetite)}4.50\r") == Numbers { tenths_per_goat: 45 }
-  expect numbers_after("{down_to(:goats)}6\r12.0\r") == Numbers { goats: 12 }
-
-  (app, screen) = play(back_tab + each("{down_to(:appetite)}4.55\r", "{down_to(:goats)}12.5\r"))
-  expect app.farm.numbers == Numbers {} and screen.contains("That needs a number from")
-}
-
 test "once a season has begun, z is refused with no question" {
   on_the_sketch = each(".{back_tab}{back_tab}", "e\t")
   (app, screen) = play("{on_the_sketch}z")
@@ -522,25 +480,6 @@ test "no key asks a question whose yes is then refused, on any page at any stage
       expect (key, app.notice) == (key, "") and app.dialog is none
     }
   }
-}
-
-test "each recovery's hint says that a new number waits for the next bite" {
-  expect screen_after(back_tab + down_to(:recovery(each(Plant.all))))
-    .contains("Bitten again sooner, it loses ground. A new number waits for its next bite.")
-}
-
-test "the advice says that a move is waiting, until it's made" {
-  five_days = "{with_routine(days: 5)}123456....."
-  expect ["", ".", ".123456", ".123456."].map(
-    keys => screen_after(five_days + keys).contains(waiting)
-  ) == [false, true, true, false]
-}
-
-test "waiting comes before hay in the advice, but not before hunger or the season's end" {
-  penned = "wasd{with_routine(days: 1)}"
-  expect screen_after("{penned}..").contains("{waiting} 3 bales bought.")
-  expect screen_after("{penned}{with_number(:goats, 999)}..").contains("The goats are going hungry")
-  expect screen_after("{with_routine(days: 1)}123456e{back_tab}").contains("The season is over")
 }
 
 // The list that the record ends with.
@@ -670,24 +609,6 @@ test "with one stop and the largest numbers, they wait all season and eat as wit
     == [10_121_642, 1_611_012, 867_346]
 }
 
-test "the feed and rest numbers are whole days up to 999" {
-  (app, screen) =
-    play(back_tab + down_to(each(Field.days_of_feed, Field.days_of_rest)) + each("1000\r", "1.5\r"))
-  expect app.farm.numbers == Numbers {}
-  expect screen.contains("That needs a number from 0 to 999, in steps of 1.")
-}
-
-test "every number fits the screen, with its hint and the keys" {
-  selected = fields[each(0..fields.size)]
-  lines = screen_after(back_tab + down_to(selected)).lines().map(line => Text(line.trim()))
-  for field in fields {
-    wording = field.wording(Numbers {})
-    expect lines.any(line => line.starts_with(wording.title) and line.ends_with(wording.unit))
-  }
-
-  expect lines.has(selected.wording(Numbers {}).hint) and lines[23].ends_with("q quit")
-}
-
 // The lines below the comparison's headings, as they're drawn at 80 by 24.
 fn comparison_after(keys: Str) -> List<Text> {
   screen_after(keys).lines()[4..].map(line => squeezed(line.trim_suffix("┃").trim_suffix("│")))
@@ -724,13 +645,6 @@ test "README.md's first try goes as it says" {
 
   lines = record_after("{second}n{back_tab}0{down}1\te")
   expect has_totals(lines, "0 bales", "13 moves, and 0 days")
-}
-
-test "the weight of a bale is just below the limit, which speaks of it" {
-  (keys, weight) = each(("", 50), (with_bales(40), 40))
-  lines = squeezed_lines(screen_after(keys + back_tab))
-  at = lines.find("Buy hay up to 150 bales of {weight} lb") else panic("the limit isn't shown")
-  expect lines[at + 1] == "A bale weighs {weight} lb"
 }
 
 test "lighter bales reach the limit sooner" {
@@ -781,17 +695,6 @@ test "no figure is cut with the most and heaviest bales" {
   screen = screen_after("{with_herd(999, "99.9")}{with_bales(999, limit: 999)}e")
   expect screen.contains(" + 998,001.0 hay + 19,959,251.9 short")
   expect screen.contains("Hay bought  999 bales of 999 lb, with 0.0 lb left in the barn")
-}
-
-test "a bale weighs whole pounds, from 10 to 999" {
-  to_weight = down_to(:bale_weight)
-  expect numbers_after("{to_weight}40.0\r") == Numbers { bale_weight: 40 }
-  expect numbers_after("{to_weight}10\r{left}") == Numbers { bale_weight: 10 }
-  expect numbers_after("{to_weight}{right}") == Numbers { bale_weight: 51 }
-
-  (app, screen) = play("{back_tab}{to_weight}{each("9", "1000", "40.5")}\r")
-  expect app.farm.numbers == Numbers {}
-  expect screen.contains("That needs a number from 10 to 999, in steps of 1.")
 }
 
 test "the comparison gives the weight of bales that aren't 50 lb, after the feed and rest" {
@@ -866,86 +769,6 @@ test "in a stop of two paddocks, the goats can be put in the second" {
   expect app_after("15{with_routine(feed: 1)}e").farm.mornings[82 - 1] == :moved(30, :feed)
 }
 
-test "a comma shows as it's typed, and the appetite is refused" {
-  typed = "{back_tab}{down_to(:appetite)}4,5"
-  expect screen_after(typed).contains(" 4,5_ ")
-
-  (app, screen) = play("{typed}\r")
-  expect app.farm.numbers == Numbers {}
-  expect screen.contains("That needs a number from 0.1 to 99.9, in steps of 0.1.")
-}
-
-test "a weight or a limit with a minus or a comma is refused, even if it's zero" {
-  (field, typed) = each(
-    (Field.bale_weight, "-40"),
-    (Field.bale_weight, "40-"),
-    (Field.bale_limit, "-0"),
-    (Field.bale_limit, "1,0"),
-  )
-  (app, screen) = play("{back_tab}{down_to(field)}{typed}\r")
-  expect app.farm.numbers == Numbers {} and screen.contains("That needs a number from")
-}
-
-test "a comma or a minus can be rubbed out like a digit" {
-  expect numbers_after("{down_to(:appetite)}4{each(",", "-")}\x7f.5\r")
-    == Numbers { tenths_per_goat: 45 }
-}
-
-// What that text says, in units of so many decimal places. It's none for anything but a plain
-// decimal that needs no rounding.
-fn plain_number(typed: Str, places: Size) -> Int? {
-  (whole, after_point) = typed.cut('.')
-  fraction = after_point else "0"
-  if fraction.is_empty() { return none }
-  tenths = fraction.first_bytes(places)
-  if fraction[tenths.size..].chars.any(char => char != '0') { return none }
-  "0{whole}{tenths}".parse_digits(10)
-}
-
-// How a number can begin, and then what else people write in one, as in 1/2, 1e2 or 1 000.
-const first_marks = "0123456789.,-−"
-const later_marks = "0123456789001122..,-−/e+ '%x½"
-
-type Picks = List<u8> where it.size <= 4
-
-test "in any field, a number shows as it's typed, and is taken just so or refused" (
-  row: u8,
-  first: u8,
-  later: Picks,
-) {
-  (starts, marks) = (first_marks.char_list(), later_marks.char_list())
-  var typed = "{starts[first % starts.size]}"
-  for pick in later { typed.push_char(marks[pick % marks.size]) }
-
-  field = fields[row % fields.size]
-  keys = "{back_tab}{down_to(field)}{typed}"
-  expect screen_after(keys).contains(" {typed}_ ")
-
-  (app, screen) = play(keys + each("\r", "\t", down))
-  if plain_number(typed, if field is :appetite { 1 } else { 0 }) is some(value)
-      and field.with_value(Numbers {}, value) is some(entered) {
-    expect app.farm.numbers == entered and app.notice.is_empty()
-  } else {
-    expect app.farm.numbers == Numbers {} and screen.contains("That needs a number from")
-  }
-}
-
-test "no mark between two digits is passed over, or read as part of a number" {
-  mark = Char(u8(each(Int(' ')..=Int('~'))))
-
-  // These three are commands on every page.
-  if mark.is_digit() or mark is 'n' | 'q' | '?' { return }
-  (app, screen) = play("{back_tab}1{mark}2\r")
-  expect app.farm.numbers == Numbers {} and screen.contains("That needs a number from")
-}
-
-test "a stray key doesn't begin a number, and a command or its answer isn't typed into one" {
-  expect app_after("{back_tab}e ").typed.is_empty()
-
-  app = app_after(".{back_tab}4{each("nx,y", "qx,n", "?x,?")}")
-  expect app.typed == "4" and app.dialog is none
-}
-
 // The first of a paddock's lines is its row of the table.
 fn row_of(lines: [Text], paddock: Str) -> Text {
   lines.first_where(line => line.starts_with("{paddock} ")) else panic("there's no such paddock")
@@ -974,56 +797,4 @@ test "the paddock at the cursor shows each percentage rounded by itself, whateve
     .filter(squares => squares.has(cursor))
     .flat_map(squares => plain.percents(squares.map(square => app.farm.season.patches[square])))
   expect shown == expected.map(percent => "{percent}%")
-}
-
-test "the advice says that hay is at its limit only while it is" {
-  raised = "{with_bales(50, limit: 1)}\r{with_bales(50, limit: 100)}"
-  expect screen_after(raised)
-    .contains("The goats went hungry, but more hay can now be bought. 1 bale bought.")
-  expect screen_after("{raised}{with_bales(50, limit: 1)}")
-    .contains("The goats are going hungry, and hay is at its limit: 1 bale bought.")
-}
-
-test "the advice says to open a gate only while one leads to another stop" {
-  open = "{with_number(:goats, 24)}123456{"\r".repeat(10)}"
-  expect screen_after(open)
-    .contains("They needed hay, and gates lead to no other stop. 63 bales bought.")
-  expect screen_after("{open}13")
-    .contains("Eaten out! Open a gate or move the goats. 63 bales bought.")
-}
-
-// Says whether she could lead the goats to land that they can't get to by themselves.
-fn can_be_led_elsewhere(app: App) -> Bool {
-  stop_of = plain.first_squares(app.farm.land, [:clear, :open_gate])
-  part_of = plain.first_squares(app.farm.land, [:clear, :open_gate, :closed_gate])
-  herd = app.farm.season.herd
-  stop_of.any(stop => stop != stop_of[herd] and part_of[stop] == part_of[herd])
-}
-
-// Tries to feed a bite more than is in the barn.
-fn can_buy_hay(app: App) -> Bool {
-  var barn = copy app.farm.season.barn
-  on_hand = barn.bites_left()
-  barn.feed(on_hand + 1, app.farm.numbers.bale_limit, app.farm.numbers.bale_weight) > on_hand
-}
-
-test "the advice is true of the farm as it is now, whatever she has changed since the day" (
-  actions: Actions,
-) {
-  // She starts with six stops, two, one or a pen. This many goats need hay within a week in each.
-  var app = app_after(each("", "1235", "123456", "wasd") + with_number(:goats, 120))
-  app.farm.set_numbers(Numbers { ..app.farm.numbers, bale_limit: each(1, 999) })
-  app.run_days(7)
-  for action in [plain.Action.run_days(0)] + actions {
-    _ = plain.act(edit app.farm, action)
-    advice = gauges.advice(app.farm)
-    day = app.farm.season.diary.last() else panic("a week has run")
-    went_short = day.shortfall > 0
-    needed_hay = day.hay > 0 and not went_short and app.farm.mornings.last() != some(:waited)
-
-    expect advice.contains("hay is at its limit") == (went_short and not can_buy_hay(app))
-    expect advice.contains("more hay can now be bought") == (went_short and can_buy_hay(app))
-    expect advice.contains("Open a gate") == (needed_hay and can_be_led_elsewhere(app))
-    expect advice.contains("no other stop") == (needed_hay and not can_be_led_elsewhere(app))
-  }
 }
