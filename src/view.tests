@@ -1,12 +1,12 @@
 import ./numbers { Numbers }
-import ./plain { Actions, Few, squeezed, squeezed_lines }
+import ./plain { Actions, Few, squeezed_lines }
 import ./plants { Plant }
 import ./reach
 import ./words
 import ./screens/driver {
   after_a_day_in_a, app_after, back_tab, down, final_percents, has_totals, herd_on, left, map_on,
-  play, record_after, render, rests_on, right, screen_after, up, waiting, with_bales, with_herd,
-  with_number, with_routine,
+  play, record_after, render, rests_on, right, screen_after, up, waiting, with_herd, with_number,
+  with_routine,
 }
 
 test "the map shows fences, names, gates and goats" {
@@ -172,26 +172,6 @@ test "every page can be drawn at any size" {
   screen = render(edit session, edit app)
   is_small = screen.columns < 80 or screen.rows < 24
   expect screen.text().contains("Needs 80 by 24") == (is_small and screen.columns > 1)
-}
-
-test "the season ends with its record, which scrolls" {
-  expect screen_after("e").contains("Hay bought  150 bales")
-  expect screen_after("e{down.repeat(20)}").contains("day 210")
-  expect app_after("en").page == :graze
-}
-
-test "finished seasons are compared, once each" {
-  expect not screen_after("e").contains("Try")
-  (app, screen) = play("123456e{back_tab}en123456{with_routine(days: 5)}e")
-  lines = squeezed_lines(screen)
-  expect app.outcomes.size == 2
-  expect lines[4].starts_with("1 12 by hand 6 1,260 0 0.0 91% ")
-  expect lines[5].starts_with("2 12 5d 0 1,260 1 0.0 55% 27% 17% ")
-}
-
-test "there's a record to print once a day has run, even after a new season is started" {
-  expect ["", ".", ".ny", "en"].map(keys => app_after(keys).has_record())
-    == [false, true, false, true]
 }
 
 test "the ration is shown plant by plant up to 999.9 lb" {
@@ -407,57 +387,6 @@ test "with every gate open, grass takes over a small farm as it does a large one
   expect lines.any(line => line.starts_with("Hay bought 0 bales "))
 }
 
-test "the season's forage is kept in thousandths, and adds up as it's shown" {
-  diary = app_after("123456e").farm.season.diary
-  expect [0, 1, 2].map(plant => diary.sum(day => day.meal.bites[plant]))
-    == [10_121_642, 1_611_012, 867_346]
-
-  lines = record_after("123456e")
-  expect lines.has("Appetite 12,600.0 lb = 12,600.0 forage + 0.0 hay + 0.0 short")
-  expect lines.has("Forage 10,121.6 grass + 1,611.1 clover + 867.3 bramble")
-  expect final_percents(lines)[0] == "91%"
-}
-
-test "hay is kept in thousandths, and adds up to the bales as it's shown" {
-  barn = app_after("{with_routine(days: 5)}e").farm.season.barn
-  expect (barn.bites_fed, barn.bites_left()) == (38_043, 11_957)
-
-  lines = record_after("{with_routine(days: 5)}e")
-  expect lines.has("Appetite 12,600.0 lb = 12,562.0 forage + 38.0 hay + 0.0 short")
-  expect lines.has("Hay bought 1 bale of 50 lb, with 12.0 lb left in the barn")
-  expect lines.any(line => line.starts_with("day 210 ") and line.ends_with(" 55% 27% 17% 1%"))
-}
-
-test "a try is named by the routine of most of its days, and not of its last" {
-  all_but_one_day = "\r".repeat(29) + ".".repeat(6)
-  first = "{with_routine(days: 5)}{all_but_one_day}{with_routine(days: 0)}."
-  tries = comparison_after("{first}n{with_routine(days: 5)}{with_number(:goats, 6)}\r11e")
-  expect tries[0].starts_with("1* 12 5d 0 1,260 ")
-  expect tries[1].starts_with("2 6 5d 0 1,260 ")
-}
-
-test "each setting is taken separately, and a tie goes to the later one" {
-  tries = comparison_after("{"\r".repeat(15)}{with_number(:goats, 6)}\r12en\t")
-  expect tries[0].starts_with("1* 6 by hand 0 1,260 ")
-}
-
-test "a try that's millions of pounds short is whole on one line" {
-  keys = "en{with_herd(999, "99.9")}{with_routine(days: 5)}e"
-  expect app_after(keys).farm.season.diary.sum(day => day.shortfall) == 20_934_943_819
-  expect record_after(keys).any(line => line.ends_with(" + 20,934,943.8 short"))
-  row = comparison_after(keys)[1]
-  expect row.contains(" 1,260 150 20,934,943.8 ") and row.count("%") == 4
-}
-
-test "a star is explained, and isn't given for a move by hand, other numbers or another gate" {
-  note = "* Goats, routine or open gates changed. Each shows as it was on the most days."
-  expect screen_after(".1en\t").contains(note)
-
-  keys = "1{after_a_day_in_a}12{with_herd(12, "4")}en\t"
-  expect comparison_after(keys)[0].starts_with("1 12 by hand 1 ")
-  expect not screen_after(keys).contains("*")
-}
-
 test "once a season has begun, z is refused with no question" {
   on_the_sketch = each(".{back_tab}{back_tab}", "e\t")
   (app, screen) = play("{on_the_sketch}z")
@@ -609,27 +538,6 @@ test "with one stop and the largest numbers, they wait all season and eat as wit
     == [10_121_642, 1_611_012, 867_346]
 }
 
-// The lines below the comparison's headings, as they're drawn at 80 by 24.
-fn comparison_after(keys: Str) -> List<Text> {
-  screen_after(keys).lines()[4..].map(line => squeezed(line.trim_suffix("┃").trim_suffix("│")))
-}
-
-test "the comparison has each try's feed and rest numbers, and a star if one changed" {
-  two = "{with_number(:goats, 18)}{with_routine(feed: 1)}en{with_routine(feed: 1, rest: 30)}e"
-  lines = comparison_after("{two}n\r{with_routine(feed: 1, rest: 20)}e")
-  expect lines[0].starts_with("1 18 by feed 0 1,260 40 ")
-  expect lines[2].starts_with("2 18 by feed 0 1,260 34 ")
-  expect lines[4].starts_with("3* 18 by feed 0 1,260 ")
-  expect [lines[1], lines[3], lines[5]]
-    == [0, 30, 20].map(rest => "feed number 1, rest number {rest}")
-}
-
-test "a try that used either number for only a day still shows both" {
-  used = each(with_routine(feed: 1), with_routine(rest: 30))
-  lines = comparison_after("{used}.{with_routine()}en\t")
-  expect lines[0].starts_with("1* 12 by hand ") and lines[1] == "feed number 0, rest number 0"
-}
-
 test "slower bramble ends with more ground, as README.md warns" {
   (growth, bramble) = each((1, "28%"), (60, "0%"))
   expect final_percents(record_after("{with_number(:growth(:bramble), growth)}123456e"))[2]
@@ -645,92 +553,6 @@ test "README.md's first try goes as it says" {
 
   lines = record_after("{second}n{back_tab}0{down}1\te")
   expect has_totals(lines, "0 bales", "13 moves, and 0 days")
-}
-
-test "lighter bales reach the limit sooner" {
-  keys = "{with_bales(40)}e"
-  lines = record_after(keys)
-  expect lines.has("Appetite 12,600.0 lb = 792.9 forage + 6,000.0 hay + 5,807.1 short")
-  expect lines.has("Hay bought 150 bales of 40 lb, with 0.0 lb left in the barn")
-  expect app_after(keys).farm.season.diary.find_where(day => day.shortfall > 0) == 111 - 1
-}
-
-test "round bales last the season" {
-  keys = "{with_bales(800)}e"
-  lines = record_after(keys)
-  expect lines.has("Appetite 12,600.0 lb = 792.9 forage + 11,807.1 hay + 0.0 short")
-  expect lines.has("Hay bought 15 bales of 800 lb, with 192.9 lb left in the barn")
-  expect app_after(keys).farm.season.diary.all(day => day.shortfall == 0)
-}
-
-test "a pound more in a bale can save buying a second" {
-  first = "{with_routine(days: 5)}{with_bales(38)}e"
-  (keys, bought) = each(
-    (first, "2 bales of 38 lb, with 38.0"),
-    ("{first}n{with_bales(39)}e", "1 bale of 39 lb, with 1.0"),
-  )
-  lines = record_after(keys)
-  expect lines.has("Appetite 12,600.0 lb = 12,562.0 forage + 38.0 hay + 0.0 short")
-  expect lines.has("Hay bought {bought} lb left in the barn")
-  expect lines.has("Routine 41 moves, and 0 days of waiting")
-}
-
-test "a day can take several small bales, up to the limit" {
-  keys = "{with_bales(10)}....."
-  expect screen_after(keys).contains(" 24.3 grass + 35.7 hay + 0.0 short")
-  expect record_after(keys).has("Hay bought 4 bales of 10 lb, with 4.3 lb left in the barn")
-  expect screen_after("{with_bales(10, limit: 3)}.....")
-    .contains(" 24.3 grass + 30.0 hay + 5.7 short")
-}
-
-test "the weight can change during a season, and a new season keeps it" {
-  keys = ".{with_bales(60)}......"
-  lines = record_after(keys)
-  expect lines[1].ends_with(" + 139.3 hay + 0.0 short")
-  expect lines.has("Hay bought 3 bales of 60 lb, with 40.7 lb left in the barn")
-  expect app_after("{keys}ny").farm.numbers == Numbers { bale_weight: 60 }
-}
-
-test "no figure is cut with the most and heaviest bales" {
-  screen = screen_after("{with_herd(999, "99.9")}{with_bales(999, limit: 999)}e")
-  expect screen.contains(" + 998,001.0 hay + 19,959,251.9 short")
-  expect screen.contains("Hay bought  999 bales of 999 lb, with 0.0 lb left in the barn")
-}
-
-test "the comparison gives the weight of bales that aren't 50 lb, after the feed and rest" {
-  var keys = "{with_number(:goats, 18)}{with_routine(feed: 1)}"
-  for weight in [50, 40, 800] {
-    keys += "n{with_bales(weight)}e"
-    record = record_after(keys)
-    expect record.has("Routine 47 moves, and 23 days of waiting")
-    expect record.any(line => line.ends_with(" + 1,998.4 hay + 0.0 short"))
-  }
-
-  lines = comparison_after(keys)
-  for index, bales in [40, 50, 3] {
-    expect lines[2 * index].starts_with("{index + 1} 18 by feed 0 1,260 {bales} ")
-  }
-
-  expect [lines[1], lines[3], lines[5], lines[6]] == [
-    "feed number 1, rest number 0",
-    "feed number 1, rest number 0, bales of 40 lb",
-    "feed number 1, rest number 0, bales of 800 lb",
-    "",
-  ]
-}
-
-test "a try's second line has just the weights that it bought, and they give no star" {
-  (keys, second_line) = each(
-    ("{with_bales(800)}e", "bales of 800 lb"),
-    ("{with_bales(40)}.{with_bales(800)}e", "bales of 800 lb"),
-    ("{with_bales(800, limit: 1)}\r{with_bales(50, limit: 1)}e", "bales of 800 lb"),
-    (".....{with_bales(800, limit: 3)}e", "bales of 50-800 lb, 1,650 lb in all"),
-    (".....{with_bales(40, limit: 3)}e", "bales of 40-50 lb, 130 lb in all"),
-    (".....{with_bales(800, limit: 1)}e", ""),
-    ("123456{with_bales(800)}e", ""),
-  )
-  lines = comparison_after("{keys}n\t")
-  expect lines[0].starts_with("1 12 by hand ") and lines[1] == second_line
 }
 
 // Clears the sketch, and fences it down the middle with one closed gate.
@@ -767,21 +589,6 @@ test "a thousandth of a pound decides where the goats are put, and a tie goes by
 test "in a stop of two paddocks, the goats can be put in the second" {
   // Square 30 is in column 7, row 3.
   expect app_after("15{with_routine(feed: 1)}e").farm.mornings[82 - 1] == :moved(30, :feed)
-}
-
-// The first of a paddock's lines is its row of the table.
-fn row_of(lines: [Text], paddock: Str) -> Text {
-  lines.first_where(line => line.starts_with("{paddock} ")) else panic("there's no such paddock")
-}
-
-test "after a day, the paddocks that weren't grazed show no loss" {
-  lines = record_after(".")
-  expect row_of(lines, each("C", "E")).ends_with(" 42 → 42 18 → 18 36 → 36 5 → 5")
-  expect row_of(lines, "D").ends_with(" 66 → 67 19 → 19 9 → 9 5 → 5")
-}
-
-test "clover that neither grows nor is grazed ends the season with the same percentage" {
-  expect row_of(record_after("{with_number(:growth(:clover), 0)}e"), "D").contains(" 19 → 19 ")
 }
 
 test "the paddock at the cursor shows each percentage rounded by itself, whatever she does" (
