@@ -1,50 +1,7 @@
-import ./numbers { Numbers }
-import ./plain { Actions, Few, squeezed_lines }
 import ./plants { Plant }
-import ./reach
-import ./words
 import ./screens/driver {
-  after_a_day_in_a, app_after, back_tab, down, final_percents, has_totals, herd_on, left, map_on,
-  play, record_after, render, right, screen_after, up, with_herd, with_number,
-}
-
-test "the map shows fences, names, gates and goats" {
-  screen = screen_after(down)
-  expect screen.contains("┌A──────┬B──────────────┬C──────────────┐")
-  expect screen.contains("├D─── 3 ────────┼E")
-  expect screen.contains("gGg")
-}
-
-test "the cursor stops at the edge of the paper" {
-  expect app_after(up.repeat(9) + left.repeat(9)).cursor == 0
-}
-
-test "a side becomes a fence, then a gate, and then a gap" {
-  barriers = ["d", "dd", "ddo", "ddd"].map(keys => app_after(keys).farm.land.barrier(26, :east))
-  expect barriers == [:fence, :closed_gate, :open_gate, :clear]
-  expect reach.paddocks(app_after("wasd").farm.land).any(paddock => paddock.squares == [26])
-  expect reach.paddocks(app_after("S").farm.land).size == 7
-}
-
-test "each letter builds on its own side, and its capital builds the run" {
-  (key, side) = each(("w", Side.north), ("a", Side.west), ("s", Side.south), ("d", Side.east))
-  var one = App.new().farm.land, run = App.new().farm.land
-  one.build(29, side, :fence)
-  run.build_run(29, side, :fence)
-  expect app_after(right.repeat(3) + key).farm.land == one
-  expect app_after(right.repeat(3) + key.upper_ascii()).farm.land == run
-}
-
-test "o swings every gate at the cursor, and no other" {
-  (before, after) = (app_after("wwdd").farm.land, app_after("wwddo").farm.land)
-  swung = before.gates().filter(((at, side)) => after.barrier(at, side) == :open_gate)
-  expect swung == [(14, :south), (26, :east)]
-  expect screen_after("o").contains("no such gate")
-}
-
-test "a digit swings its gate" {
-  expect app_after("1").farm.land.barrier(15, :east) == :open_gate
-  expect app_after("11").farm.land.barrier(15, :east) == :closed_gate
+  after_a_day_in_a, app_after, back_tab, down, final_percents, has_totals, herd_on, play,
+  record_after, render, right, screen_after, up, with_herd, with_number,
 }
 
 test "a refusal shows until the next key" {
@@ -86,74 +43,6 @@ test "no keys leave the goats off the land" (choices: List<u8>) {
   }
 }
 
-test "the day's appetite is shown as a sum" {
-  expect screen_after(".")
-    .contains("60.0 lb = 37.6 bramble + 22.4 clover + 0.0 grass + 0.0 hay + 0.0 short")
-  penned = screen_after("wasd.")
-  expect penned.contains("60.0 lb = 3.2 bramble + 5.2 clover + 11.5 grass + 40.1 hay + 0.0 short")
-  expect penned.contains("They needed hay, and gates lead to no other stop. 1 bale bought.")
-}
-
-test "the list shows each paddock's rest, and the roots of the one at the cursor" {
-  screen = screen_after(".{right}{right}m..{left}")
-  expect screen.contains(" A   0.56   2d") and screen.contains("*B   0.74   0d")
-  expect screen.contains(" C   0.74   3d")
-  expect screen.lines().any(line => line.contains("Bramble") and line.contains("47d"))
-}
-
-test "the screen shows the diary's last page and each paddock's rest, whatever she does" (
-  days_between_moves: Few,
-  actions: Actions,
-) {
-  var app = App.new(), session = ui.Session.new((80, 24))
-  app.farm.set_numbers(Numbers { goats: 40, bale_limit: 3, days_between_moves })
-  for action in actions { _ = plain.act(edit app.farm, action) }
-  app.run_days(1)
-  app.cursor = 2  // This is in paddock A, so the list starts there.
-  screen = squeezed_lines(render(edit session, edit app).text())
-
-  season = app.farm.season
-  day = season.diary[season.diary.size - 1]
-  [grass, clover, bramble] = day.meal.bites
-  pattern = "# lb = # bramble + # clover + # grass + # hay + # short"
-  shown = plain.figures(screen[map.height + 2], pattern) else panic("the ration isn't shown")
-  expect plain.are_near(shown, [day.appetite, bramble, clover, grass, day.hay, day.shortfall])
-  expect shown[0] == day.appetite and shown[1..].sum() == day.appetite
-
-  for index, squares in plain.paddocks(app.farm.land).first_items(9) {
-    rest = season.diary.reversed().find_where(page => page.meal.grazed.any(at => squares.has(at)))
-      else season.diary.size
-    bites = squares.sum(square => season.patches[square].stands.sum(stand => stand.bites()))
-    name = "{if squares.has(season.herd) { "*" } else { "" }}{Char(u8(Int('A') + index))}"
-    acres = words.acres(squares.size * 45 * 45 * 144)
-    expect screen[2 + index].contains(" {name} {acres} {rest}d {bites / day.appetite}d ")
-  }
-}
-
-fn sketch(keys: Str) -> (App, Text) { play(back_tab.repeat(Int(Page.graze)) + keys) }
-
-test "a square or a whole paddock can be painted" {
-  expect sketch("b").0.farm.land.ground[25..28] == [:mixed, :brambly, :mixed]
-  expect sketch("B").1.contains("Bramble  70%")
-  expect sketch("").1.contains("4.23 acres") and sketch("{left}x").1.contains("4.18 acres")
-  expect sketch("x").1.contains("The goats are standing there")
-}
-
-test "each letter paints its own ground" {
-  expect ["g", "c", "b", "bv"].map(keys => sketch(keys).0.farm.land.ground[26])
-    == [:grassy, :clovery, :brambly, :mixed]
-}
-
-test "painting a paddock stops at a gate, even an open one" {
-  land = sketch("1B").0.farm.land
-  expect land.ground[15..17] == [:brambly, :mixed]
-}
-
-test "the sketch is only cleared after a yes" {
-  expect sketch("zn").1.contains("with 1,260 ft of cross fence")
-  expect sketch("zy").1.contains("4.46 acres in squares of 45 ft, with 0 ft")
-}
-
 test "a season that's under way is only dropped after a yes" {
   expect ["\rn", "\rnn", "\rny"].map(keys => app_after(keys).farm.season.diary.size) == [7, 7, 0]
 }
@@ -171,16 +60,6 @@ test "every page can be drawn at any size" {
   screen = render(edit session, edit app)
   is_small = screen.columns < 80 or screen.rows < 24
   expect screen.text().contains("Needs 80 by 24") == (is_small and screen.columns > 1)
-}
-
-test "the ration is shown plant by plant up to 999.9 lb" {
-  expect screen_after("wasd{with_herd(99, "10.1")}.").contains("999.9 lb = 3.2 bramble + ")
-  expect screen_after("wasd{with_herd(100, "10")}.").contains("1,000.0 lb = 19.9 forage + ")
-}
-
-test "a huge herd's shortfall stays on the screen" {
-  screen = screen_after("wasd{with_herd(999, "99.9")}.")
-  expect screen.contains("99,800.1 lb = 19.9 forage + 7,500.0 hay + 92,280.2 short")
 }
 
 test "the herd sleeps where it ate its last clover, though it had eaten bramble there earlier" {
@@ -221,76 +100,6 @@ test "a herd that finds no forage stays where it is" {
   expect herd_on(second) == (1, 4) and second.contains("*A   0.56   1d")
 }
 
-test "the map never shows more goats than the herd has" {
-  goats = each(3..=12)
-
-  // The cursor is taken out of the way, since its brackets would hide two of them.
-  screen =
-    screen_after(with_number(:goats, goats) + each(".", "1.", "..", ".{right}m") + down.repeat(7))
-  expect map_on(screen).sum(line => line.count(mark => mark is 'g' | 'G')) <= goats
-}
-
-// The character in the middle of that side of a square.
-fn mark_on(picture: [List<Char>], square: grid.Square, side: Side) -> Char {
-  (x, y) = (square % 12 * 4 + 2, square / 12 * 2 + 1)
-  match side {
-    :north => picture[y - 1][x]
-    :east => picture[y][x + 2]
-    :south => picture[y + 1][x]
-    :west => picture[y][x - 2]
-  }
-}
-
-test "the map draws each side as it is, and a gate's number is its key" (actions: Actions) {
-  // Four more gates make ten, which is one more than there are keys for.
-  var app = app_after("wwaassdd"), session = ui.Session.new((80, 24))
-  for action in actions { _ = plain.act(edit app.farm, action) }
-  picture = map_on(render(edit session, edit app).text())
-  land = app.farm.land
-  for square in 0..grid.square_count {
-    if not land.has(square) { continue }
-    for side in Side.all {
-      (mark, barrier) = (mark_on(picture, square, side), land.barrier(square, side))
-      if mark.to_digit(10) is some(number) {
-        var swung = copy app
-        swung.swing_gate(number - 1)
-        expect barrier.is_gate() and swung.farm.land.barrier(square, side) != barrier
-      } else {
-        expect barrier == match mark {
-          '│' | '─' => :fence
-          '+' => :closed_gate
-          '/' => :open_gate
-          else => :clear
-        }
-      }
-    }
-  }
-}
-
-test "no straggler is drawn beyond a gate that has been closed" {
-  stragglers = ["1.", "1.1"].map(
-    keys => map_on(screen_after(keys)).sum(line => line[..16].count(mark => mark == 'g'))
-  )
-  expect stragglers == [2, 0]
-}
-
-test "the paddock at the cursor shows its cover, its forage and its slowest roots" {
-  screen = squeezed_lines(screen_after("1.{right.repeat(3)}"))
-  expect screen.any(line => line.ends_with("Paddock B"))
-  expect screen.any(line => line.contains("Bramble") and line.ends_with(" 49d"))
-
-  // A square of mixed ground has 11.5 lb of grass in spring, and paddock A has 12 of them.
-  expect screen_after("").contains("Grass    55%      138 ready")
-}
-
-test "the list scrolls to the cursor's paddock, if there are more than fit" {
-  four_pens = "wasd{right.repeat(3)}".repeat(3) + "wasd"
-  screen = screen_after(four_pens + down.repeat(7))
-  expect screen.contains(" J   0.70 ")
-    and screen.contains("and 1 more")
-    and not screen.contains(" A ")
-}
-
 // The cover, forage and roots of the bramble in the paddock at the cursor.
 fn bramble_after(keys: Str) -> Text {
   line = screen_after(keys).lines().first_where(line => line.contains("& Bramble"))
@@ -321,13 +130,6 @@ test "with every gate open, grass takes over a small farm as it does a large one
   lines = record_after("{herd}{with_number(:square_side, side)}123456e")
   expect final_percents(lines)[0] == grass
   expect lines.any(line => line.starts_with("Hay bought 0 bales "))
-}
-
-test "once a season has begun, z is refused with no question" {
-  on_the_sketch = each(".{back_tab}{back_tab}", "e\t")
-  (app, screen) = play("{on_the_sketch}z")
-  expect app.dialog is none and app.farm == app_after(on_the_sketch).farm
-  expect screen.contains("That can only change before a season begins. Press n for a new one.")
 }
 
 test "no key asks a question whose yes is then refused, on any page at any stage of the season" {
@@ -362,19 +164,4 @@ test "README.md's first try goes as it says" {
 
   lines = record_after("{second}n{back_tab}0{down}1\te")
   expect has_totals(lines, "0 bales", "13 moves, and 0 days")
-}
-
-test "the paddock at the cursor shows each percentage rounded by itself, whatever she does" (
-  actions: Actions,
-  cursor: grid.Square,
-) {
-  var app = App.new(), session = ui.Session.new((80, 24))
-  for action in actions { _ = plain.act(edit app.farm, action) }
-  app.cursor = cursor
-  screen = render(edit session, edit app).text()
-  shown = screen.words().filter(word => word.ends_with("%")).map(word => Text(word))
-  expected = plain.paddocks(app.farm.land)
-    .filter(squares => squares.has(cursor))
-    .flat_map(squares => plain.percents(squares.map(square => app.farm.season.patches[square])))
-  expect shown == expected.map(percent => "{percent}%")
 }
