@@ -1,13 +1,8 @@
 // The comparison of tries, at the top of the Record page.
-import ../plain { squeezed, squeezed_lines }
+import ../plain { squeezed_lines }
 import ./driver {
-  after_a_day_in_a, app_after, back_tab, play, record_after, screen_after, with_bales, with_herd,
-  with_number, with_routine,
-}
-
-// The lines below the comparison's headings, as they're drawn at 80 by 24.
-fn comparison_after(keys: Str) -> List<Text> {
-  screen_after(keys).lines()[4..].map(line => squeezed(line.trim_suffix("┃").trim_suffix("│")))
+  after_a_day_in_a, app_after, back_tab, comparison_after, play, record_after, screen_after,
+  with_bales, with_herd, with_number, with_routine,
 }
 
 test "finished seasons are compared, once each" {

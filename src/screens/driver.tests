@@ -94,4 +94,15 @@ pub fn has_totals(lines: [Text], bales: Str, routine: Str) -> Bool {
     and lines.has("Routine {routine} of waiting")
 }
 
+// The list that the record ends with.
+pub fn moves_in(lines: [Text]) -> List<Text> {
+  title = lines.find("Moves that the routine made") else return []
+  copy lines[title + 1..]
+}
+
+// The lines below the comparison's headings, as they're drawn at 80 by 24.
+pub fn comparison_after(keys: Str) -> List<Text> {
+  screen_after(keys).lines()[4..].map(line => squeezed(line.trim_suffix("┃").trim_suffix("│")))
+}
+
 pub const waiting = "The move is waiting for a stop to be ready."

@@ -93,3 +93,11 @@ test "the paddock at the cursor shows each percentage rounded by itself, whateve
     .flat_map(squares => plain.percents(squares.map(square => app.farm.season.patches[square])))
   expect shown == expected.map(percent => "{percent}%")
 }
+
+test "the list gives a paddock's feed up to 999 days" {
+  feeds = screen_after(with_herd(1, "0.3"))
+    .lines()[2..8]
+    .map(line => { Text(line.words().list().last_items(2)[0]) })
+
+  expect feeds == ["794d", "999d+", "999d+", "999d+", "999d+", "993d"]
+}

@@ -1,6 +1,8 @@
 // The hay that's bought, at each weight of bale.
 import ../numbers { Numbers }
-import ./driver { app_after, record_after, screen_after, with_bales, with_herd, with_routine }
+import ./driver {
+  app_after, record_after, screen_after, with_bales, with_herd, with_number, with_routine,
+}
 
 test "hay is kept in thousandths, and adds up to the bales as it's shown" {
   barn = app_after("{with_routine(days: 5)}e").farm.season.barn
@@ -60,4 +62,12 @@ test "no figure is cut with the most and heaviest bales" {
   screen = screen_after("{with_herd(999, "99.9")}{with_bales(999, limit: 999)}e")
   expect screen.contains(" + 998,001.0 hay + 19,959,251.9 short")
   expect screen.contains("Hay bought  999 bales of 999 lb, with 0.0 lb left in the barn")
+}
+
+test "an opened bale is still fed after the limit is lowered" {
+  keys = "{with_bales(800)}\r{with_number(:bale_limit, 0)}e"
+  lines = record_after(keys)
+  expect lines.has("Appetite 12,600.0 lb = 792.9 forage + 800.0 hay + 11,007.1 short")
+  expect lines.has("Hay bought 1 bale of 800 lb, with 0.0 lb left in the barn")
+  expect app_after(keys).farm.season.diary.find_where(day => day.shortfall > 0) == 19 - 1
 }

@@ -130,3 +130,11 @@ test "once a season has begun, z is refused with no question" {
   expect app.dialog is none and app.farm == app_after(on_the_sketch).farm
   expect screen.contains("That can only change before a season begins. Press n for a new one.")
 }
+
+test "the boundary can't be changed, and the goats can't be put beyond it" {
+  keys = "{left}{left}a"
+  expect screen_after(keys).contains("The boundary is always fenced.")
+
+  (app, screen) = play("{keys}{up}m")
+  expect screen.contains("That isn't part of your pasture.") and app.farm == App.new().farm
+}

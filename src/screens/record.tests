@@ -1,5 +1,8 @@
 // The season's record, on its page.
-import ./driver { app_after, down, final_percents, record_after, screen_after, with_number }
+import ./driver {
+  app_after, comparison_after, down, final_percents, moves_in, record_after, right, screen_after,
+  with_number, with_routine,
+}
 
 test "the season ends with its record, which scrolls" {
   expect screen_after("e").contains("Hay bought  150 bales")
@@ -36,4 +39,22 @@ test "after a day, the paddocks that weren't grazed show no loss" {
 
 test "clover that neither grows nor is grazed ends the season with the same percentage" {
   expect row_of(record_after("{with_number(:growth(:clover), 0)}e"), "D").contains(" 19 → 19 ")
+}
+
+test "before a day has run there's no record, but the earlier tries are still compared" {
+  no_record = "This season has no record until a day has run."
+  expect screen_after("\t").contains(no_record)
+  expect comparison_after("en\t")[..3]
+    == ["1 12 by hand 0 1,260 150 4,307.1 48% 25% 19% 7%", "", no_record]
+}
+
+test "two paddocks that are joined on the last day are one for the whole record" {
+  lines = record_after("{with_routine(days: 5)}{"\r".repeat(29)}......{right}D.")
+  expect lines[9].starts_with("A 1.30 70 140 20 ") and lines[14] == ""
+  expect lines[10..14].all(line => line.contains(" 35 175 25 "))
+  expect lines.any(line => line.starts_with("Fence 1,260 ft of cross fence at most"))
+
+  moves = moves_in(lines)
+  expect moves.size == 41
+  expect moves[0] == "day 6 to A, for days" and moves[40] == "day 206 to E, for days"
 }

@@ -2,8 +2,9 @@
 import ../app { App }
 import ../reach
 import ./driver {
-  after_a_day_in_a, app_after, back_tab, down, final_percents, has_totals, herd_on, left, play,
-  record_after, rests_on, right, screen_after, up, waiting, with_number, with_routine,
+  after_a_day_in_a, app_after, back_tab, comparison_after, down, final_percents, has_totals,
+  herd_on, left, moves_in, play, record_after, rests_on, right, screen_after, up, waiting,
+  with_number, with_routine,
 }
 
 // The lines that aren't the same in the other record.
@@ -67,12 +68,6 @@ test "two stops are enough for the routine to move the goats" {
   lines = record_after("{with_routine(days: 5)}1235e")
   expect lines.has("Appetite 12,600.0 lb = 7,750.9 forage + 4,849.1 hay + 0.0 short")
   expect lines.any(line => line.starts_with("Hay bought 97 bales "))
-}
-
-// The list that the record ends with.
-fn moves_in(lines: [Text]) -> List<Text> {
-  title = lines.find("Moves that the routine made") else return []
-  copy lines[title + 1..]
 }
 
 fn for_feed(moves: [(Int, Str)]) -> List<Text> {
@@ -230,4 +225,16 @@ test "a move by hand isn't counted or listed, and a new season starts a new list
 test "the record scrolls to the last of a season of daily moves" {
   end = "\x1b[F"
   expect screen_after("{with_routine(days: 1)}e{end}").contains("day 210 to F, for days")
+}
+
+test "with a feed number that no stop meets, they wait all season and wear out their paddock" {
+  keys = "{with_routine(feed: 20)}e"
+  lines = record_after(keys)
+  expect has_totals(lines, "150 bales", "0 moves, and 210 days")
+  expect lines[1].ends_with(" + 4,307.1 short")
+  expect lines[9].starts_with("A 0.56 180 30 ") and lines[9].ends_with(" → 53")
+  expect lines[10..15].all(line => line.contains(" 0 210 210 "))
+
+  tries = comparison_after("{keys}n\t")
+  expect tries[0].starts_with("1 12 by feed ") and tries[1] == "feed number 20, rest number 0"
 }

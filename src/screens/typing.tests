@@ -166,3 +166,23 @@ test "a stray key doesn't begin a number, and a command or its answer isn't type
   app = app_after(".{back_tab}4{each("nx,y", "qx,n", "?x,?")}")
   expect app.typed == "4" and app.dialog is none
 }
+
+test "an appetite is nudged by a tenth, and not below the least" {
+  nudged = "{back_tab}{down_to(:appetite)}{right}"
+  expect squeezed_lines(screen_after(nudged)).has("Each goat eats 5.1 lb a day")
+  expect screen_after("{nudged}\t").contains("The herd of 12 needs 61.2 lb a day.")
+
+  least = "{nudged}\t{back_tab}0.1{left}"
+  lines = squeezed_lines(screen_after(least))
+  expect lines.has("That needs a number from 0.1 to 99.9, in steps of 0.1.")
+  expect lines.has("Each goat eats 0.1 lb a day")
+  expect screen_after("{least}\t").contains("The herd of 12 needs 1.2 lb a day.")
+}
+
+test "a number that's typed after the season's end is refused, and holds the page once" {
+  keys = "e{back_tab}{back_tab}{down_to(:goats)}6\t"
+  (app, screen) = play(keys)
+  expect app.page == :numbers and app.farm.numbers.goats == 12
+  expect screen.contains("The season is over. Press n to try another routine.")
+  expect screen_after("{keys}\t").contains("The season is over, with 150 bales bought.")
+}
