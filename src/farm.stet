@@ -1,4 +1,6 @@
 // The land, the numbers and the season together, and what the smallholder can do to them.
+part proofs/bale_weight
+
 import ./grid { Side, Square }
 import ./land { Barrier, Ground, Land, has_one_change, has_one_new_run }
 import ./numbers { Numbers }
@@ -346,20 +348,6 @@ fn Farm.plan_morning(self) -> Morning {
   :moved(to, reason)
 }
 
-spec fn has_new_pages(before: Farm, after: Farm, count: Int) -> Bool {
-  after.season.diary.size == before.season.diary.size + count
-    and before.season.diary.is_prefix_of(after.season.diary)
-    and before.mornings.is_prefix_of(after.mornings)
-}
-
-// The earlier days keep their setups, and each new one has the gates and numbers that she had set.
-spec fn has_noted_setups(before: Farm, after: Farm) -> Bool {
-  before.setups.is_prefix_of(after.setups) and every day in before.setups.size..after.setups.size {
-    Setup.of(before.land, before.numbers) returns _
-      and after.setups[day] == Setup.of(before.land, before.numbers)
-  }
-}
-
 // A square's stop is all that the goats could walk to from there.
 spec fn has_feed_at(farm: Farm, square: Square) -> Bool {
   has_feed(farm.season, farm.numbers, reach.walk(farm.land, :as_set, square))
@@ -462,81 +450,6 @@ spec fn is_days_later(first: Farm, last: Farm, days: Int) -> Bool {
   }
 }
 
-// The two differ only in the weight of a bale, now or on earlier days, and in the hay that came
-// of it.
-spec fn differs_only_in_hay(a: Farm, b: Farm) -> Bool {
-  a.land == b.land
-    and b.numbers == Numbers { ..a.numbers, bale_weight: b.numbers.bale_weight }
-    and has_grazed_alike(a.season, b.season)
-    and a.mornings == b.mornings
-    and a.days_since_move == b.days_since_move
-}
-
-proof fn the_routine_ignores_weight(a: Farm, b: Farm) {
-  require differs_only_in_hay(a, b)
-  claim is_move_due(a) == is_move_due(b) and is_moving_day(a) == is_moving_day(b)
-  claim if a.next_stop() returns for_a and b.next_stop() returns for_b { for_a == for_b }
-
-  prove every stop: [Square] {
-    has_feed(a.season, a.numbers, stop) == has_feed(b.season, b.numbers, stop)
-      and has_rested(a.season, a.numbers, stop) == has_rested(b.season, b.numbers, stop)
-  }
-}
-
-spec fn noted_start(before: Farm, after: Farm) -> Square {
-  if after.mornings.last() is some(:moved(to, _)) { to } else { before.season.herd }
-}
-
-// Opens up `is_next_day`, and names the square that the day started on.
-proof fn a_day_starts_as_noted(before: Farm, after: Farm) {
-  require is_next_day(before, after)
-
-  spec start = noted_start(before, after)
-  claim not before.season.is_over() and has_same_plan(before, after)
-  claim has_noted_morning(before, after)
-  claim after.days_since_move == if is_moving_day(before) { 1 } else { before.days_since_move + 1 }
-  claim before.season.after_day(start, before.land, before.numbers) returns _
-    and identical(after.season, before.season.after_day(start, before.land, before.numbers))
-
-  unfold is_next_day(before, after)
-}
-
-proof fn a_day_ignores_weight(a: Farm, b: Farm, next_a: Farm, next_b: Farm) {
-  require differs_only_in_hay(a, b), is_next_day(a, next_a), is_next_day(b, next_b)
-  claim differs_only_in_hay(next_a, next_b)
-
-  the_routine_ignores_weight(a, b)
-  a_day_starts_as_noted(a, next_a)
-  a_day_starts_as_noted(b, next_b)
-  prove has_feed_at(a, a.season.herd) == has_feed_at(b, b.season.herd)
-
-  // So both herds start the day on the same square.
-  grazing_ignores_weight(a.season, b.season, noted_start(a, next_a), a.land, a.numbers, b.numbers)
-}
-
-// The weight of a bale never changes what the goats graze, or when the routine moves them.
-// `run_days` claims `is_days_later`, and the two farms may have had any weights so far.
-pub proof fn days_ignore_weight(a: Farm, b: Farm, last_a: Farm, last_b: Farm, days: Int) {
-  require differs_only_in_hay(a, b), is_days_later(a, last_a, days), is_days_later(b, last_b, days)
-  decreases days
-  claim differs_only_in_hay(last_a, last_b)
-
-  if days <= 0 { return }
-  prove every eve_a: Farm {
-    every eve_b: Farm {
-      if is_days_later(a, eve_a, days - 1)
-          and is_next_day(eve_a, last_a)
-          and is_days_later(b, eve_b, days - 1)
-          and is_next_day(eve_b, last_b) {
-        differs_only_in_hay(last_a, last_b)
-      }
-    }
-  } by {
-    days_ignore_weight(a, b, eve_a, eve_b, days - 1)
-    a_day_ignores_weight(eve_a, eve_b, last_a, last_b)
-  }
-}
-
 // The routine can take them through closed gates. Without one, nothing can.
 spec fn gates_for(farm: Farm) -> Gates {
   if farm.numbers.days_between_moves == 0 and farm.numbers.days_of_feed == 0 {
@@ -550,6 +463,20 @@ spec fn gates_for(farm: Farm) -> Gates {
 spec fn has_kept_to(season: Season, first_page: Size, squares: [Square]) -> Bool {
   squares.has(season.herd) and every page in first_page..season.diary.size {
     every square in season.diary[page].meal.grazed { squares.has(square) }
+  }
+}
+
+spec fn has_new_pages(before: Farm, after: Farm, count: Int) -> Bool {
+  after.season.diary.size == before.season.diary.size + count
+    and before.season.diary.is_prefix_of(after.season.diary)
+    and before.mornings.is_prefix_of(after.mornings)
+}
+
+// The earlier days keep their setups, and each new one has the gates and numbers that she had set.
+spec fn has_noted_setups(before: Farm, after: Farm) -> Bool {
+  before.setups.is_prefix_of(after.setups) and every day in before.setups.size..after.setups.size {
+    Setup.of(before.land, before.numbers) returns _
+      and after.setups[day] == Setup.of(before.land, before.numbers)
   }
 }
 
