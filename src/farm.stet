@@ -5,7 +5,7 @@ import ./grid { Side, Square }
 import ./land { Barrier, Ground, Land, has_one_change, has_one_new_run }
 import ./numbers { Numbers }
 import ./reach { Gates }
-import ./routine { Morning, Reason, has_feed, has_rested, is_richest }
+import ./routine { Morning, has_most_feed, has_other_stop, is_morning_of }
 import ./season { Season, day_count, grazing_ignores_weight, has_grazed_alike }
 import ./setup { Setup }
 import ./survey { Cover, is_cover_of }
@@ -242,176 +242,24 @@ pub fn Farm.move_herd(edit self, to: Square) {
 
 // Says whether opening gates, or leading the goats through them, could get them to other land.
 pub fn Farm.gates_lead_elsewhere(self) -> Bool {
-  claim result == has_other_stop(self)
+  claim result == has_other_stop(@land, @season.herd)
 
   own = reach.walk(@land, :as_set, @season.herd)
   reach.walk(@land, :all_open, @season.herd).any(square => not own.has(square))
 }
 
-// Where the routine takes the herd next, or none if gates lead to no other stop that's ready.
-fn Farm.next_stop(self) -> Square? {
-  claim (result is not none) == has_ready_stop(self)
-  claim if result is some(square) {
-    is_in_ready_stop(self, square) and has_most_feed(self, square)
-  }
-
-  on_foot = reach.walk(@land, :all_open, @season.herd)
-  parts = reach.enclosures(@land, :as_set)
-  stops = parts.filter(stop => on_foot.has(stop[0]))
-  current = stops.find_where(stop => stop.has(@season.herd)) else panic("the herd is on the land")
-
-  // The current stop is what the goats can walk to, and the stops cover all that gates lead to.
-  proof reach.a_walk_fills_its_enclosure(@land, :as_set, stops[current], @season.herd)
-  prove every part in parts {
-    every square in part { on_foot.has(square) == on_foot.has(part[0]) }
-  } by {
-    reach.a_walk_finds_all_or_none(@land, :as_set, part, :all_open, @season.herd)
-  }
-
-  // Stops don't overlap, so those that are tried have just the squares of the other stops.
-  in_turn = stops[current + 1..] + stops[..current]
-  prove every other in 0..stops.size { other == current or not stops[current].has(stops[other][0]) }
-  prove every stop in in_turn {
-    reach.is_enclosure(@land, :as_set, stop) and is_in_other_stop(self, stop[0])
-  }
-
-  prove every square: Square {
-    if is_in_other_stop(self, square) {
-      any stop in in_turn { stop.has(square) }
-    }
-  }
-
-  prove every stop in in_turn { is_judged_as_one(self, stop) } by {
-    a_stop_is_judged_as_one(self, stop)
-  }
-
-  next = try in_turn.first_where(stop => routine.is_ready(@season, @numbers, stop))
-  richest = routine.richest_square(@season.patches, next)
-  proof a_stop_has_one_richest(self, next, richest)
-  prove is_in_other_stop(self, richest) by {
-    reach.a_walk_finds_all_or_none(@land, :as_set, next, :all_open, @season.herd)
-    reach.a_walk_finds_all_or_none(@land, :as_set, next, :as_set, @season.herd)
-  }
-
-  richest
+spec fn is_moving_day(farm: Farm) -> Bool {
+  routine.is_moving_day(farm.land, farm.numbers, farm.season, farm.days_since_move)
 }
 
-spec fn is_judged_as_one(farm: Farm, stop: [Square]) -> Bool {
-  every square in stop {
-    has_feed_at(farm, square) == has_feed(farm.season, farm.numbers, stop)
-      and has_rested_at(farm, square) == has_rested(farm.season, farm.numbers, stop)
-  }
-}
-
-proof fn a_stop_is_judged_as_one(farm: Farm, stop: [Square]) {
-  require reach.is_enclosure(farm.land, :as_set, stop)
-  claim is_judged_as_one(farm, stop)
-
-  prove every square in stop {
-    has_feed_at(farm, square) == has_feed(farm.season, farm.numbers, stop)
-      and has_rested_at(farm, square) == has_rested(farm.season, farm.numbers, stop)
-  } by {
-    reach.a_walk_fills_its_enclosure(farm.land, :as_set, stop, square)
-    routine.order_is_ignored(
-      farm.season,
-      farm.numbers,
-      reach.walk(farm.land, :as_set, square),
-      stop,
-    )
-  }
-}
-
-proof fn a_stop_has_one_richest(farm: Farm, stop: [Square], square: Square) {
-  require reach.is_enclosure(farm.land, :as_set, stop), stop.has(square)
-  claim has_most_feed(farm, square) == is_richest(farm.season.patches, stop, square)
-
-  reach.a_walk_fills_its_enclosure(farm.land, :as_set, stop, square)
-}
-
-// Returns none if no move is due.
-fn Farm.reason_to_move(self) -> Reason? {
-  claim (result is not none) == is_move_due(self)
-  claim (result == some(:feed)) == not has_feed_at(self, @season.herd)
-
-  if routine.is_low_on_feed(@season, @numbers, reach.walk(@land, :as_set, @season.herd)) {
-    return :feed
-  }
-
-  if 0 < @numbers.days_between_moves <= @days_since_move { :days } else { none }
-}
-
-fn Farm.plan_morning(self) -> Morning {
-  claim is_morning_of(self, result)
-
-  reason = @reason_to_move() else return :stayed
-  to = @next_stop() else return :waited
-  :moved(to, reason)
-}
-
-// A square's stop is all that the goats could walk to from there.
-spec fn has_feed_at(farm: Farm, square: Square) -> Bool {
-  has_feed(farm.season, farm.numbers, reach.walk(farm.land, :as_set, square))
-}
-
-spec fn has_rested_at(farm: Farm, square: Square) -> Bool {
-  has_rested(farm.season, farm.numbers, reach.walk(farm.land, :as_set, square))
-}
-
-spec fn has_most_feed(farm: Farm, square: Square) -> Bool {
-  is_richest(farm.season.patches, reach.walk(farm.land, :as_set, square), square)
-}
-
-spec fn is_move_due(farm: Farm) -> Bool {
-  days = farm.numbers.days_between_moves
-  (days != 0 and farm.days_since_move >= days) or not has_feed_at(farm, farm.season.herd)
-}
-
-// The goats can be led there through gates, but can't get there by themselves.
-spec fn is_in_other_stop(farm: Farm, square: Square) -> Bool {
-  reach.walk(farm.land, :all_open, farm.season.herd).has(square)
-    and not reach.walk(farm.land, :as_set, farm.season.herd).has(square)
-}
-
-spec fn has_other_stop(farm: Farm) -> Bool {
-  any square: Square { is_in_other_stop(farm, square) }
-}
-
-spec fn is_in_ready_stop(farm: Farm, square: Square) -> Bool {
-  is_in_other_stop(farm, square) and has_feed_at(farm, square) and has_rested_at(farm, square)
-}
-
-spec fn has_ready_stop(farm: Farm) -> Bool {
-  any square: Square { is_in_ready_stop(farm, square) }
-}
-
-// A move that's due waits for a morning when another stop is ready.
-spec fn is_moving_day(farm: Farm) -> Bool { is_move_due(farm) and has_ready_stop(farm) }
-
-// The herd starts where it slept, except on a moving day. Then it's led through gates to the next
-// stop that's ready, which is never its own, and put where that has the most feed.
 spec fn starts_on(farm: Farm, start: Square) -> Bool {
-  if not is_moving_day(farm) { return start == farm.season.herd }
-  farm.next_stop() returns _
-    and farm.next_stop() == some(start)
-    and is_in_ready_stop(farm, start)
-    and has_most_feed(farm, start)
-}
-
-// It's noted as a move just on a moving day, and then with the square that the day starts on.
-spec fn is_morning_of(farm: Farm, morning: Morning) -> Bool {
-  match morning {
-    :stayed => not is_move_due(farm)
-    :waited => is_move_due(farm) and not is_moving_day(farm)
-    :moved(to, reason) => is_moving_day(farm)
-      and starts_on(farm, to)
-      and (reason == :days) == has_feed_at(farm, farm.season.herd)
-  }
+  routine.starts_on(farm.land, farm.numbers, farm.season, farm.days_since_move, start)
 }
 
 spec fn has_noted_morning(before: Farm, after: Farm) -> Bool {
   after.mornings.last() is some(today)
     and after.mornings == before.mornings + [today]
-    and is_morning_of(before, today)
+    and is_morning_of(before.land, before.numbers, before.season, before.days_since_move, today)
 }
 
 // The season has had one day of `Season.run_day`, with her fences and her numbers.
@@ -509,15 +357,15 @@ fn Farm.run_day(edit self) {
   }
 
   // It never puts them on ground that's eaten down while their new stop has better.
-  claim if @mornings.last() is some(:moved(to, _)) { has_most_feed(old self, to) }
+  claim if @mornings.last() is some(:moved(to, _)) { has_most_feed(old @land, old @season, to) }
 
   // While there's only one stop, the goats graze exactly as they would with no routine.
-  claim if not has_other_stop(old self) {
+  claim if not has_other_stop(old @land, old @season.herd) {
     by_hand = Numbers { ..@numbers, days_between_moves: 0, days_of_feed: 0, days_of_rest: 0 }
     identical(@season, (old @season).after_day(old @season.herd, @land, by_hand))
   }
 
-  morning = @plan_morning()
+  morning = routine.plan_morning(@land, @numbers, @season, @days_since_move)
   if morning is :moved(to, _) {
     // On day 1, `move_herd` would also change where each season starts.
     if not @season.lead_herd(@land, to) { fail Refusal.no_way_there }

@@ -13,12 +13,18 @@ spec fn differs_only_in_hay(a: Farm, b: Farm) -> Bool {
 
 proof fn the_routine_ignores_weight(a: Farm, b: Farm) {
   require differs_only_in_hay(a, b)
-  claim is_move_due(a) == is_move_due(b) and is_moving_day(a) == is_moving_day(b)
-  claim if a.next_stop() returns for_a and b.next_stop() returns for_b { for_a == for_b }
+  claim routine.is_move_due(a.land, a.numbers, a.season, a.days_since_move)
+    == routine.is_move_due(b.land, b.numbers, b.season, b.days_since_move)
+  claim is_moving_day(a) == is_moving_day(b)
+  claim if routine.next_stop(a.land, a.numbers, a.season) returns for_a
+      and routine.next_stop(b.land, b.numbers, b.season) returns for_b {
+    for_a == for_b
+  }
 
   prove every stop: [Square] {
-    has_feed(a.season, a.numbers, stop) == has_feed(b.season, b.numbers, stop)
-      and has_rested(a.season, a.numbers, stop) == has_rested(b.season, b.numbers, stop)
+    routine.has_feed(a.season, a.numbers, stop) == routine.has_feed(b.season, b.numbers, stop)
+      and routine.has_rested(a.season, a.numbers, stop)
+        == routine.has_rested(b.season, b.numbers, stop)
   }
 }
 
@@ -47,7 +53,8 @@ proof fn a_day_ignores_weight(a: Farm, b: Farm, next_a: Farm, next_b: Farm) {
   the_routine_ignores_weight(a, b)
   a_day_starts_as_noted(a, next_a)
   a_day_starts_as_noted(b, next_b)
-  prove has_feed_at(a, a.season.herd) == has_feed_at(b, b.season.herd)
+  prove routine.has_feed_at(a.land, a.numbers, a.season, a.season.herd)
+    == routine.has_feed_at(b.land, b.numbers, b.season, b.season.herd)
 
   // So both herds start the day on the same square.
   grazing_ignores_weight(a.season, b.season, noted_start(a, next_a), a.land, a.numbers, b.numbers)
