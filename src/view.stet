@@ -37,23 +37,42 @@ pub fn show(edit app: App) {
     help.show_keys([("Tab", "next page"), ("n", "new season"), ("?", "help"), ("q", "quit")])
   })
 
+  // Only the first handler that asks for a key gets it. So the commands have to come first, or an
+  // entry that has been begun would take them as part of the number.
+  command_keys(edit app)
+  if app.page == :numbers { entry_keys(edit app) }
+  if app.dialog is some(dialog) { show_dialog(edit app, dialog) }
+}
+
+fn command_keys(edit app: App) {
   if ui.is_pressed(:tab) { app.turn_page(1) }
   if ui.is_pressed(:tab, mods: :shift) { app.turn_page(-1) }
   if ui.is_pressed(:char('n')) { app.ask_to_restart() }
   if ui.is_pressed(:char('?')) { app.open(:help) }
   if ui.is_pressed(:char('q')) { app.open(:quit) }
-  if not app.typed.is_empty() { type_other_keys(edit app) }
-  if app.dialog is some(dialog) { show_dialog(edit app, dialog) }
 }
 
-// Once a number is begun, any character that isn't a command is part of it. If one were passed
-// over, 1/2 would be taken as 12.
-fn type_other_keys(edit app: App) {
-  ui.on_event(event => {
-    :key(:char(char), :plain) = event else return false
-    app.typed.push_char(char)
-    true
-  })
+// Types a number into the selected field. Marks that can't be in one are kept too, so that
+// `Field.parse` refuses the entry. If they were passed over, -40 would be taken as 40, and 1/2
+// as 12.
+fn entry_keys(edit app: App) {
+  // A digit, a point, a comma or either kind of minus begins an entry.
+  for char in "0123456789.,-−".chars {
+    if ui.is_pressed(:char(char)) { app.typed.push_char(char) }
+  }
+
+  // Any character continues one, unless a command has taken it.
+  if not app.typed.is_empty() {
+    ui.on_event(event => {
+      :key(:char(char), :plain) = event else return false
+      app.typed.push_char(char)
+      true
+    })
+  }
+
+  if ui.is_pressed(:backspace) { _ = app.typed.pop() }
+  if ui.is_pressed(:escape) { app.typed.clear() }
+  if ui.is_pressed(:enter) { _ = app.enter_typed() }
 }
 
 fn show_dialog(edit app: App, dialog: Dialog) {
@@ -172,13 +191,6 @@ fn numbers_page(edit app: App) {
   if ui.is_pressed(:down) { app.select_field(1) }
   if ui.is_pressed(:left) { app.nudge_field(-1) }
   if ui.is_pressed(:right) { app.nudge_field(1) }
-  for char in "0123456789.,-−".chars {
-    if ui.is_pressed(:char(char)) { app.typed.push_char(char) }
-  }
-
-  if ui.is_pressed(:backspace) { _ = app.typed.pop() }
-  if ui.is_pressed(:escape) { app.typed.clear() }
-  if ui.is_pressed(:enter) { _ = app.enter_typed() }
 }
 
 fn grazing_page(edit app: App) {
