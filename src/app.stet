@@ -4,8 +4,9 @@ import ./form { fields }
 import ./grid { Side, Square, neighbor }
 import ./land { Ground }
 import ./reach
-import ./record { Line, Outcome }
+import ./record { Line }
 import ./sample
+import ./tries { Try }
 
 pub table Page | title: Str {
   sketch       | "Sketch"
@@ -20,7 +21,7 @@ pub type Dialog = help | restart | clear_sketch | quit
 pub data App {
   farm: Farm,
   // One for each season that has been run to its end.
-  outcomes: List<Outcome> = [],
+  tries: List<Try> = [],
   cursor: Square,
   page: Page = :graze,
   dialog: Dialog? = none,
@@ -130,16 +131,16 @@ pub fn App.run_days(edit self, count: Size) {
   }
 
   if @farm.season.is_over() {
-    @outcomes.push(Outcome.of(@farm))
+    @tries.push(Try.of(@farm))
     (@page, @is_running) = (:record, false)
   }
 }
 
-pub fn App.has_record(self) -> Bool { @farm.season.has_begun() or not @outcomes.is_empty() }
+pub fn App.has_record(self) -> Bool { @farm.season.has_begun() or not @tries.is_empty() }
 
 // This season's record, below a comparison if there were earlier ones.
 pub fn App.record_lines(self) -> List<Line> {
-  has_earlier = @outcomes.size > if @farm.season.is_over() { 1 } else { 0 }
+  has_earlier = @tries.size > if @farm.season.is_over() { 1 } else { 0 }
   lines = record.lines(@farm)
-  if has_earlier { record.comparison(@outcomes) + lines } else { lines }
+  if has_earlier { record.comparison(@tries) + lines } else { lines }
 }

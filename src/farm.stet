@@ -7,8 +7,8 @@ import ./numbers { Numbers }
 import ./reach { Gates }
 import ./routine { Morning, has_most_feed, has_other_stop, is_morning_of }
 import ./season { Season, day_count, grazing_ignores_weight, has_grazed_alike }
-import ./setup { Setup }
 import ./survey { Cover, is_cover_of }
+import ./tries { Setup }
 
 pub table Refusal  | message: Str {
   season_has_begun | "That can only change before a season begins. Press n for a new one."

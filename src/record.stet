@@ -6,13 +6,12 @@ import ./grid { Square }
 import ./palette
 import ./pasture
 import ./plants { Plant }
-import ./ration { is_near }
 import ./reach { Paddock }
 import ./season { Day, day_count, week_count }
-import ./setup { Setup, is_usual }
-import ./survey { Cover, is_cover_of, patches_in }
-import ./tally { Feed, Move, Rest, Rotation, Weights, are_weights_of }
-import ./words { Pounds, acres, pounds }
+import ./survey { Cover, patches_in }
+import ./tally { Feed, Move, Rest, Rotation }
+import ./tries { Try, Setup, Weights }
+import ./words { acres, pounds }
 
 pub type Line = List<Run>
 
@@ -82,8 +81,7 @@ const weights_per_line = 4
 
 fn hay_bought(farm: Farm, feed: Feed) -> List<Line> {
   bales = farm.season.barn.bales
-  weight =
-    Weights.of(bales).map(weights => weight_range(weights)) else "{farm.numbers.bale_weight} lb"
+  weight = Weights.of(bales).map(weights => weights.range()) else "{farm.numbers.bale_weight} lb"
   (count, left) = (feed.bales.with_noun("bale", "bales"), pounds(feed.left_in_barn))
   var rows: List<Line> = [plain("Hay bought  {count} of {weight}, with {left} lb left in the barn")]
 
@@ -93,11 +91,6 @@ fn hay_bought(farm: Farm, feed: Feed) -> List<Line> {
   }
 
   rows
-}
-
-fn weight_range(weights: Weights) -> Text {
-  Weights { lightest, heaviest, .. } = weights
-  if lightest == heaviest { "{lightest} lb" } else { "{lightest}-{heaviest} lb" }
 }
 
 fn paddock_table(farm: Farm, paddocks: [Paddock]) -> List<Line> {
@@ -190,51 +183,7 @@ fn move_list(moves: [Move], paddocks: [Paddock]) -> List<Line> {
   rows
 }
 
-// What's kept of a finished season, to compare routines by.
-pub type Outcome {
-  usual: Setup,
-  has_varied: Bool,
-  // On any day, even if both of the usual numbers are 0.
-  has_used_feed_or_rest: Bool,
-  fence: Size,
-  bales: Size,
-  weights: Weights?,
-  shortfall: Pounds,
-  cover: Cover,
-}
-
-pub fn Outcome.of(farm: Farm) -> Outcome {
-  require farm.season.is_over()
-  claim is_usual(result.usual, farm.setups)
-  claim result.has_varied == any setup in farm.setups { setup != farm.setups[0] }
-  claim result.has_used_feed_or_rest
-    == any setup in farm.setups { setup.days_of_feed != 0 or setup.days_of_rest != 0 }
-
-  // A try without a star had just what's shown, on every day.
-  claim result.has_varied or every day in 0..day_count { farm.setups[day] == result.usual }
-
-  claim result.bales == farm.season.barn.bales.size and result.fence == farm.most_fence
-  claim are_weights_of(result.weights, farm.season.barn.bales)
-  claim is_near(result.shortfall, farm.season.diary.sum(day => day.shortfall))
-  claim is_cover_of(result.cover, farm.season.patches)
-
-  // A try's shortfall reads the same here as in its record.
-  claim result.shortfall == Feed.of(farm.season).ration.shortfall
-
-  usual = Setup.usual(farm.setups)
-  Outcome {
-    usual,
-    has_varied: farm.setups.any(setup => setup != usual),
-    has_used_feed_or_rest: farm.setups.any(setup => setup.days_of_feed + setup.days_of_rest > 0),
-    fence: farm.most_fence,
-    bales: farm.season.barn.bales.size,
-    weights: Weights.of(farm.season.barn.bales),
-    shortfall: Feed.of(farm.season).ration.shortfall,
-    cover: Cover.of(farm.season.patches),
-  }
-}
-
-pub fn comparison(outcomes: [Outcome]) -> List<Line> {
+pub fn comparison(tries: [Try]) -> List<Line> {
   // Each has room for its largest figure, and they leave the 80th column for the scroll bar.
   widths = [6, 6, 8, 6, 8, 6, 13, 6, 7, 8, 5]
   var rows: List<Line> = [
@@ -243,19 +192,19 @@ pub fn comparison(outcomes: [Outcome]) -> List<Line> {
       "Try ", "goats", "every", "gates", "ft", "bales", "lb", "grass", "clover", "bramble", "bare",
     ])),
   ]
-  for index, outcome in outcomes {
-    Setup { goats, open_gates, .. } = outcome.usual
-    star = if outcome.has_varied { "*" } else { " " }
-    moves = moves_every(outcome.usual)
+  for index, past_try in tries {
+    Setup { goats, open_gates, .. } = past_try.usual
+    star = if past_try.has_varied { "*" } else { " " }
+    moves = moves_every(past_try.usual)
     var cells: List<Text> = ["{index + 1}{star}", "{goats}", moves, "{open_gates}"]
-    cells += [outcome.fence.with_commas(), "{outcome.bales}", pounds(outcome.shortfall)]
-    cells += outcome.cover.percents().map(share => "{share}%")
+    cells += [past_try.fence.with_commas(), "{past_try.bales}", pounds(past_try.shortfall)]
+    cells += past_try.cover.percents().map(share => "{share}%")
     rows.push(plain(columns(widths, cells)))
-    details = second_line(outcome)
+    details = second_line(past_try)
     if not details.is_empty() { rows.push(plain(" ".repeat(widths[0] + 1) + details)) }
   }
 
-  if outcomes.any(outcome => outcome.has_varied) {
+  if tries.any(past_try => past_try.has_varied) {
     rows.push(
       plain("* Goats, routine or open gates changed. Each shows as it was on the most days.")
     )
@@ -265,18 +214,16 @@ pub fn comparison(outcomes: [Outcome]) -> List<Line> {
 }
 
 // This is empty if the try has none.
-fn second_line(outcome: Outcome) -> Text {
+fn second_line(past_try: Try) -> Text {
   var parts = List<Text>()
-  if outcome.has_used_feed_or_rest {
-    Setup { days_of_feed, days_of_rest, .. } = outcome.usual
+  if past_try.has_used_feed_or_rest {
+    Setup { days_of_feed, days_of_rest, .. } = past_try.usual
     parts.push("feed number {days_of_feed}, rest number {days_of_rest}")
   }
 
-  if outcome.weights is some(weights) {
+  if past_try.weights is some(weights) {
     is_mixed = weights.lightest != weights.heaviest
-    if is_mixed or weights.lightest != standard_weight {
-      parts.push("bales of {weight_range(weights)}")
-    }
+    if is_mixed or weights.lightest != standard_weight { parts.push("bales of {weights.range()}") }
 
     // A count and a range don't say how much hay that was.
     if is_mixed { parts.push("{weights.total.with_commas()} lb in all") }

@@ -203,7 +203,7 @@ test "the comparison has the season's own fence, hay and shortfall" {
   shown = figures(short, "#") else panic("the record has no shortfall")
   expect are_near(shown, [farm.season.diary.sum(day => day.shortfall)])
 
-  row = squeezed(to_text(comparison([Outcome.of(farm)])).lines()[2])
+  row = squeezed(to_text(comparison([Try.of(farm)])).lines()[2])
   expect short != "0.0" and row.starts_with("1 99 9d 1 1,260 7 {short} ")
 }
 
@@ -246,7 +246,7 @@ test "the comparison agrees with a day-by-day account of her settings, whatever 
     else => "{moves}d"
   }
 
-  rows = comparison([Outcome.of(farm)]).map(row => squeezed(to_text([row])))
+  rows = comparison([Try.of(farm)]).map(row => squeezed(to_text([row])))
   expect rows.any(row => row.starts_with("1{star} {goats} {routine} {open} "))
   expect rows[2].ends_with(model.percents(farm.season.patches).map(share => " {share}%").join(""))
   expect rows.any(row => row.starts_with("* ")) == (star == "*")
@@ -292,11 +292,11 @@ test "the comparison fits the screen, whatever numbers she enters" (numbers: Num
   var farm = sample.smallholding()
   farm.set_numbers(Numbers { ..numbers, goats: each(numbers.goats, 999) })
   farm.run_days(day_count)
-  expect fits(comparison([Outcome.of(farm)]))
+  expect fits(comparison([Try.of(farm)]))
 }
 
 test "a row fits with the largest of every figure, after ten thousand tries" {
-  outcome = Outcome {
+  past_try = Try {
     usual: Setup {
       goats: 999,
       days_between_moves: each(0, 999),
@@ -313,7 +313,7 @@ test "a row fits with the largest of every figure, after ten thousand tries" {
     cover: Cover { grounds: each([1, 0, 0, 0], [0, 0, 0, 1]) },
   }
 
-  rows = comparison(List.filled(10_000, outcome))
+  rows = comparison(List.filled(10_000, past_try))
   last = squeezed(to_text([rows[20_000]]))
   expect fits(rows)
   expect last.starts_with("10000* 999 ") and last.contains(" 172 171,828 999 20,958,021.0 ")

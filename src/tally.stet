@@ -1,5 +1,4 @@
 // The record's figures, added up from the diary.
-import ./barn { BaleWeight }
 import ./grid { Square }
 import ./plants { plant_count }
 import ./ration { Ration, is_near }
@@ -37,24 +36,6 @@ pub fn Feed.of(season: Season) -> Feed {
 }
 
 fn eaten(diary: [Day], index: Size) -> Size { diary.sum(day => day.meal.bites[index]) }
-
-// Of a season's bales, in pounds.
-pub data Weights { lightest: BaleWeight, heaviest: BaleWeight, total: Size }
-
-// Returns none if no bale was bought.
-pub fn Weights.of(bales: [BaleWeight]) -> Weights? {
-  claim are_weights_of(result, bales)
-
-  Weights { lightest: try bales.min(), heaviest: try bales.max(), total: bales.sum() }
-}
-
-pub spec fn are_weights_of(found: Weights?, bales: [BaleWeight]) -> Bool {
-  weights = found else return bales.is_empty()
-  bales.has(weights.lightest)
-    and bales.has(weights.heaviest)
-    and every bale in bales { weights.lightest <= bale <= weights.heaviest }
-    and weights.total == bales.sum()
-}
 
 // Numbers of days, for one paddock.
 pub data Rest { grazed: Size, rested: Size, longest: Size }

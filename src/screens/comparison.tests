@@ -9,7 +9,7 @@ test "finished seasons are compared, once each" {
   expect not screen_after("e").contains("Try")
   (app, screen) = play("123456e{back_tab}en123456{with_routine(days: 5)}e")
   lines = squeezed_lines(screen)
-  expect app.outcomes.size == 2
+  expect app.tries.size == 2
   expect lines[4].starts_with("1 12 by hand 6 1,260 0 0.0 91% ")
   expect lines[5].starts_with("2 12 5d 0 1,260 1 0.0 55% 27% 17% ")
 }

@@ -1,7 +1,57 @@
-// The settings that a try is known by in the comparison.
+// A try is a season that was run to its end. This is what's kept of one, to compare routines by.
+import ./barn { BaleWeight }
+import ./farm { Farm }
 import ./land { Land }
 import ./numbers { Numbers }
+import ./season { day_count }
+import ./survey { Cover, is_cover_of }
+import ./tally { Feed }
+import ./words { Pounds }
 
+pub data Try {
+  usual: Setup,
+  has_varied: Bool,
+  // On any day, even if both of the usual numbers are 0.
+  has_used_feed_or_rest: Bool,
+  fence: Size,
+  bales: Size,
+  weights: Weights?,
+  shortfall: Pounds,
+  cover: Cover,
+}
+
+pub fn Try.of(farm: Farm) -> Try {
+  require farm.season.is_over()
+  claim is_usual(result.usual, farm.setups)
+  claim result.has_varied == any setup in farm.setups { setup != farm.setups[0] }
+  claim result.has_used_feed_or_rest
+    == any setup in farm.setups { setup.days_of_feed != 0 or setup.days_of_rest != 0 }
+
+  // A try without a star had just what's shown, on every day.
+  claim result.has_varied or every day in 0..day_count { farm.setups[day] == result.usual }
+
+  claim result.bales == farm.season.barn.bales.size and result.fence == farm.most_fence
+  claim are_weights_of(result.weights, farm.season.barn.bales)
+  claim is_cover_of(result.cover, farm.season.patches)
+
+  // A try's shortfall reads the same here as in its record, where `Feed.of` claims that it's
+  // rounded well.
+  claim result.shortfall == Feed.of(farm.season).ration.shortfall
+
+  usual = Setup.usual(farm.setups)
+  Try {
+    usual,
+    has_varied: farm.setups.any(setup => setup != usual),
+    has_used_feed_or_rest: farm.setups.any(setup => setup.days_of_feed + setup.days_of_rest > 0),
+    fence: farm.most_fence,
+    bales: farm.season.barn.bales.size,
+    weights: Weights.of(farm.season.barn.bales),
+    shortfall: Feed.of(farm.season).ration.shortfall,
+    cover: Cover.of(farm.season.patches),
+  }
+}
+
+// The settings that a try is known by. The farm notes them as each day is run.
 pub data Setup {
   goats: Size,
   days_between_moves: Size,
@@ -35,7 +85,7 @@ spec fn is_commonest(setting: Size, days: [Size]) -> Bool {
     }
 }
 
-pub spec fn is_usual(setup: Setup, days: [Setup]) -> Bool {
+spec fn is_usual(setup: Setup, days: [Setup]) -> Bool {
   is_commonest(setup.goats, days.map(day => day.goats))
     and is_commonest(setup.days_between_moves, days.map(day => day.days_between_moves))
     and is_commonest(setup.days_of_feed, days.map(day => day.days_of_feed))
@@ -44,7 +94,7 @@ pub spec fn is_usual(setup: Setup, days: [Setup]) -> Bool {
 }
 
 // Each setting is taken separately, so there may be no day that had them all.
-pub fn Setup.usual(days: [Setup]) -> Setup {
+fn Setup.usual(days: [Setup]) -> Setup {
   require not days.is_empty()
   claim is_usual(result, days)
 
@@ -78,4 +128,26 @@ test "the days needn't be in a row, and a tie goes to the tied setting that came
   expect commonest([1, 1, 2, 2, 2, 1, 1, 3]) == 1
   expect commonest([1, 2, 2, 1, 3]) == 1
   expect commonest([1, 1, 2, 2, 3]) == 2
+}
+
+// Of a season's bales, in pounds.
+pub data Weights { lightest: BaleWeight, heaviest: BaleWeight, total: Size }
+
+// Returns none if no bale was bought.
+pub fn Weights.of(bales: [BaleWeight]) -> Weights? {
+  claim are_weights_of(result, bales)
+
+  Weights { lightest: try bales.min(), heaviest: try bales.max(), total: bales.sum() }
+}
+
+spec fn are_weights_of(found: Weights?, bales: [BaleWeight]) -> Bool {
+  weights = found else return bales.is_empty()
+  bales.has(weights.lightest)
+    and bales.has(weights.heaviest)
+    and every bale in bales { weights.lightest <= bale <= weights.heaviest }
+    and weights.total == bales.sum()
+}
+
+pub fn Weights.range(self) -> Text {
+  if @lightest == @heaviest { "{@lightest} lb" } else { "{@lightest}-{@heaviest} lb" }
 }
