@@ -1,10 +1,12 @@
 // The state of the interface. It knows nothing of the terminal.
+import ./comparison
 import ./farm { Farm, Refusal }
 import ./form { fields }
 import ./grid { Side, Square, neighbor }
 import ./land { Ground }
+import ./layout { Line }
 import ./reach
-import ./record { Line }
+import ./record
 import ./sample
 import ./tries { Try }
 
@@ -142,5 +144,5 @@ pub fn App.has_record(self) -> Bool { @farm.season.has_begun() or not @tries.is_
 pub fn App.record_lines(self) -> List<Line> {
   has_earlier = @tries.size > if @farm.season.is_over() { 1 } else { 0 }
   lines = record.lines(@farm)
-  if has_earlier { record.comparison(@tries) + lines } else { lines }
+  if has_earlier { comparison.lines(@tries) + lines } else { lines }
 }

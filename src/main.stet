@@ -7,7 +7,7 @@ import screen_io { ScreenIo }
 import terminal
 import extra/term_ui as ui
 import ./app { App }
-import ./record
+import ./layout
 import ./view
 
 // Tries out a grazing routine for goats on a sketch of your land.
@@ -38,7 +38,7 @@ fn main() -> u8 {
     return io.report(1, "goats: can't use the terminal: {e}")
   }
 
-  if ending is :quit and app.has_record() { Console.print(record.to_text(app.record_lines())) }
+  if ending is :quit and app.has_record() { Console.print(layout.to_text(app.record_lines())) }
 
   match ending {
     :quit => 0

@@ -4,9 +4,9 @@ import extra/term_ui as ui
 import extra/tui { Frame }
 import ../app { App }
 import ../form { Field, fields }
+import ../layout
 import ../map
 import ../plain { squeezed }
-import ../record
 import ../view
 
 pub const up = "\x1b[A"
@@ -79,7 +79,7 @@ pub fn rests_on(screen: Str) -> List<Text> {
 
 // The lines of the record, with single spaces between words.
 pub fn record_after(keys: Str) -> List<Text> {
-  app_after(keys).record_lines().map(line => squeezed(record.to_text([line])))
+  app_after(keys).record_lines().map(line => squeezed(layout.to_text([line])))
 }
 
 // The whole farm's grass, clover, bramble and bare ground, from the chart's last day.
