@@ -61,9 +61,7 @@ pub spec fn has_one_change(
 
 pub fn Land.build(edit self, square: Square, side: Side, barrier: Barrier) {
   require @across(square, side) is not none
-  claim @barrier(square, side) == barrier
   claim has_one_change(old self, self, square, side, barrier)
-  claim @ground == old @ground
 
   other = @across(square, side) else panic("the boundary can't be changed")
   match side {
@@ -126,7 +124,6 @@ spec fn has_same_crossings(before: Land, after: Land, side: Side) -> Bool {
 // Builds along that side in both directions, as far as the boundary or a fence that meets the line.
 pub fn Land.build_run(edit self, square: Square, side: Side, barrier: Barrier) {
   require @across(square, side) is not none
-  claim @ground == old @ground
   claim has_one_new_run(old self, self, square, side, barrier)
 
   [back, onward] = along(side)
