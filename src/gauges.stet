@@ -33,11 +33,10 @@ pub fn show_paddocks(farm: Farm, cursor: Square) {
 }
 
 fn paddock_row(farm: Farm, paddock: Paddock, cursor: Square) -> List<Run> {
-  patches = survey.patches_in(farm.season.patches, paddock.squares)
-  cover = Cover.of(patches)
+  cover = Cover.of(survey.patches_in(farm.season.patches, paddock.squares))
   goats = if paddock.squares.has(farm.season.herd) { "*" } else { " " }
   rest = "{rest_count(farm.season.diary, paddock.squares)}d"
-  days_of_feed = Plant.all.sum(plant => survey.bites_of(patches, plant)) / farm.numbers.appetite()
+  days_of_feed = survey.total_feed(farm.season.patches, paddock.squares) / farm.numbers.appetite()
   feed: Text = if days_of_feed > 999 { "999d+" } else { "{days_of_feed}d" }
   text = "{goats}{paddock.name.pad_end(2)}{acres(cover.area()).pad_start(6)}{rest.pad_start(5)}{feed.pad_start(6)}"
   style = if paddock.squares.has(cursor) { palette.selected } else { palette.plain }
@@ -53,7 +52,7 @@ fn show_plants(farm: Farm, paddock: Paddock) {
   for plant in Plant.all {
     days = survey.days_to_recover(patches, plant)
     roots: Text = if days == 0 { "ready" } else { "{days}d" }
-    forage = survey.bites_of(patches, plant) / plants.bites_per_pound
+    forage = survey.bites_of(farm.season.patches, paddock.squares, plant) / plants.bites_per_pound
     ui.styled_text(
       [
         Run {

@@ -6,10 +6,10 @@ import ./grid { Square }
 import ./land { Land }
 import ./numbers { Numbers }
 import ./pasture { Patches, bites_on }
-import ./plants { Plant, bites_per_tenth }
+import ./plants { bites_per_tenth }
 import ./reach
 import ./season { Season }
-import ./survey
+import ./survey { total_feed }
 
 // On a day of waiting a move was due, and there was nowhere to go.
 pub type Morning = stayed | waited | moved(to: Square, reason: Reason)
@@ -66,9 +66,7 @@ fn other_stops(land: Land, herd: Square) -> List<List<Square>> {
 fn is_low_on_feed(season: Season, numbers: Numbers, stop: [Square]) -> Bool {
   claim result == not has_feed(season, numbers, stop)
 
-  patches = survey.patches_in(season.patches, stop)
-  Plant.all.sum(plant => survey.bites_of(patches, plant))
-    < numbers.days_of_feed * numbers.appetite()
+  total_feed(season.patches, stop) < numbers.days_of_feed * numbers.appetite()
 }
 
 fn is_ready(season: Season, numbers: Numbers, stop: [Square]) -> Bool {
@@ -84,7 +82,7 @@ fn richest_square(patches: Patches, stop: [Square]) -> Square {
   require not stop.is_empty()
   claim stop.has(result) and is_richest(patches, stop, result)
 
-  stop.max_by(square => (patches[square].stands.sum(stand => stand.bites()), -square))
+  stop.max_by(square => (total_feed(patches, [square]), -square))
     else panic("the stop has a square")
 }
 

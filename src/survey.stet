@@ -69,8 +69,14 @@ pub fn patches_in(patches: Patches, squares: [Square]) -> List<Patch> {
   squares.map(square => patches[square])
 }
 
-pub fn bites_of(patches: [Patch], plant: Plant) -> Size {
-  patches.sum(patch => patch.stand(plant).bites())
+// The feed on those squares, in bites: all that could be bitten there, of the three plants
+// together. The list of paddocks and the routine both go by this.
+pub fn total_feed(patches: Patches, squares: [Square]) -> Size {
+  Plant.all.sum(plant => bites_of(patches, squares, plant))
+}
+
+pub fn bites_of(patches: Patches, squares: [Square], plant: Plant) -> Size {
+  squares.sum(square => patches[square].stand(plant).bites())
 }
 
 // The days until the last of this plant's roots have recovered.
