@@ -32,6 +32,9 @@ pub fn in_spring(land: Land, square_area: Size) -> Patches {
 // `grazed` is in the order of each square's first bite, so it needn't end with `last_bite`.
 pub data Meal { bites: [Size; plant_count], grazed: List<Square>, last_bite: Square? }
 
+// The bites of all three plants. This is for claims, so the code that they check does its own sum.
+pub spec fn Meal.total(self) -> Int { @bites[0] + @bites[1] + @bites[2] }
+
 spec fn liking(plant: Plant) -> Int {
   match plant {
     :bramble => 3
@@ -148,8 +151,8 @@ pub fn graze(
   claim takes_favorites_first(result, old patches, reachable, appetite)
 
   // They stop when they're full, or when nothing is left in reach.
-  claim result.bites[0] + result.bites[1] + result.bites[2] <= appetite
-  claim if result.bites[0] + result.bites[1] + result.bites[2] < appetite {
+  claim result.total() <= appetite
+  claim if result.total() < appetite {
     every square in reachable {
       every plant: Plant { patches[square].stand(plant).bites() == 0 }
     }
@@ -171,7 +174,7 @@ pub fn graze(
   claim if result.last_bite is some(square) {
     ends_on(result, old patches, reachable, square)
   } else {
-    result.bites[0] + result.bites[1] + result.bites[2] == 0
+    result.total() == 0
   }
 
   var grazed = List<Square>()

@@ -21,8 +21,8 @@ pub spec fn is_near(shown: Pounds, bites: Int) -> Bool {
 
 // Takes amounts in bites.
 pub fn Ration.of(forage: [Size; plant_count], hay: Size, shortfall: Size) -> Ration {
-  claim is_near(result.appetite, forage[0] + forage[1] + forage[2] + hay + shortfall)
-  claim is_near(result.forage, forage[0] + forage[1] + forage[2])
+  claim is_near(result.appetite, forage.sum() + hay + shortfall)
+  claim is_near(result.forage, forage.sum())
   claim every index in 0..plant_count { is_near(result.by_plant[index], forage[index]) }
   claim is_near(result.hay, hay) and is_near(result.shortfall, shortfall)
 
@@ -48,7 +48,7 @@ fn nearest_tenth(bites: Size) -> Pounds {
 
 pub fn Ration.of_day(day: Day) -> Ration {
   claim is_near(result.appetite, day.appetite)
-  claim is_near(result.forage, day.meal.bites[0] + day.meal.bites[1] + day.meal.bites[2])
+  claim is_near(result.forage, day.meal.total())
   claim every index in 0..plant_count { is_near(result.by_plant[index], day.meal.bites[index]) }
   claim is_near(result.hay, day.hay) and is_near(result.shortfall, day.shortfall)
 

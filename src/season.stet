@@ -35,7 +35,7 @@ pub type Day {
   pub readonly shortfall: Size,
 }
   // The appetite is exactly accounted for.
-  claim @appetite == @meal.bites[0] + @meal.bites[1] + @meal.bites[2] + @hay + @shortfall
+  claim @appetite == @meal.total() + @hay + @shortfall
 
 pub fn Day.grazed(self, paddock: [Square]) -> Bool {
   @meal.grazed.any(square => paddock.has(square))
@@ -79,7 +79,7 @@ pub fn Season.run_day(edit self, land: Land, numbers: Numbers) {
 
   // They sleep on the square of their last bite, or stay put if they took none.
   claim @diary.last() is some(today)
-    and if today.meal.bites[0] + today.meal.bites[1] + today.meal.bites[2] > 0 {
+    and if today.meal.total() > 0 {
       pasture.ends_on(today.meal, old @patches, reachable, @herd)
     } else {
       @herd == old @herd
@@ -135,7 +135,7 @@ pub fn Season.run_day(edit self, land: Land, numbers: Numbers) {
 
   appetite = numbers.appetite()
   meal = pasture.graze(edit @patches, reach.walk(land, :as_set, @herd), appetite, numbers.habits)
-  hunger = appetite - meal.bites[0] - meal.bites[1] - meal.bites[2]
+  hunger = appetite - meal.bites.sum()
   prove every square: Square {
     every plant: Plant {
       meal.grazed.has(square)

@@ -10,10 +10,7 @@ pub data Feed { ration: Ration, bales: Size, left_in_barn: Pounds }
 
 pub fn Feed.of(season: Season) -> Feed {
   claim is_near(result.ration.appetite, season.diary.sum(day => day.appetite))
-  claim is_near(
-    result.ration.forage,
-    season.diary.sum(day => day.meal.bites[0] + day.meal.bites[1] + day.meal.bites[2]),
-  )
+  claim is_near(result.ration.forage, season.diary.sum(day => day.meal.total()))
   claim every index in 0..plant_count {
     is_near(result.ration.by_plant[index], season.diary.sum(day => day.meal.bites[index]))
   }
