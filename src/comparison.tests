@@ -2,7 +2,7 @@ import ./farm { Farm }
 import ./grid
 import ./layout { fits, to_text }
 import ./numbers { Numbers }
-import ./plain as model { are_near, figures, squeezed }
+import ./plain as model { are_within_a_tenth, figures, squeezed }
 import ./record { record_of }
 import ./sample
 import ./season { day_count }
@@ -16,7 +16,7 @@ test "the comparison has the season's own fence, hay and shortfall" {
   farm.run_days(day_count)
   short = Text(record_of(farm)[1].words().list().last_items(2)[0])
   shown = figures(short, "#") else panic("the record has no shortfall")
-  expect are_near(shown, [farm.season.diary.sum(day => day.shortfall)])
+  expect are_within_a_tenth(shown, [farm.season.diary.sum(day => day.shortfall)])
 
   row = squeezed(to_text(lines([Try.of(farm)])).lines()[2])
   expect short != "0.0" and row.starts_with("1 99 9d 1 1,260 7 {short} ")

@@ -50,7 +50,7 @@ test "a square that's made pasture again gets back the fences and gates that it 
   var farm = sample.smallholding()
   farm.paint([15], :outside)
   expect farm.land.gates().size == 5
-  farm.paint([15], :mixed)
+  farm.paint([15], :varied)
   expect farm == sample.smallholding()
 }
 

@@ -8,11 +8,11 @@ pub type Field =
   | growth(Plant)
   | recovery(Plant)
   | goats
-  | appetite
+  | appetite_per_goat
   | bale_limit
   | bale_weight
   | square_side
-  | routine
+  | days_between_moves
   | days_of_feed
   | days_of_rest
 
@@ -24,11 +24,11 @@ pub const fields: List<Field> = [
   :recovery(:clover),
   :recovery(:bramble),
   :goats,
-  :appetite,
+  :appetite_per_goat,
   :bale_limit,
   :bale_weight,
   :square_side,
-  :routine,
+  :days_between_moves,
   :days_of_feed,
   :days_of_rest,
 ]
@@ -55,7 +55,7 @@ pub fn Field.wording(self, numbers: Numbers) -> Wording {
       range: "1 to 999",
       hint: "They stay together, as one herd.",
     }
-    :appetite => Wording {
+    :appetite_per_goat => Wording {
       title: "Each goat eats",
       unit: "lb a day",
       range: "0.1 to 99.9",
@@ -79,7 +79,7 @@ pub fn Field.wording(self, numbers: Numbers) -> Wording {
       range: "10 to 999",
       hint: "Change this until the sketch has as many acres as your land.",
     }
-    :routine => Wording {
+    :days_between_moves => Wording {
       title: "Move the goats every",
       unit: "days (0 is off)",
       range: "0 to 999",
@@ -105,11 +105,11 @@ pub fn Field.value(self, numbers: Numbers) -> Size {
     :growth(plant) => numbers.habits[Int(plant)].growth
     :recovery(plant) => numbers.habits[Int(plant)].recovery
     :goats => numbers.goats
-    :appetite => numbers.tenths_per_goat
+    :appetite_per_goat => numbers.tenths_per_goat
     :bale_limit => numbers.bale_limit
     :bale_weight => numbers.bale_weight
     :square_side => numbers.square_side
-    :routine => numbers.days_between_moves
+    :days_between_moves => numbers.days_between_moves
     :days_of_feed => numbers.days_of_feed
     :days_of_rest => numbers.days_of_rest
   }
@@ -121,11 +121,11 @@ pub fn Field.with_value(self, take numbers: Numbers, value: Int) -> Numbers? {
     :growth(plant) => numbers.habits[Int(plant)].growth = try GrowthRate.of(value)
     :recovery(plant) => numbers.habits[Int(plant)].recovery = try RecoveryDays.of(value)
     :goats => numbers.goats = try Goats.of(value)
-    :appetite => numbers.tenths_per_goat = try TenthsPerGoat.of(value)
+    :appetite_per_goat => numbers.tenths_per_goat = try TenthsPerGoat.of(value)
     :bale_limit => numbers.bale_limit = try Bales.of(value)
     :bale_weight => numbers.bale_weight = try BaleWeight.of(value)
     :square_side => numbers.square_side = try Feet.of(value)
-    :routine => numbers.days_between_moves = try Days.of(value)
+    :days_between_moves => numbers.days_between_moves = try Days.of(value)
     :days_of_feed => numbers.days_of_feed = try Days.of(value)
     :days_of_rest => numbers.days_of_rest = try Days.of(value)
   }
@@ -134,7 +134,7 @@ pub fn Field.with_value(self, take numbers: Numbers, value: Int) -> Numbers? {
 }
 
 pub fn Field.format(self, value: Size) -> Text {
-  if self is :appetite { pounds(Pounds.units(value)) } else { "{value}" }
+  if self is :appetite_per_goat { pounds(Pounds.units(value)) } else { "{value}" }
 }
 
 type Whole = Decimal(0)
@@ -144,7 +144,7 @@ type Whole = Decimal(0)
 pub fn Field.parse(self, typed: Str) -> Int? {
   // `read` by itself would take -0, 1e2 and a point with no digit after it.
   if typed.ends_with(".") or typed.bytes.any(byte => byte is not '0'..='9' | '.') { return none }
-  if self is :appetite { Pounds.read(typed)?.units } else { Whole.read(typed)?.units }
+  if self is :appetite_per_goat { Pounds.read(typed)?.units } else { Whole.read(typed)?.units }
 }
 
 test "each field takes just the range that it states, and changes no other" {
@@ -163,14 +163,14 @@ test "each field takes just the range that it states, and changes no other" {
   expect field.parse(field.format(value)) == value
 }
 
-expect ["4", "4.5", ".5", "4.55", "4.", ".."].map(typed => Field.appetite.parse(typed))
+expect ["4", "4.5", ".5", "4.55", "4.", ".."].map(typed => Field.appetite_per_goat.parse(typed))
   == [40, 45, 5, none, none, none]
 
 type Zeros = Int where 1 <= it <= 40
 
 test "in any field, a decimal may end in zeros but in no other digit" (value: u16, zeros: Zeros) {
   for field in fields {
-    shortest = if field is :appetite { "{value / 10}.{value % 10}" } else { "{value}." }
+    shortest = if field is :appetite_per_goat { "{value / 10}.{value % 10}" } else { "{value}." }
     typed = shortest + "0".repeat(zeros)
     expect field.parse(typed) == Int(value)
     expect field.parse("{typed}1") is none and field.parse("{typed}.0") is none

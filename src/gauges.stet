@@ -36,7 +36,8 @@ fn paddock_row(farm: Farm, paddock: Paddock, cursor: Square) -> List<Run> {
   cover = Cover.of(survey.patches_in(farm.season.patches, paddock.squares))
   goats = if paddock.squares.has(farm.season.herd) { "*" } else { " " }
   rest = "{rest_count(farm.season.diary, paddock.squares)}d"
-  days_of_feed = survey.total_feed(farm.season.patches, paddock.squares) / farm.numbers.appetite()
+  days_of_feed =
+    survey.total_feed(farm.season.patches, paddock.squares) / farm.numbers.bites_a_day()
   feed: Text = if days_of_feed > 999 { "999d+" } else { "{days_of_feed}d" }
   text = "{goats}{paddock.name.pad_end(2)}{acres(cover.area()).pad_start(6)}{rest.pad_start(5)}{feed.pad_start(6)}"
   style = if paddock.squares.has(cursor) { palette.selected } else { palette.plain }

@@ -2,7 +2,7 @@
 import ./grid { Side, Square, along, columns, neighbor, opposite, square_count }
 
 // `outside` is anything that goats are always kept from, such as a yard, a pond or next door.
-pub type Ground = mixed | grassy | clovery | brambly | outside
+pub type Ground = varied | grassy | clovery | brambly | outside
 
 pub type Barrier = clear | fence | closed_gate | open_gate
 
@@ -10,7 +10,7 @@ pub fn Barrier.is_gate(self) -> Bool { self is :closed_gate | :open_gate }
 
 // Each barrier is stored once, with the square to its west or north.
 pub type Land {
-  pub ground: [Ground; square_count] = [:mixed; square_count],
+  pub ground: [Ground; square_count] = [:varied; square_count],
   to_east: [Barrier; square_count] = [:clear; square_count],
   to_south: [Barrier; square_count] = [:clear; square_count],
 }

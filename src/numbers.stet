@@ -36,4 +36,4 @@ pub fn Numbers.square_area(self) -> Size { @square_side * @square_side * 144 }
 pub fn Numbers.pounds_a_day(self) -> Pounds { Pounds.units(@goats * @tenths_per_goat) }
 
 // The same, in bites.
-pub fn Numbers.appetite(self) -> Size { @pounds_a_day().units * bites_per_tenth }
+pub fn Numbers.bites_a_day(self) -> Size { @pounds_a_day().units * bites_per_tenth }

@@ -10,7 +10,7 @@ pub type Patches = [Patch; square_count]
 
 // The percentages of grass, clover and bramble that a square starts with.
 pub table spring_cover(ground: Ground) -> [Percent; plant_count] {
-  :mixed   => [55, 25, 15]
+  :varied  => [55, 25, 15]
   :grassy  => [85, 10, 0]
   :clovery => [30, 65, 0]
   :brambly => [20, 5, 70]
@@ -285,11 +285,11 @@ fn eat(
 spec fn is_rested_nearby(dusk: Patches, square: Square, plant: Plant) -> Bool {
   any other: Square {
     stand = dusk[other].stand(plant)
-    is_near(square, other) and stand.ground > 0 and stand.days_to_recover < stand.recovery
+    is_within_a_step(square, other) and stand.ground > 0 and stand.days_to_recover < stand.recovery
   }
 }
 
-spec fn is_near(a: Square, b: Square) -> Bool {
+spec fn is_within_a_step(a: Square, b: Square) -> Bool {
   (a % columns - b % columns).abs() + (a / columns - b / columns).abs() <= 1
 }
 
@@ -345,7 +345,7 @@ pub fn regrow(edit patches: Patches, habits: [Habit; plant_count], weather: Perc
 
 // A square counts for as much as its four neighbors together.
 fn neighborhood(square: Square) -> List<Square> {
-  claim every other in result { is_near(square, other) }
+  claim every other in result { is_within_a_step(square, other) }
 
   List.filled(4, square) + Side.all.filter_map(side => neighbor(square, side))
 }

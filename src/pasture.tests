@@ -3,10 +3,10 @@ import ./numbers { Feet }
 const habits = [Habit { growth: 50, recovery: 20 }; plant_count]
 
 // Each square offers 82,500 bites of grass, 37,500 of clover and 22,500 of bramble.
-fn mixed_pasture() -> Patches { in_spring(Land.new(), acre / 3) }
+fn varied_pasture() -> Patches { in_spring(Land.new(), acre / 3) }
 
 fn meal_for(appetite: Size) -> Meal {
-  var patches = mixed_pasture()
+  var patches = varied_pasture()
   graze(edit patches, [5, 6], appetite, habits)
 }
 
@@ -24,7 +24,7 @@ test "the last bite can be on a square that they've come back to" {
 }
 
 test "bramble that's nibbled every day loses ground to clover and grass" {
-  var patches = mixed_pasture()
+  var patches = varied_pasture()
   for _ in 0..30 {
     _ = graze(edit patches, [5], 1, habits)
     regrow(edit patches, habits, 100)

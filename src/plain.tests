@@ -119,7 +119,7 @@ pub fn figures(line: Str, pattern: Str) -> List<Int>? {
 }
 
 // Says whether each figure is less than a tenth of a pound from the true one.
-pub fn are_near(shown: [Int], exact: [Int]) -> Bool {
+pub fn are_within_a_tenth(shown: [Int], exact: [Int]) -> Bool {
   shown.size == exact.size
     and every index in 0..shown.size { (shown[index] - exact[index]).abs() < bites_per_tenth }
 }

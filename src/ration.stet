@@ -15,16 +15,16 @@ pub type Ration {
   claim @forage == @by_plant[0] + @by_plant[1] + @by_plant[2]
 
 // The figure is less than a tenth of a pound from the true one. So whole tenths are shown exactly.
-pub spec fn is_near(shown: Pounds, bites: Int) -> Bool {
+pub spec fn is_within_a_tenth(shown: Pounds, bites: Int) -> Bool {
   bites - bites_per_tenth < shown.units * bites_per_tenth < bites + bites_per_tenth
 }
 
 // Takes amounts in bites.
 pub fn Ration.of(forage: [Size; plant_count], hay: Size, shortfall: Size) -> Ration {
-  claim is_near(result.appetite, forage.sum() + hay + shortfall)
-  claim is_near(result.forage, forage.sum())
-  claim every index in 0..plant_count { is_near(result.by_plant[index], forage[index]) }
-  claim is_near(result.hay, hay) and is_near(result.shortfall, shortfall)
+  claim is_within_a_tenth(result.appetite, forage.sum() + hay + shortfall)
+  claim is_within_a_tenth(result.forage, forage.sum())
+  claim every index in 0..plant_count { is_within_a_tenth(result.by_plant[index], forage[index]) }
+  claim is_within_a_tenth(result.hay, hay) and is_within_a_tenth(result.shortfall, shortfall)
 
   // Rounding the running total, and not each part, makes the parts add up.
   [grass, clover, bramble] = forage
@@ -47,10 +47,14 @@ fn nearest_tenth(bites: Size) -> Pounds {
 }
 
 pub fn Ration.of_day(day: Day) -> Ration {
-  claim is_near(result.appetite, day.appetite)
-  claim is_near(result.forage, day.meal.total())
-  claim every index in 0..plant_count { is_near(result.by_plant[index], day.meal.bites[index]) }
-  claim is_near(result.hay, day.hay) and is_near(result.shortfall, day.shortfall)
+  claim is_within_a_tenth(result.appetite, day.appetite)
+  claim is_within_a_tenth(result.forage, day.meal.total())
+  claim every index in 0..plant_count {
+    is_within_a_tenth(result.by_plant[index], day.meal.bites[index])
+  }
+
+  claim is_within_a_tenth(result.hay, day.hay)
+    and is_within_a_tenth(result.shortfall, day.shortfall)
 
   Ration.of(day.meal.bites, day.hay, day.shortfall)
 }

@@ -1,7 +1,7 @@
 import ./barn
 import ./layout { fits, to_text }
 import ./numbers { Numbers }
-import ./plain as model { Actions, Few, are_near, figures, squeezed, squeezed_lines }
+import ./plain as model { Actions, Few, are_within_a_tenth, figures, squeezed, squeezed_lines }
 import ./sample
 
 // Returns the record's lines, with single spaces between words.
@@ -120,11 +120,11 @@ test "the record's text agrees with a day-by-day account, whatever she does" (
   expect record[0] == "Record of {diary.size} of the season's 210 days"
 
   feed = figures(record[1], "Appetite # lb = # forage + # hay + # short") else panic("no appetite")
-  expect are_near(feed, [eaten.sum() + hay + short, eaten.sum(), hay, short])
+  expect are_within_a_tenth(feed, [eaten.sum() + hay + short, eaten.sum(), hay, short])
   expect feed[0] == eaten.sum() + hay + short and feed[1..].sum() == feed[0]
 
   forage = figures(record[2], "Forage # grass + # clover + # bramble") else panic("no forage")
-  expect are_near(forage, eaten) and forage.sum() == feed[1]
+  expect are_within_a_tenth(forage, eaten) and forage.sum() == feed[1]
 
   weights = Set.of(bales).keys().sorted()
   weight = match weights[..] {
@@ -136,7 +136,8 @@ test "the record's text agrees with a day-by-day account, whatever she does" (
   count = bales.size.with_noun("bale", "bales")
   bought = "Hay bought {count} of {weight} lb, with # lb left in the barn"
   left = figures(record[3], bought) else panic("no hay")
-  expect are_near(left, [bales.sum() * 1000 - hay]) and feed[2] + left[0] == bales.sum() * 1000
+  expect are_within_a_tenth(left, [bales.sum() * 1000 - hay])
+    and feed[2] + left[0] == bales.sum() * 1000
 
   // Only a season with several weights has these lines, so they're taken out once they're read.
   if weights.size > 1 {

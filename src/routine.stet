@@ -66,7 +66,7 @@ fn other_stops(land: Land, herd: Square) -> List<List<Square>> {
 fn is_low_on_feed(season: Season, numbers: Numbers, stop: [Square]) -> Bool {
   claim result == not has_feed(season, numbers, stop)
 
-  total_feed(season.patches, stop) < numbers.days_of_feed * numbers.appetite()
+  total_feed(season.patches, stop) < numbers.days_of_feed * numbers.bites_a_day()
 }
 
 fn is_ready(season: Season, numbers: Numbers, stop: [Square]) -> Bool {

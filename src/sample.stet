@@ -5,18 +5,18 @@ import ./land { Ground, Land }
 import ./numbers { Numbers }
 
 const picture = [
-  "  mmmmmmmbbb",
-  "  mmmccmmmbb",
-  "mmmmmcccmmmb",
-  "mmmmmmccmmmm",
-  "gggmmmmmmmmm",
-  "ggmmmmmmmm m",
-  "gmmmmbbmmccm",
-  "mmmmbbbbmmcm",
+  "  vvvvvvvbbb",
+  "  vvvccvvvbb",
+  "vvvvvcccvvvb",
+  "vvvvvvccvvvv",
+  "gggvvvvvvvvv",
+  "ggvvvvvvvv v",
+  "gvvvvbbvvccv",
+  "vvvvbbbbvvcv",
 ]
 
 table ground_for(letter: u8) -> Ground {
-  'm'  => :mixed
+  'v'  => :varied
   'g'  => :grassy
   'c'  => :clovery
   'b'  => :brambly

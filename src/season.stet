@@ -133,7 +133,7 @@ pub fn Season.run_day(edit self, land: Land, numbers: Numbers) {
     }
   }
 
-  appetite = numbers.appetite()
+  appetite = numbers.bites_a_day()
   meal = pasture.graze(edit @patches, reach.walk(land, :as_set, @herd), appetite, numbers.habits)
   hunger = appetite - meal.bites.sum()
   prove every square: Square {

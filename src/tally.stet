@@ -1,7 +1,7 @@
 // The record's figures, added up from the diary.
 import ./grid { Square }
 import ./plants { plant_count }
-import ./ration { Ration, is_near }
+import ./ration { Ration, is_within_a_tenth }
 import ./routine { Morning, Reason }
 import ./season { Day, Season, days_rested }
 import ./words { Pounds }
@@ -9,16 +9,16 @@ import ./words { Pounds }
 pub data Feed { ration: Ration, bales: Size, left_in_barn: Pounds }
 
 pub fn Feed.of(season: Season) -> Feed {
-  claim is_near(result.ration.appetite, season.diary.sum(day => day.appetite))
-  claim is_near(result.ration.forage, season.diary.sum(day => day.meal.total()))
+  claim is_within_a_tenth(result.ration.appetite, season.diary.sum(day => day.appetite))
+  claim is_within_a_tenth(result.ration.forage, season.diary.sum(day => day.meal.total()))
   claim every index in 0..plant_count {
-    is_near(result.ration.by_plant[index], season.diary.sum(day => day.meal.bites[index]))
+    is_within_a_tenth(result.ration.by_plant[index], season.diary.sum(day => day.meal.bites[index]))
   }
 
-  claim is_near(result.ration.hay, season.diary.sum(day => day.hay))
-  claim is_near(result.ration.shortfall, season.diary.sum(day => day.shortfall))
+  claim is_within_a_tenth(result.ration.hay, season.diary.sum(day => day.hay))
+  claim is_within_a_tenth(result.ration.shortfall, season.diary.sum(day => day.shortfall))
   claim result.bales == season.barn.bales.size
-  claim is_near(result.left_in_barn, season.barn.bites_left())
+  claim is_within_a_tenth(result.left_in_barn, season.barn.bites_left())
 
   // As it's shown, all of the hay is accounted for.
   claim season.barn.bales.sum() * 10 == result.ration.hay.units + result.left_in_barn.units

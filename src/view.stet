@@ -140,7 +140,7 @@ fn sketch_page(edit app: App) {
     (Ground.grassy, 'g', 'G'),
     (:clovery, 'c', 'C'),
     (:brambly, 'b', 'B'),
-    (:mixed, 'v', 'V'),
+    (:varied, 'v', 'V'),
   ] {
     if ui.is_pressed(:char(one)) { app.attempt((edit farm, at) => farm.paint([at], ground)) }
     if ui.is_pressed(:char(all)) { app.paint_paddock(ground) }

@@ -30,11 +30,13 @@ pub fn with_number<T: Shown>(field: Field, value: T) -> Text {
 }
 
 pub fn with_herd(goats: Int, appetite: Str) -> Text {
-  with_number(:goats, goats) + with_number(:appetite, appetite)
+  with_number(:goats, goats) + with_number(:appetite_per_goat, appetite)
 }
 
 pub fn with_routine(days: Int = 0, feed: Int = 0, rest: Int = 0) -> Text {
-  with_number(:routine, days) + with_number(:days_of_feed, feed) + with_number(:days_of_rest, rest)
+  with_number(:days_between_moves, days)
+    + with_number(:days_of_feed, feed)
+    + with_number(:days_of_rest, rest)
 }
 
 pub fn with_bales(weight: Int, limit: Int = 150) -> Text {

@@ -46,7 +46,7 @@ test "the paddock at the cursor shows its cover, its forage and its slowest root
   expect screen.any(line => line.ends_with("Paddock B"))
   expect screen.any(line => line.contains("Bramble") and line.ends_with(" 49d"))
 
-  // A square of mixed ground has 11.5 lb of grass in spring, and paddock A has 12 of them.
+  // A square of varied ground has 11.5 lb of grass in spring, and paddock A has 12 of them.
   expect screen_after("").contains("Grass    55%      138 ready")
 }
 
@@ -66,7 +66,14 @@ test "the screen shows the diary's last page and each paddock's rest, whatever s
   [grass, clover, bramble] = day.meal.bites
   pattern = "# lb = # bramble + # clover + # grass + # hay + # short"
   shown = plain.figures(screen[map.height + 2], pattern) else panic("the ration isn't shown")
-  expect plain.are_near(shown, [day.appetite, bramble, clover, grass, day.hay, day.shortfall])
+  expect plain.are_within_a_tenth(shown, [
+    day.appetite,
+    bramble,
+    clover,
+    grass,
+    day.hay,
+    day.shortfall,
+  ])
   expect shown[0] == day.appetite and shown[1..].sum() == day.appetite
 
   for index, squares in plain.paddocks(app.farm.land).first_items(9) {

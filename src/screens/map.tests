@@ -103,7 +103,7 @@ test "a digit swings its gate" {
 fn sketch(keys: Str) -> (App, Text) { play(back_tab.repeat(Int(Page.graze)) + keys) }
 
 test "a square or a whole paddock can be painted" {
-  expect sketch("b").0.farm.land.ground[25..28] == [:mixed, :brambly, :mixed]
+  expect sketch("b").0.farm.land.ground[25..28] == [:varied, :brambly, :varied]
   expect sketch("B").1.contains("Bramble  70%")
   expect sketch("").1.contains("4.23 acres") and sketch("{left}x").1.contains("4.18 acres")
   expect sketch("x").1.contains("The goats are standing there")
@@ -111,12 +111,12 @@ test "a square or a whole paddock can be painted" {
 
 test "each letter paints its own ground" {
   expect ["g", "c", "b", "bv"].map(keys => sketch(keys).0.farm.land.ground[26])
-    == [:grassy, :clovery, :brambly, :mixed]
+    == [:grassy, :clovery, :brambly, :varied]
 }
 
 test "painting a paddock stops at a gate, even an open one" {
   land = sketch("1B").0.farm.land
-  expect land.ground[15..17] == [:brambly, :mixed]
+  expect land.ground[15..17] == [:brambly, :varied]
 }
 
 test "the sketch is only cleared after a yes" {

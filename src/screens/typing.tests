@@ -62,8 +62,8 @@ test "a number is entered by Enter, by an arrow or by leaving the page" {
   expect numbers_after(
     each("25\r", "25{down}", "25\t", "26{left}", "24{right}", "29\x7f5\r")
   ).habits[0].growth == 25
-  expect numbers_after("{down_to(:routine)}5\r") == Numbers { days_between_moves: 5 }
-  expect screen_after("{with_number(:appetite, "3.5")}.").contains("42.0 lb = ")
+  expect numbers_after("{down_to(:days_between_moves)}5\r") == Numbers { days_between_moves: 5 }
+  expect screen_after("{with_number(:appetite_per_goat, "3.5")}.").contains("42.0 lb = ")
 }
 
 test "Esc drops what was typed" {
@@ -80,15 +80,16 @@ test "a bad number is refused where it was typed" {
 }
 
 test "zeros at the end of a decimal don't matter, but other digits do" {
-  expect numbers_after("{down_to(:appetite)}4.50\r") == Numbers { tenths_per_goat: 45 }
+  expect numbers_after("{down_to(:appetite_per_goat)}4.50\r") == Numbers { tenths_per_goat: 45 }
   expect numbers_after("{down_to(:goats)}6\r12.0\r") == Numbers { goats: 12 }
 
-  (app, screen) = play(back_tab + each("{down_to(:appetite)}4.55\r", "{down_to(:goats)}12.5\r"))
+  (app, screen) =
+    play(back_tab + each("{down_to(:appetite_per_goat)}4.55\r", "{down_to(:goats)}12.5\r"))
   expect app.farm.numbers == Numbers {} and screen.contains("That needs a number from")
 }
 
 test "a comma shows as it's typed, and the appetite is refused" {
-  typed = "{back_tab}{down_to(:appetite)}4,5"
+  typed = "{back_tab}{down_to(:appetite_per_goat)}4,5"
   expect screen_after(typed).contains(" 4,5_ ")
 
   (app, screen) = play("{typed}\r")
@@ -108,7 +109,7 @@ test "a weight or a limit with a minus or a comma is refused, even if it's zero"
 }
 
 test "a comma or a minus can be rubbed out like a digit" {
-  expect numbers_after("{down_to(:appetite)}4{each(",", "-")}\x7f.5\r")
+  expect numbers_after("{down_to(:appetite_per_goat)}4{each(",", "-")}\x7f.5\r")
     == Numbers { tenths_per_goat: 45 }
 }
 
@@ -143,7 +144,7 @@ test "in any field, a number shows as it's typed, and is taken just so or refuse
   expect screen_after(keys).contains(" {typed}_ ")
 
   (app, screen) = play(keys + each("\r", "\t", down))
-  if plain_number(typed, if field is :appetite { 1 } else { 0 }) is some(value)
+  if plain_number(typed, if field is :appetite_per_goat { 1 } else { 0 }) is some(value)
       and field.with_value(Numbers {}, value) is some(entered) {
     expect app.farm.numbers == entered and app.notice.is_empty()
   } else {
@@ -168,7 +169,7 @@ test "a stray key doesn't begin a number, and a command or its answer isn't type
 }
 
 test "an appetite is nudged by a tenth, and not below the least" {
-  nudged = "{back_tab}{down_to(:appetite)}{right}"
+  nudged = "{back_tab}{down_to(:appetite_per_goat)}{right}"
   expect squeezed_lines(screen_after(nudged)).has("Each goat eats 5.1 lb a day")
   expect screen_after("{nudged}\t").contains("The herd of 12 needs 61.2 lb a day.")
 
