@@ -19,7 +19,7 @@ pub fn lines(tries: [Try]) -> List<Line> {
     moves = moves_every(past_try.usual)
     var cells: List<Text> = ["{index + 1}{star}", "{goats}", moves, "{open_gates}"]
     cells += [past_try.fence.with_commas(), "{past_try.bales}", pounds(past_try.shortfall)]
-    cells += past_try.cover.percents().map(share => "{share}%")
+    cells += past_try.cover.percents().map(percent => "{percent}%")
     rows.push(plain(columns(widths, cells)))
     details = second_line(past_try)
     if not details.is_empty() { rows.push(plain(" ".repeat(widths[0] + 1) + details)) }

@@ -63,7 +63,9 @@ test "the comparison agrees with a day-by-day account of her settings, whatever 
 
   rows = lines([Try.of(farm)]).map(row => squeezed(to_text([row])))
   expect rows.any(row => row.starts_with("1{star} {goats} {routine} {open} "))
-  expect rows[2].ends_with(model.percents(farm.season.patches).map(share => " {share}%").join(""))
+  expect rows[2].ends_with(
+    model.percents(farm.season.patches).map(percent => " {percent}%").join("")
+  )
   expect rows.any(row => row.starts_with("* ")) == (star == "*")
 
   is_unused = days.all(day => day.days_of_feed == 0 and day.days_of_rest == 0)

@@ -47,7 +47,7 @@ fn paddock_row(farm: Farm, paddock: Paddock, cursor: Square) -> List<Run> {
 
 fn show_plants(farm: Farm, paddock: Paddock) {
   patches = survey.patches_in(farm.season.patches, paddock.squares)
-  percents = Cover.of(patches).percents().map(share => "{share}%".pad_start(5))
+  percents = Cover.of(patches).percents().map(percent => "{percent}%".pad_start(5))
   ui.label("Paddock {paddock.name}", style: palette.heading)
   ui.label("         cover       lb roots", style: palette.muted)
   for plant in Plant.all {

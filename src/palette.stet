@@ -29,7 +29,7 @@ table plant_color(plant: Plant) -> Color {
 pub fn plant_style(plant: Plant) -> Style { Style { color: plant_color(plant) } }
 
 pub fn cover_bar(cover: Cover, width: Size) -> List<Run> {
-  widths = cover.shares(width)
+  widths = cover.bar_widths(width)
   runs = Plant.all.map(plant => Run {
     text: plant_mark(plant).repeat(widths[Int(plant)]),
     style: plant_style(plant),

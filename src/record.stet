@@ -88,8 +88,8 @@ fn paddock_table(farm: Farm, paddocks: [Paddock]) -> List<Line> {
     after = Cover.of(patches_in(farm.season.patches, paddock.squares)).percents()
     var cells: List<Text> = [paddock.name, acres(before.area())]
     cells += ["{rest.grazed}", "{rest.rested}", "{rest.longest}"]
-    for index, share in before.percents() {
-      cells.push("{share} →" + "{after[index]}".pad_start(3))
+    for index, percent in before.percents() {
+      cells.push("{percent} →" + "{after[index]}".pad_start(3))
     }
 
     rows.push(plain(columns(widths, cells)))
@@ -138,7 +138,7 @@ fn cover_chart(farm: Farm) -> List<Line> {
   ]
   for day, cover in farm.covers {
     if day % (7 * weeks_per_mark) != 0 and day != farm.season.diary.size { continue }
-    percents = columns([6, 7, 8, 6], cover.percents().map(share => "{share}%"))
+    percents = columns([6, 7, 8, 6], cover.percents().map(percent => "{percent}%"))
     rows.push(
       plain("day {day}".pad_end(label_width)) + palette.cover_bar(cover, 44) + plain(percents)
     )

@@ -86,8 +86,8 @@ fn plain_fence(farm: Farm) -> Int {
 fn plain_row(grazed: [Bool], spring: [plants.Patch], now: [plants.Patch]) -> Text {
   longest = grazed.split_where(was => was).map(days => days.size).max() else 0
   var row = "{acres(now.size * 45 * 45 * 144)} {grazed.count(was => was)} {grazed.count(was => not was)} {longest}"
-  for index, share in model.percents(spring) {
-    row += " {share} →" + "{model.percents(now)[index]}".pad_start(3)
+  for index, percent in model.percents(spring) {
+    row += " {percent} →" + "{model.percents(now)[index]}".pad_start(3)
   }
 
   squeezed(row)
@@ -184,7 +184,7 @@ fn plain_moves(farm: Farm) -> List<Text> {
 }
 
 fn is_charted(record: [Text], day: Int, patches: [plants.Patch]) -> Bool {
-  percents = model.percents(patches).map(share => "{share}%").join(" ")
+  percents = model.percents(patches).map(percent => "{percent}%").join(" ")
   record.any(line => line.starts_with("day {day} ") and line.ends_with(" {percents}"))
 }
 

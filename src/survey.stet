@@ -26,18 +26,18 @@ pub fn Cover.of(patches: [Patch]) -> Cover {
 
 pub fn Cover.area(self) -> Size { @grounds.sum() }
 
-// Divides the width of a bar in the same proportions. Rounding the running total makes the shares
-// add up, but lets one plant's gain shrink another's share, so figures come from `percents`.
-pub fn Cover.shares(self, whole: Size) -> List<Size> {
+// Divides the width of a bar in the same proportions. Rounding the running total makes the parts
+// add up, but lets one plant's gain narrow another's part, so figures come from `percents`.
+pub fn Cover.bar_widths(self, whole: Size) -> List<Size> {
   require @area() > 0
 
-  var shares = List<Size>(), covered = 0
+  var widths = List<Size>(), covered = 0
   for ground in @grounds {
     covered += ground
-    shares.push((covered * whole + @area() / 2) / @area() - shares.sum())
+    widths.push((covered * whole + @area() / 2) / @area() - widths.sum())
   }
 
-  shares
+  widths
 }
 
 // The figures that are shown for each plant, and then for the bare ground. They needn't add up to
@@ -84,12 +84,12 @@ pub fn days_to_recover(patches: [Patch], plant: Plant) -> Size {
   patches.map(patch => patch.stand(plant).days_to_recover).max() else 0
 }
 
-test "a bar's shares fill it, and each is within one of the truth" (a: u32, b: u32, c: u32) {
-  width = each(9, 44, 100)
+test "a bar's parts fill it, and each is within one mark of the truth" (a: u32, b: u32, c: u32) {
+  whole = each(9, 44)  // These are the bars of the list of paddocks and of the record's chart.
   cover = Cover { grounds: [Size(a), Size(b), Size(c), 1] }
-  expect cover.shares(width).sum() == width
-  for index, share in cover.shares(width) {
-    expect (share * cover.area() - cover.grounds[index] * width).abs() < cover.area()
+  expect cover.bar_widths(whole).sum() == whole
+  for index, width in cover.bar_widths(whole) {
+    expect (width * cover.area() - cover.grounds[index] * whole).abs() < cover.area()
   }
 }
 
