@@ -1,6 +1,6 @@
 import ./barn
 import ./plain { Actions, Few, Routine, with_routine }
-import ./plants { Plant, RecoveryDays }
+import ./plants { RecoveryDays }
 import ./sample
 import ./season { rest_count }
 
@@ -74,22 +74,22 @@ test "the ground is fixed once the season begins, and everything is once it ends
   expect farm == sample.smallholding()
 }
 
+// The percentages of grass, clover, bramble and bare ground, rounded as they're shown.
 fn final_cover(take farm: Farm) -> List<Int> {
   farm.run_days(day_count)
-  area = farm.season.patches.sum(patch => patch.area)
-  Plant.all.map(plant => farm.season.patches.sum(patch => patch.stand(plant).ground) * 100 / area)
+  plain.percents(farm.season.patches)
 }
 
-// The sample starts as 49% grass, 25% clover and 19% bramble.
 test "with every gate open, grass takes over from the favorites" {
   var farm = sample.smallholding()
+  expect plain.percents(farm.season.patches) == [50, 26, 20, 5]
   open_every_gate(edit farm)
-  expect final_cover(farm) == [91, 3, 2]
+  expect final_cover(farm) == [91, 3, 3, 3]
 }
 
 test "a steady rotation keeps the mix, and a hurried one loses the favorites to grass" {
-  expect final_cover(moved_every(5)) == [54, 26, 17]
-  expect final_cover(moved_every(1)) == [89, 6, 3]
+  expect final_cover(moved_every(5)) == [55, 27, 17, 1]
+  expect final_cover(moved_every(1)) == [89, 6, 4, 1]
 }
 
 // A plant may spread onto a square on the day that it's bitten there.
