@@ -1,5 +1,5 @@
-// What the tests share: the things that a smallholder can do, a slow way to find her
-// paddocks that doesn't use `reach`, and ways to check the figures that she's shown.
+// What the tests share: the things that a smallholder can do, a slow way to find her paddocks that
+// doesn't use `reach`, and ways to check the figures that she's shown.
 import ./barn { BaleWeight }
 import ./farm { Farm }
 import ./grid { Side, Square, neighbor, square_count }

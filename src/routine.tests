@@ -46,7 +46,7 @@ test "a routine that has nowhere else to go leaves the herd where it slept" {
   expect farm.season.diary.map(day => day.meal.last_bite) == [50, 50]
 }
 
-// NOTES.md's routine. Each stop is known by its first square. It tries those that gates lead to in
+// A plain routine. Each stop is known by its first square. It tries those that gates lead to in
 // reading order, from after the herd's own and then from the first again. The herd is put on the
 // first of the squares that have the most feed.
 fn plain_morning(land: Land, numbers: Numbers, season: Season, stay: Int) -> Morning {
