@@ -54,7 +54,6 @@ proof fn a_stop_is_judged_as_one(land: Land, numbers: Numbers, season: Season, s
   claim is_judged_as_one(land, numbers, season, stop)
 
   reach.a_walk_finds_all_or_none(land, :as_set, stop, :all_open, season.herd)
-  reach.a_walk_finds_all_or_none(land, :as_set, stop, :as_set, season.herd)
   prove every square in stop {
     has_feed_at(land, numbers, season, square) == has_feed(season, numbers, stop)
       and has_rested_at(land, numbers, season, square) == has_rested(season, numbers, stop)
